@@ -1,0 +1,40 @@
+# Notes
+
+## Open questions
+The brief leaves these open. Each says what the app does today.
+
+- **May rivals see how often my tune has sounded?** No. After a run of three notes, that would give the whole tune away.
+- **Does a tune that sounds twice in one run win?** Yes. Each sounding counts.
+- **Who wins if two tunes sound for the second time in one run?** Whichever the ball finishes first. No two players have the same tune, so there's never a tie.
+- **What if nobody can win?** After eight runs in a row with no new note, the game is a draw. By then the ball has taken every route twice.
+- **Does the host play?** Yes, and goes first. The host knows no more than anyone else.
+
+## Rules that always hold
+
+### Who may see and do what
+- A visitor can read how to play, create an account and sign in.
+- Anyone who is signed in can host a game. Anyone who has its code can see who is gathering for it, and join until it starts.
+- Only a game's players can see it. Staff and admins look after accounts, and have no special view of games.
+- Only the host can start a game, call it off, or take someone else out of it, and only before it has started. Nobody is put in a game by someone else.
+- Nobody sees my tune, or how often it has sounded, until the game ends. That holds even if I resign.
+
+### The game
+- A game starts with an empty track, and each player gets a different tune of three notes, which never changes.
+- Only I can take my turn, unless my time has run out. On it, I lay one note on a bare step or release the ball.
+- A move is never taken back, so a note stays where it was laid.
+- The ball sounds each note that it crosses, in order, and no others.
+- The ball leaves a fork the way that it was pointing, and only then does the fork flip. No other fork moves.
+- My tune counts only when its notes sound one after another in a single run. Bare steps don't break it.
+- The first player whose tune sounds twice wins, and the game ends with that run.
+- A game that has ended never changes.
+
+## Other rules that a player would notice
+- A game has two to six players, who take turns in the order that they joined.
+- There are five notes, C, D, E, G and A, and they never run out. A tune has three different ones, so no tune is easier than another.
+- Every fork starts by pointing left.
+- The host chooses how long a turn may take: two minutes or three days. When that runs out, the ball is released for the player.
+- A move from a screen that has missed another move is refused.
+- A player may resign at any time. Their notes stay, their turns are skipped, and their tune can't win. The last player left wins.
+- The host may give seats to forest animals, which the server plays. An animal knows only the track and its own tune.
+- After a game, any of its players can offer a rematch, which they host. The others choose whether to join.
+- Nobody can be in more than 20 unfinished games. The home screen lists those, and the 20 that ended last.
