@@ -1,0 +1,65 @@
+// Decides when a game is over, and who has won it.
+import ../share/music { Note, Tune }
+import ../share/position { Position, runs_to_draw, Seat }
+
+pub type Verdict = sounded_twice(Seat) | last_left(Seat) | draw
+
+pub fn Verdict.winner(self) -> Seat? {
+  match self {
+    :sounded_twice(seat) | :last_left(seat) => seat
+    :draw => none
+  }
+}
+
+// This is asked after every move, and returns none while the game goes on. `tunes` is by seat.
+pub fn judge(position: Position, tunes: [Tune]) -> Verdict? {
+  // Nobody wins by a tune that hasn't sounded twice, or after resigning.
+  claim if result is some(:sounded_twice(winner)) {
+    position.playing.has(winner) and has_sounded_twice(tunes[winner], position)
+  }
+
+  // A player whose tune has sounded twice can lose only to one that got there no later.
+  claim every seat in position.playing {
+    if has_sounded_twice(tunes[seat], position) {
+      result is some(:sounded_twice(winner))
+        and notes_to_win(tunes[winner], position.melodies())
+          <= notes_to_win(tunes[seat], position.melodies())
+    }
+  }
+
+  claim if result is some(:last_left(winner)) { position.playing == [winner] }
+  claim if result == :draw { position.runs_in_a_row >= 8 }
+
+  finishers = position.playing.filter(seat => has_sounded_twice(tunes[seat], position))
+  if finishers.min_by(seat => notes_to_win(tunes[seat], position.melodies())) is some(first) {
+    return :sounded_twice(first)
+  }
+
+  if position.playing is [only] { return :last_left(only) }
+  if position.runs_in_a_row >= runs_to_draw { return :draw }
+  none
+}
+
+fn has_sounded_twice(tune: Tune, position: Position) -> Bool {
+  claim result == (position.melodies().sum(melody => tune.times_in(melody)) >= 2)
+
+  tune.times_heard(position.melodies()) >= 2
+}
+
+// How many notes of the latest run it took for the tune to have sounded twice.
+fn notes_to_win(tune: Tune, melodies: [List<Note>]) -> Int {
+  latest = melodies.last() else return 0
+  notes_until_twice(tune, latest, tune.times_heard(melodies[..melodies.size - 1]))
+}
+
+fn notes_until_twice(tune: Tune, melody: [Note], times_before: Int) -> Int {
+  claim 0 <= result <= melody.size
+  claim result == melody.size or times_before + tune.times_in(melody[..result]) >= 2
+  claim every fewer in 0..result { times_before + tune.times_in(melody[..fewer]) < 2 }
+
+  for heard in 0..melody.size {
+    if times_before + tune.times_in(melody[..heard]) >= 2 { return heard }
+  }
+
+  melody.size
+}

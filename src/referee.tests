@@ -1,0 +1,83 @@
+import random
+import ../share/music { all_tunes, tune_of }
+import ../share/position { lay_all, Move, take_turn }
+import ../share/track { Track }
+
+// The sapling's trunk is steps 1 to 3, its left branch is 4 to 9, and its right is 10 to 15.
+fn sapling_with(steps: [Int], letters: Str, runs: Int, players: Size = 2) -> Position {
+  var position = Position(:sapling, players)
+  lay_all(edit position, steps, letters)
+  for _ in 0..runs { take_turn(edit position, :release) }
+  position
+}
+
+fn verdict(position: Position, tunes: [Str]) -> Verdict? {
+  judge(position, tunes.map(letters => tune_of(letters)))
+}
+
+test "a tune wins at its second sounding, across bare steps and a fork" {
+  expect verdict(sapling_with([1, 4, 9], "C D E", each(0, 1, 2)), ["A G E", "C D E"]) is none
+  expect verdict(sapling_with([1, 4, 9], "C D E", 3), ["A G E", "C D E"]) == :sounded_twice(1)
+}
+
+test "a note that's slipped into a gap breaks a tune" {
+  var position = sapling_with([1, 2, 4], "C D E", 2)
+  lay_all(edit position, [3], "A")
+  take_turn(edit position, :release)
+  expect verdict(position, ["A G E", "C D E"]) is none
+}
+
+test "a tune that sounds twice in one run wins" {
+  position = sapling_with([1, 2, 3, 4, 5, 6], "C D E C D E", 1)
+  expect verdict(position, ["C D E", "D E C"]) == :sounded_twice(0)
+}
+
+test "of two tunes that get there in one run, the one that the ball finishes first wins" {
+  position = sapling_with([4, 5, 6, 7], "C D E G", 3)
+  expect verdict(position, ["C D E", "D E G"]) == :sounded_twice(0)
+  expect verdict(position, ["D E G", "C D E"]) == :sounded_twice(1)
+}
+
+test "someone who has resigned can't win, and the last player left does" {
+  tunes: [Str] = ["C D E", "A G E", "G A C"]
+  var position = sapling_with([1, 2, 3], "C D E", 1, players: 3)
+  position.make(Move { seat: 0, action: :resign })
+  take_turn(edit position, :release)
+  expect verdict(position, tunes) is none
+  position.make(Move { seat: 1, action: :resign })
+  expect verdict(position, tunes) == :last_left(2)
+}
+
+test "the eighth run in a row is a draw" {
+  expect verdict(sapling_with([1], "C", 7), ["C D E", "A G E"]) is none
+  expect verdict(sapling_with([1], "C", 8), ["C D E", "A G E"]) == :draw
+}
+
+// Listens to a whole game a note at a time, as a person at the table would.
+fn winner_by_ear(position: Position, tunes: [Tune]) -> Seat? {
+  var counts = List.filled(tunes.size, 0)
+  for run in position.runs {
+    for end in 3..=run.melody.size {
+      seat = tunes.find_where(tune => tune.notes() == run.melody[end - 3..end]) else continue
+      counts[seat] += 1
+      if counts[seat] == 2 { return seat }
+    }
+  }
+
+  none
+}
+
+test "a random game has the winner that a listener names" (track: Track, seed: u32) {
+  var rng = random.new(seed), position = Position(track, 6)
+  tunes = rng.sample(all_tunes(), 6)
+  while judge(position, tunes) is none {
+    expect winner_by_ear(position, tunes) is none
+    if rng.chance(0.8) and rng.choice(position.board.bare_steps()) is some(step) {
+      take_turn(edit position, :lay(step, Note.all[rng.below(5)]))
+    } else {
+      take_turn(edit position, :release)
+    }
+  }
+
+  expect judge(position, tunes)?.winner() == winner_by_ear(position, tunes)
+}
