@@ -31,8 +31,8 @@ pub fn Exit.flipped(self) -> Exit {
   }
 }
 
-// The ball starts on branch 0. A saved game is replayed from its moves, so never change a track that
-// has been played on. Add another instead.
+// The ball starts on branch 0. A saved game is replayed from its moves, so never change a track
+// that has been played on. Add another instead.
 pub fn Track.branches(self) -> List<Branch> {
   match self {
     :sapling => [

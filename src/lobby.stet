@@ -1,11 +1,78 @@
-// Hosting a game.
-import server/backend { Tx, User }
+// Hosting a game, and gathering its players.
+import calls
+import server/backend { After, Tx, User }
+import ../share/game_code
+import ../share/pace { Pace }
+import ../share/position { max_players }
 import ../share/track { Track }
-import ./state { Game, State }
+import ./access
+import ./game { Game }
+import ./state { State }
 
-// Returns the new game's id.
-export mutation host(user: User, edit db: State, edit tx: Tx, track: Track) -> Text {
-  id = tx.new_id()
-  db.games.insert(id, Game { host_id: user.id, track })
-  id
+const max_unfinished_games = 20
+
+// Returns the new game's code.
+export mutation host(_user: User, track: Track, pace: Pace) -> After<NewGame, Text> {
+  After(NewGame { code: random_code(), track, pace })
+}
+
+data NewGame { code: Text, track: Track, pace: Pace }
+
+NewGame is backend.Change {
+  fn save(self, _user: User, edit db: State, edit tx: Tx) -> Text {
+    game = Game { track: @track, pace: @pace, players: [tx.user_id], opened_at: tx.now }
+    check_has_room_for_a_game(db, tx.user_id)
+    if db.games.has(@code) { fail calls.invalid("That didn't work. Please try again.") }
+    db.games.insert(@code, game)
+    @code
+  }
+}
+
+export mutation join(edit db: State, edit tx: Tx, code: Text) {
+  var game = access.open_game(db, code)
+  if game.players.has(tx.user_id) { return }
+  check_has_free_seat(game)
+  check_has_room_for_a_game(db, tx.user_id)
+  game.players.push(tx.user_id)
+  db.games.put(code, game)
+}
+
+export mutation leave(edit db: State, edit tx: Tx, code: Text) {
+  db.games.put(code, without(access.joined_game(db, tx.user_id, code), tx.user_id))
+}
+
+export mutation remove_player(edit db: State, edit tx: Tx, code: Text, player_id: Text) {
+  db.games.put(code, without(access.hosted_game(db, tx.user_id, code), player_id))
+}
+
+export mutation call_off(edit db: State, edit tx: Tx, code: Text) {
+  _ = access.hosted_game(db, tx.user_id, code)
+  db.games.remove(code)
+}
+
+fn without(game: Game, player_id: Str) -> Game {
+  if game.is_hosted_by(player_id) {
+    fail calls.invalid("The host can't leave, but can call the game off.")
+  }
+
+  Game { ..game, players: game.players.filter(id => id != player_id) }
+}
+
+fn check_has_free_seat(game: Game) {
+  if game.players.size >= max_players { fail calls.invalid("Every seat in this game is taken.") }
+}
+
+fn check_has_room_for_a_game(db: State, user_id: Str) {
+  if db.games.count_by(it => it.unfinished, user_id) >= max_unfinished_games {
+    fail calls.invalid("You're in {max_unfinished_games} games. Finish or leave one first.")
+  }
+}
+
+fn random_code() -> Text {
+  var letters = ""
+  for _ in 0..game_code.length {
+    letters.push(game_code.alphabet[Random.below(game_code.alphabet.size)])
+  }
+
+  game_code.parse(letters) else panic("those letters make a code")
 }

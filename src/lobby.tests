@@ -1,12 +1,80 @@
-import server/scenarios { anonymous }
+import tasks
+import server/scenarios { anonymous, TestClient }
 import ./account { joined }
+import ./games
 import ./main { play }
 
 with scenarios
 
-test "anyone who is signed in can host a game, and a visitor can't" {
+// Returns the code of a game that the first of these people hosts, and the rest have joined.
+pub fn gathered(people: [TestClient], track: Track = :oak, pace: Pace = :leisurely) -> Text {
+  code = people[0].send(Server.lobby.host(track, pace))
+  for friend in people[1..] { friend.send(Server.lobby.join(code)) }
+  code
+}
+
+pub fn names_in(person: TestClient, code: Str) -> List<Text> {
+  person.send(Server.games.one(code)).players.map(player => player.name)
+}
+
+test "friends are seated in the order that they join, once each, and can leave" {
   play(() => {
-    expect not joined("ann").send(Server.lobby.host(:oak)).is_empty()
-    expect anonymous().send(Server.lobby.host(:oak)) fails e and e.kind is :signed_out
+    (ann, bo, cy) = (joined("ann"), joined("bo"), joined("cy"))
+    code = gathered([ann, cy, bo, cy, ann])
+    expect names_in(bo, code) == ["ann", "cy", "bo"]
+    cy.send(Server.lobby.leave(code))
+    expect names_in(bo, code) == ["ann", "bo"]
+    expect cy.send(Server.lobby.leave(code)) fails e and e.message == "You aren't in this game."
+    expect ann.send(Server.lobby.leave(code)) fails e and e.message.contains("host can't leave")
+  })
+}
+
+test "a visitor can't host, join or look, and a wrong code is explained" {
+  play(() => {
+    ann = joined("ann")
+    code = gathered([ann])
+    expect anonymous().send(Server.lobby.host(:oak, :brisk)) fails e and e.kind is :signed_out
+    expect anonymous().send(Server.lobby.join(code)) fails e and e.kind is :signed_out
+    expect anonymous().send(Server.games.one(code)) fails e and e.kind is :signed_out
+    expect ann.send(Server.lobby.join("AAAA-AAAA")) fails e
+      and e.message.contains("No game is open")
+  })
+}
+
+test "only the host can remove a player or call the game off" {
+  play(() => {
+    (ann, bo, cy) = (joined("ann"), joined("bo"), joined("cy"))
+    code = gathered([ann, bo, cy])
+    remove_cy = Server.lobby.remove_player(code, ann.send(Server.games.one(code)).players[2].id)
+    expect bo.send(remove_cy) fails e and e.message == "Only the host can do that."
+    expect bo.send(Server.lobby.call_off(code)) fails e and e.kind is :forbidden
+    ann.send(remove_cy)
+    expect names_in(ann, code) == ["ann", "bo"]
+    ann.send(Server.lobby.call_off(code))
+    expect bo.send(Server.games.one(code)) fails e and e.kind is :not_found
+  })
+}
+
+test "of three people who race for the last seat, one gets it" {
+  set_time_limit(2m)
+  play(() => {
+    people = ["ann", "bo", "cy", "di", "ed", "flo", "gus", "hal"].map(name => joined(name))
+    code = gathered(people[..5])
+    simulate(only: [], () => {
+      replies = tasks.map_index(3, i => people[5 + i].post_call(Server.lobby.join(code)))
+      expect replies.count(reply => reply.contains("Every seat in this game is taken.")) == 2
+      expect names_in(people[0], code).size == 6
+    })
+  })
+}
+
+test "nobody is in more than 20 unfinished games" {
+  play(() => {
+    (ann, bo) = (joined("ann"), joined("bo"))
+    codes = List.filled_by(20, _ => gathered([ann]))
+    expect gathered([ann]) fails e and e.message.contains("You're in 20 games.")
+    expect gathered([bo, ann]) fails e and e.message.contains("You're in 20 games.")
+    ann.send(Server.lobby.call_off(codes[0]))
+    _ = gathered([bo, ann])
   })
 }

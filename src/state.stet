@@ -3,19 +3,28 @@
 import server/members
 import server/saved_state
 import server/store
-import ../share/track { Track }
+import ./game { Game }
+import ./game_rules
 import ./roles { Role }
 
 // A form shows the message that follows each `where`.
 pub type UserName = Text
   where not it.is_blank() and it.char_count() <= 100, "Enter a name of up to 100 characters."
 
-pub data Game { host_id: Text, track: Track }
+pub data GameIndexes {
+  unfinished: store.Index<Text>,  // by player
+}
+
+pub GameIndexes is store.Indexes<Text, Game> {
+  fn add_keys(edit self, _code: Text, game: Game) {
+    for id in game.players { @unfinished.add(id) }
+  }
+}
 
 pub type State {
   // By user id. Show these to others, and not email addresses.
   pub names: store.Table<Text, UserName> = store.Table(),
-  pub games: store.Table<Text, Game> = store.Table(),  // by id
+  pub games: store.Table<Text, Game, store.InMemory, GameIndexes> = store.Table(),  // by code
 }
 
 pub State is store.Tables
@@ -50,7 +59,19 @@ pub State is saved_state.Stored {
       only_own_name or tx.role >= Role.staff.rank(),
     )
 
-    is_host = games.all_new_values(before.games, game => game.host_id, id => id == tx.user_id)
-    tx.guard_rule("nobody is put in a game by someone else", is_host)
+    joins_freely = games.all_changes(before.games, (_, was, now) => {
+      game_rules.players_seat_themselves(was, now, tx.user_id)
+    })
+
+    kept_joins_freely = tx.keeps_rule("nobody is put in a game by someone else", joins_freely)
+    proved require kept_joins_freely
+
+    seats_are_safe = games.all_changes(before.games, (_, was, now) => {
+      game_rules.only_host_unseats_others(was, now, tx.user_id)
+    })
+
+    kept_seats_are_safe =
+      tx.keeps_rule("only the host can take someone else out of a game", seats_are_safe)
+    proved require kept_seats_are_safe
   }
 }

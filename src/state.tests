@@ -1,23 +1,44 @@
 // These tests break each rule in `State.rules` on purpose. The mutations never do, so nothing else
 // would notice if a rule were weakened or removed. The same works for a rule that you add.
 
-// Returns whether the rules let `user_id` make this edit.
-fn is_allowed(user_id: Str, role: Int = 0, make_edit: fn(edit State)) -> Bool {
-  before = State {}
+// Returns the rule that `user_id` would break by making this edit, or none if it's allowed.
+fn broken(before: State, user_id: Str, role: Int = 0, make_edit: fn(edit State)) -> Text? {
   var after = copy before, tx = saved_state.fake_tx(user_id, Moment.epoch(), role)
   make_edit(edit after)
   saved_state.run_rules(before, after, edit tx)
-  tx.broken_rule is none  // It's an Error, whose text() is the rule's message, or else its name.
+  tx.broken_rule.map(rule => "{rule.text()}")
+}
+
+// The same for an edit of the sample's game.
+fn broken_by(before: State, user_id: Str, make_edit: fn(edit Game)) -> Text? {
+  broken(before, user_id, db => _ = db.games.update("code", game => make_edit(edit game)))
+}
+
+// Ann is hosting a game, which Bo and Cy have joined.
+fn gathering() -> State {
+  var db = State {}
+  game = Game { track: :oak, pace: :brisk, players: ["ann", "bo", "cy"], opened_at: Moment.epoch() }
+  db.games.insert("code", game)
+  db
 }
 
 test "only staff can set someone else's name" {
-  expect is_allowed("ann", current => current.names.put("ann", "Ann"))
-  expect not is_allowed("bo", current => current.names.put("ann", "Ann"))
-  expect is_allowed("bo", Role.staff.rank(), current => current.names.put("ann", "Ann"))
+  expect broken(State {}, "ann", db => db.names.put("ann", "Ann")) is none
+  expect broken(State {}, "bo", db => db.names.put("ann", "Ann")) is not none
+  expect broken(State {}, "bo", Role.staff.rank(), db => db.names.put("ann", "Ann")) is none
 }
 
 test "nobody is put in a game by someone else" {
-  anns_game = Game { host_id: "ann", track: :oak }
-  expect is_allowed("ann", current => current.games.put("1", anns_game))
-  expect not is_allowed("bo", current => current.games.put("1", anns_game))
+  rule = "nobody is put in a game by someone else"
+  expect broken_by(gathering(), "di", game => game.players.push("di")) is none
+  expect broken_by(gathering(), each("ann", "bo", ""), game => game.players.push("di")) == rule
+}
+
+test "only the host can take someone else out of a game" {
+  rule = "only the host can take someone else out of a game"
+  expect broken_by(gathering(), each("ann", "cy"), game => game.players.truncate(2)) is none
+  expect broken_by(gathering(), "bo", game => game.players.truncate(2)) == rule
+  expect broken_by(gathering(), "bo", game => game.players.swap(0, 1)) == rule
+  expect broken(gathering(), "ann", db => db.games.remove("code")) is none
+  expect broken(gathering(), "bo", db => db.games.remove("code")) == rule
 }
