@@ -1,24 +1,44 @@
 // Who may see and do what. Queries and mutations get their rows from these functions, and don't
 // test the user themselves.
 import calls
+import ../share/music { Tune }
 import ./game { Game }
 import ./state { State }
 
 const no_such_game = "No game is open with that code. It may have started, or been called off."
 
 // Until a game starts, its code is an invitation to anyone who has it.
-pub fn open_game(db: State, code: Str) -> Game {
-  db.games.get(code) else fail calls.not_found(no_such_game)
+pub fn visible_game(db: State, user_id: Str, code: Str) -> Game {
+  claim succeeds
+    == (db.games.row(code) is some(saved)
+      and (saved.stage is :gathering or saved.players.has(user_id)))
+
+  game = db.games.get(code) else fail calls.not_found(no_such_game)
+  if game.stage is :gathering or game.players.has(user_id) { return game }
+  fail calls.not_found(no_such_game)
+}
+
+// A game that's still gathering its players.
+pub fn open_game(db: State, user_id: Str, code: Str) -> Game {
+  game = visible_game(db, user_id, code)
+  if game.stage is not :gathering { fail calls.invalid("This game has already started.") }
+  game
 }
 
 pub fn joined_game(db: State, user_id: Str, code: Str) -> Game {
-  game = open_game(db, code)
+  game = open_game(db, user_id, code)
   if not game.players.has(user_id) { fail calls.forbidden("You aren't in this game.") }
   game
 }
 
 pub fn hosted_game(db: State, user_id: Str, code: Str) -> Game {
-  game = open_game(db, code)
+  game = open_game(db, user_id, code)
   if not game.is_hosted_by(user_id) { fail calls.forbidden("Only the host can do that.") }
   game
+}
+
+pub fn own_tune(db: State, user_id: Str, code: Str) -> Tune? {
+  game = try db.games.get(code)
+  deal = try db.deals.get(code)
+  deal.own_tune(try game.players.find(user_id), user_id)
 }

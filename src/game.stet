@@ -3,11 +3,14 @@ import ../share/pace { Pace }
 import ../share/position { max_players }
 import ../share/track { Track }
 
+pub type Stage = gathering | playing
+
 pub data Game {
   track: Track,
   pace: Pace,
   players: List<Text>,  // their ids, by seat
-  opened_at: Moment,
+  stage: Stage = :gathering,
+  since: Moment,  // when this stage, or this turn, began
 } where 1 <= players.size <= max_players
 
 // The host has the first seat.

@@ -1,10 +1,12 @@
 // What people are shown of their games.
 import server/backend { User }
+import ../share/music { Tune }
 import ../share/pace { Pace }
 import ../share/position { Seat }
 import ../share/track { Track }
 import ./access
 import ./account
+import ./game { Stage }
 import ./state { State }
 
 pub data Player { key id: Text, name: Text }
@@ -16,10 +18,12 @@ pub data GameView {
   players: List<Player>,  // by seat
   my_seat: Seat?,         // This is none for someone who has only been invited.
   is_host: Bool,
+  stage: Stage,
+  my_tune: Tune?,
 }
 
 export query one(user: User, db: State, code: Text) -> GameView {
-  game = access.open_game(db, code)
+  game = access.visible_game(db, user.id, code)
   GameView {
     code,
     track: game.track,
@@ -27,5 +31,7 @@ export query one(user: User, db: State, code: Text) -> GameView {
     players: game.players.map(id => Player { id, name: account.name_of(db, id) }),
     my_seat: game.players.find(user.id),
     is_host: game.is_hosted_by(user.id),
+    stage: game.stage,
+    my_tune: access.own_tune(db, user.id, code),
   }
 }

@@ -20,7 +20,7 @@ data NewGame { code: Text, track: Track, pace: Pace }
 
 NewGame is backend.Change {
   fn save(self, _user: User, edit db: State, edit tx: Tx) -> Text {
-    game = Game { track: @track, pace: @pace, players: [tx.user_id], opened_at: tx.now }
+    game = Game { track: @track, pace: @pace, players: [tx.user_id], since: tx.now }
     check_has_room_for_a_game(db, tx.user_id)
     if db.games.has(@code) { fail calls.invalid("That didn't work. Please try again.") }
     db.games.insert(@code, game)
@@ -29,7 +29,7 @@ NewGame is backend.Change {
 }
 
 export mutation join(edit db: State, edit tx: Tx, code: Text) {
-  var game = access.open_game(db, code)
+  var game = access.open_game(db, tx.user_id, code)
   if game.players.has(tx.user_id) { return }
   check_has_free_seat(game)
   check_has_room_for_a_game(db, tx.user_id)

@@ -6,6 +6,7 @@ import server/store
 import ./game { Game }
 import ./game_rules
 import ./roles { Role }
+import ./tunes { Deal }
 
 // A form shows the message that follows each `where`.
 pub type UserName = Text
@@ -25,6 +26,7 @@ pub type State {
   // By user id. Show these to others, and not email addresses.
   pub names: store.Table<Text, UserName> = store.Table(),
   pub games: store.Table<Text, Game, store.InMemory, GameIndexes> = store.Table(),  // by code
+  pub deals: store.Table<Text, Deal> = store.Table(),  // by the game's code
 }
 
 pub State is store.Tables
@@ -51,7 +53,7 @@ pub State is saved_state.Stored {
   // nothing is saved. To add a rule, copy one of these, and test it in state.tests.
   fn rules(before: State, after: State, edit tx: saved_state.Tx) {
     // A new table won't compile until it's listed here. Give it a rule, or write `name: _`.
-    State { names, games } = after
+    State { names, games, deals } = after
 
     only_own_name = names.all_changes(before.names, (member_id, _, _) => member_id == tx.user_id)
     tx.guard_rule(
@@ -73,5 +75,28 @@ pub State is saved_state.Stored {
     kept_seats_are_safe =
       tx.keeps_rule("only the host can take someone else out of a game", seats_are_safe)
     proved require kept_seats_are_safe
+
+    starts_fairly = games.all_changes(before.games, (_, was, now) => {
+      game_rules.only_host_starts(was, now, tx.user_id)
+    })
+
+    kept_starts_fairly = tx.keeps_rule("only the host can start a game", starts_fairly)
+    proved require kept_starts_fairly
+
+    is_settled = games.all_changes(before.games, (_, was, now) => {
+      game_rules.started_game_is_settled(was, now)
+    })
+
+    kept_is_settled =
+      tx.keeps_rule("a game that has started keeps its track and its players", is_settled)
+    proved require kept_is_settled
+
+    dealt_once = deals.all_changes(before.deals, (code, _, _) => {
+      before.games.get(code)?.stage == :gathering and games.get(code)?.stage == :playing
+    })
+
+    kept_dealt_once =
+      tx.keeps_rule("tunes are dealt as a game starts, and never change", dealt_once)
+    proved require kept_dealt_once
   }
 }
