@@ -2,6 +2,7 @@
 // test the user themselves.
 import calls
 import ../share/music { Tune }
+import ../share/position { Seat }
 import ./game { Game }
 import ./state { State }
 
@@ -35,6 +36,17 @@ pub fn hosted_game(db: State, user_id: Str, code: Str) -> Game {
   game = open_game(db, user_id, code)
   if not game.is_hosted_by(user_id) { fail calls.forbidden("Only the host can do that.") }
   game
+}
+
+// A game that's under way, and the user's seat in it.
+pub fn game_in_play(db: State, user_id: Str, code: Str) -> (Game, Seat) {
+  game = visible_game(db, user_id, code)
+  seat = game.players.find(user_id) else fail calls.forbidden("You aren't in this game.")
+  match game.stage {
+    :gathering => fail calls.invalid("This game hasn't started yet.")
+    :playing => (game, seat)
+    :over(_) => fail calls.invalid("This game is over.")
+  }
 }
 
 pub fn own_tune(db: State, user_id: Str, code: Str) -> Tune? {

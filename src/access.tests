@@ -1,10 +1,11 @@
 import server/access_test { Customer }
-import server/scenarios { anonymous }
+import server/scenarios { anonymous, TestClient }
 import server/two_worlds
 import ./account { joined, signed_in }
 import ./lobby { gathered }
 import ./main { play }
 import ./people { invited }
+import ./playing { lays, releases, started }
 
 // This fails if a user can see or change what's another's, or use what's only for staff. It finds
 // each export by itself, so keep it when you replace the example. If the app is meant to share
@@ -34,7 +35,7 @@ test "only staff can tell what a member's email address is" with scenarios {
       () => admin.post_call(Server.people.invite("Ann", "ann@example.com", :member)),
       () => admin.post_call(Server.people.invite("Ann", "amy@example.com", :member)),
     )
-    bo.send(Server.lobby.leave(gathered([admin, bo])))
+    try_each_move(admin, bo)
   })
 }
 
@@ -52,7 +53,7 @@ fn set_up_users(name: Str) -> Customer {
   ((clerk, _), (leaver, leaver_id)) =
     (invited("clerk-{name}", :staff), invited("left-{name}", :staff))
   friend = joined("friend-{name}")
-  friend.send(Server.lobby.leave(gathered([user, friend])))
+  try_each_move(user, friend)
   Customer {
     people: [user, friend],
     staff: [copy admin, copy clerk],  // They may see every user's data.
@@ -60,4 +61,14 @@ fn set_up_users(name: Str) -> Customer {
     refused: [(signed_out, "/_calls/account/my_name"), (clerk, only_for_admins)],
     leavers: [(leaver, admin.new_call(Server.people.set_disabled(leaver_id, true)))],
   }
+}
+
+// The tests above can't make up these calls by themselves.
+fn try_each_move(host: TestClient, friend: TestClient) {
+  friend.send(Server.lobby.leave(gathered([host, friend])))
+  code = started([host, friend])
+  lays(host, code, 1, :c)
+  lays(friend, code, 2, :d)
+  releases(host, code)
+  releases(friend, code)
 }

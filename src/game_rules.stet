@@ -1,6 +1,7 @@
 // How a saved game may change, whichever code changes it. `State.rules` asks each of these. `was`
 // is none for a new game, and `now` is none for one that's being removed.
 import ./game { Game }
+import ./tunes { Deal }
 
 pub fn players_seat_themselves(was: Game?, now: Game?, user_id: Str) -> Bool {
   game = now else return true
@@ -31,4 +32,24 @@ pub fn started_game_is_settled(was: Game?, now: Game?) -> Bool {
     and game.track == earlier.track
     and game.pace == earlier.pace
     and game.players == earlier.players
+}
+
+pub fn moves_are_fair(was: Game?, now: Game?, user_id: Str) -> Bool {
+  game = now else return true
+  earlier = was else return game.moves.is_empty()
+  if game.moves == earlier.moves { return true }
+  move = game.moves.last() else return false
+  earlier.stage is :playing
+    and game.moves[..game.moves.size - 1] == earlier.moves
+    and earlier.position().refusal(move) is none
+    and earlier.players.get(move.seat) == user_id
+}
+
+pub fn referee_decides(was: Game?, now: Game?, deal: Deal?) -> Bool {
+  (some(earlier), some(game)) = (was, now) else return true
+  if game.moves == earlier.moves {
+    return game.stage is not :over(_) or earlier.stage is :over(_)
+  }
+
+  deal?.stage_at(game.position()) == game.stage
 }

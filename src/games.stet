@@ -2,7 +2,7 @@
 import server/backend { User }
 import ../share/music { Tune }
 import ../share/pace { Pace }
-import ../share/position { Seat }
+import ../share/position { Move, Seat }
 import ../share/track { Track }
 import ./access
 import ./account
@@ -19,6 +19,7 @@ pub data GameView {
   my_seat: Seat?,         // This is none for someone who has only been invited.
   is_host: Bool,
   stage: Stage,
+  moves: List<Move>,
   my_tune: Tune?,
 }
 
@@ -32,6 +33,7 @@ export query one(user: User, db: State, code: Text) -> GameView {
     my_seat: game.players.find(user.id),
     is_host: game.is_hosted_by(user.id),
     stage: game.stage,
+    moves: game.moves,
     my_tune: access.own_tune(db, user.id, code),
   }
 }

@@ -1,9 +1,10 @@
 // Starting a game, and making its moves.
 import calls
 import server/backend { After, Tx, User }
-import ../share/music { Tune }
-import ../share/position { max_players, min_players }
+import ../share/music { Note, Tune }
+import ../share/position { Action, max_players, min_players, Move }
 import ./access
+import ./game { Game }
 import ./state { State }
 import ./tunes { Deal }
 
@@ -22,4 +23,46 @@ Start is backend.Change {
     game.since = tx.now
     db.games.put(@code, game)
   }
+}
+
+// `moves_seen` is how many moves the player's screen had shown when they chose this one.
+export mutation lay(
+  edit db: State,
+  edit tx: Tx,
+  code: Text,
+  moves_seen: Int,
+  step: Int,
+  note: Note,
+) {
+  take_turn(edit db, tx, code, moves_seen, :lay(step, note))
+}
+
+export mutation release(edit db: State, edit tx: Tx, code: Text, moves_seen: Int) {
+  take_turn(edit db, tx, code, moves_seen, :release)
+}
+
+export mutation resign(edit db: State, edit tx: Tx, code: Text) {
+  (game, seat) = access.game_in_play(db, tx.user_id, code)
+  save_move(edit db, code, game, Move { seat, action: :resign }, tx.now)
+}
+
+fn take_turn(edit db: State, tx: Tx, code: Str, moves_seen: Int, action: Action) {
+  (game, seat) = access.game_in_play(db, tx.user_id, code)
+  if moves_seen != game.moves.size {
+    fail calls.invalid("The game moved on before that arrived. Have another look.")
+  }
+
+  save_move(edit db, code, game, Move { seat, action }, tx.now)
+}
+
+fn save_move(edit db: State, code: Str, take game: Game, move: Move, now: Moment) {
+  position = game.position()
+  if position.refusal(move) is some(refusal) { fail calls.invalid(refusal.message) }
+
+  // Someone who resigns out of turn doesn't restart the clock.
+  if position.turn() == move.seat { game.since = now }
+  game.moves.push(move)
+  deal = db.deals.get(code) else panic("tunes are dealt as a game starts")
+  game.stage = deal.stage_at(game.position())
+  db.games.put(code, game)
 }

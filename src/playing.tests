@@ -1,7 +1,10 @@
-import server/scenarios { TestClient }
+import calls { ExportCall }
+import tasks
+import server/scenarios { kill, TestClient }
 import ../share/pace { Pace }
 import ../share/track { Track }
 import ./account { joined, signed_in }
+import ./game { Ending }
 import ./games
 import ./lobby { gathered }
 import ./main { play }
@@ -16,6 +19,18 @@ pub fn started(people: [TestClient], track: Track = :oak, pace: Pace = :leisurel
 
 pub fn tune_dealt(person: TestClient, code: Str) -> Tune {
   person.send(Server.games.one(code)).my_tune else panic("they have no tune")
+}
+
+pub fn moves_in(person: TestClient, code: Str) -> List<Move> {
+  person.send(Server.games.one(code)).moves
+}
+
+pub fn lays(person: TestClient, code: Str, step: Int, note: Note) {
+  person.send(Server.playing.lay(code, moves_in(person, code).size, step, note))
+}
+
+pub fn releases(person: TestClient, code: Str) {
+  person.send(Server.playing.release(code, moves_in(person, code).size))
 }
 
 test "the host starts a game once there are two players, and each gets a tune" {
@@ -53,7 +68,104 @@ test "once a game has started, its code is of no use to a stranger or an admin" 
     code = started([joined("ann"), joined("bo")])
     for outsider in [joined("cy"), signed_in("admin")] {
       expect outsider.send(Server.games.one(code)) fails e and e.kind is :not_found
-      expect outsider.send(Server.lobby.join(code)) fails e and e.kind is :not_found
+      for call in [
+        Server.lobby.join(code),
+        Server.playing.lay(code, 0, 1, :c),
+        Server.playing.release(code, 0),
+        Server.playing.resign(code),
+      ] {
+        expect outsider.send(call) fails e and e.kind is :not_found
+      }
     }
+  })
+}
+
+fn refusal_of(person: TestClient, call: ExportCall<()>) -> Text {
+  person.send(call) catch refusal { return "{refusal.message}" }
+  "It wasn't refused."
+}
+
+test "a game is played to a win across a restart, and then shows every tune" {
+  play(() => {
+    (ann, bo) = (joined("ann"), joined("bo"))
+    code = started([ann, bo])
+    (anns, bos) = (tune_dealt(ann, code), tune_dealt(bo, code))
+    lays(ann, code, 1, bos.first)
+    lays(bo, code, 2, bos.second)
+    lays(ann, code, 3, bos.third)
+    releases(bo, code)
+    expect ann.send(Server.games.one(code)).stage is :playing
+
+    kill()
+    scenarios.start([])
+    releases(ann, code)
+    expect ann.send(Server.games.one(code)).stage
+      == :over(Ending { verdict: :sounded_twice(1), tunes: [anns, bos] })
+    expect refusal_of(bo, Server.playing.release(code, 5)) == "This game is over."
+    expect refusal_of(bo, Server.playing.resign(code)) == "This game is over."
+  })
+}
+
+test "each mistake in a move is explained, and changes nothing" {
+  play(() => {
+    (ann, bo) = (joined("ann"), joined("bo"))
+    code = gathered([ann, bo])
+    expect refusal_of(ann, Server.playing.lay(code, 0, 1, :c)) == "This game hasn't started yet."
+    ann.send(Server.playing.start(code))
+    lays(ann, code, 1, :c)
+    expect refusal_of(ann, Server.playing.release(code, 1)) == "It isn't your turn yet."
+    expect refusal_of(bo, Server.playing.lay(code, 1, 1, :d)).contains("already has a note")
+    expect refusal_of(bo, Server.playing.lay(code, 1, 22, :d)) == "This track has no such step."
+    expect refusal_of(bo, Server.playing.lay(code, 0, 2, :d)).contains("The game moved on")
+    expect moves_in(bo, code) == [Move { seat: 0, action: :lay(1, :c) }]
+  })
+}
+
+test "play goes on without someone who resigns, until one player is left" {
+  play(() => {
+    (ann, bo, cy) = (joined("ann"), joined("bo"), joined("cy"))
+    code = started([ann, bo, cy])
+    bo.send(Server.playing.resign(code))
+    releases(ann, code)
+    expect refusal_of(bo, Server.playing.release(code, 2)) == "You've resigned from this game."
+    releases(cy, code)
+    ann.send(Server.playing.resign(code))
+    expect bo.send(Server.games.one(code)).stage is :over(Ending { verdict: :last_left(2), .. })
+  })
+}
+
+test "a player who moves from three devices at once gets one turn" {
+  play(() => {
+    (ann, bo) = (joined("ann"), joined("bo"))
+    code = started([ann, bo])
+    simulate(only: [], () => {
+      replies = tasks.map_index(3, i => ann.post_call(Server.playing.lay(code, 0, i + 1, :c)))
+      expect replies.count(reply => reply.status() == 200) == 1
+      expect moves_in(bo, code).size == 1
+    })
+  })
+}
+
+test "if both players resign at once, one of them wins" {
+  play(() => {
+    people = [joined("ann"), joined("bo")]
+    code = started(people)
+    simulate(only: [], () => {
+      replies = tasks.map_index(2, i => people[i].post_call(Server.playing.resign(code)))
+      expect replies.count(reply => reply.contains("This game is over.")) == 1
+      expect moves_in(people[0], code).size == 1
+    })
+  })
+}
+
+test "a move is saved once, even if the server crashes or its disk fails" {
+  set_time_limit(3m)
+  play(() => {
+    (ann, bo) = (joined("ann"), joined("bo"))
+    code = started([ann, bo])
+    same_call = ann.with_header("idempotency-key", "first-move")
+    _ = simulate(() => same_call.post_call(Server.playing.release(code, 0)))
+    same_call.send(Server.playing.release(code, 0))
+    expect moves_in(bo, code) == [Move { seat: 0, action: :release }]
   })
 }

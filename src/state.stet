@@ -98,5 +98,24 @@ pub State is saved_state.Stored {
     kept_dealt_once =
       tx.keeps_rule("tunes are dealt as a game starts, and never change", dealt_once)
     proved require kept_dealt_once
+
+    moves_fairly = games.all_changes(before.games, (_, was, now) => {
+      game_rules.moves_are_fair(was, now, tx.user_id)
+    })
+
+    kept_moves_fairly =
+      tx.keeps_rule("each move is legal, its player's own, and never taken back", moves_fairly)
+    proved require kept_moves_fairly
+
+    is_refereed = games.all_changes(before.games, (code, was, now) => {
+      game_rules.referee_decides(was, now, deals.get(code))
+    })
+
+    kept_is_refereed = tx.keeps_rule("a game ends just when and how the referee says", is_refereed)
+    proved require kept_is_refereed
+
+    stays_over = games.all_old_rows(before.games, game => game.stage is not :over(_))
+    kept_stays_over = tx.keeps_rule("a game that has ended never changes", stays_over)
+    proved require kept_stays_over
   }
 }

@@ -1,6 +1,8 @@
 // These tests break each rule in `State.rules` on purpose. The mutations never do, so nothing else
 // would notice if a rule were weakened or removed. The same works for a rule that you add.
 import ../share/music { Tune, tune_of }
+import ../share/position { Action, Move, Seat }
+import ./game { Ending, Stage }
 
 // Returns the rule that `user_id` would break by making this edit, or none if it's allowed.
 fn broken(before: State, user_id: Str, role: Int = 0, make_edit: fn(edit State)) -> Text? {
@@ -75,4 +77,51 @@ test "tunes are dealt as a game starts, and never change" {
   expect broken(gathering(), "ann", db => db.deals.put("code", other_deal)) == rule
   expect broken(under_way(), "ann", db => db.deals.put("code", other_deal)) == rule
   expect broken(under_way(), "ann", db => db.deals.remove("code")) == rule
+}
+
+fn add_move(edit game: Game, seat: Seat, action: Action) { game.moves.push(Move { seat, action }) }
+
+// Ann's tune is on the trunk and has sounded once. It's Bo's turn.
+fn nearly_won() -> State {
+  var db = under_way()
+  _ = db.games.update("code", game => {
+    for seat, note in sample_tunes()[0].notes() { add_move(edit game, seat, :lay(seat + 1, note)) }
+    add_move(edit game, 0, :release)
+  })
+
+  db
+}
+
+fn won_by(seat: Seat) -> Stage {
+  :over(Ending { verdict: :sounded_twice(seat), tunes: sample_tunes() })
+}
+
+fn release_to(edit game: Game, stage: Stage) {
+  add_move(edit game, 1, :release)
+  game.stage = stage
+}
+
+test "each move is legal, its player's own, and never taken back" {
+  (rule, db) = ("each move is legal, its player's own, and never taken back", nearly_won())
+  expect broken_by(db, "bo", game => add_move(edit game, 1, :lay(4, :a))) is none
+  expect broken_by(db, each("ann", "di", ""), game => add_move(edit game, 1, :lay(4, :a))) == rule
+  expect broken_by(db, "cy", game => add_move(edit game, 2, :lay(4, :a))) == rule
+  expect broken_by(db, "bo", game => add_move(edit game, 1, :lay(99, :a))) == rule
+  expect broken_by(db, "ann", game => game.moves.truncate(each(0, 3))) == rule
+  expect broken_by(db, "ann", game => game.moves[0].action = :lay(1, :g)) == rule
+  expect broken_by(gathering(), "ann", game => add_move(edit game, 0, :lay(1, :c))) == rule
+}
+
+test "a game ends just when and how the referee says" {
+  (rule, db) = ("a game ends just when and how the referee says", nearly_won())
+  expect broken_by(db, "bo", game => release_to(edit game, won_by(0))) is none
+  expect broken_by(db, "bo", game => release_to(edit game, each(won_by(1), :playing))) == rule
+  expect broken_by(db, "ann", game => game.stage = won_by(0)) == rule
+}
+
+test "a game that has ended never changes" {
+  var db = nearly_won()
+  _ = db.games.update("code", game => release_to(edit game, won_by(0)))
+  expect broken_by(db, "bo", game => game.stage = each(won_by(1), :playing))
+    == "a game that has ended never changes"
 }

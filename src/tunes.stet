@@ -1,6 +1,9 @@
 // The secret tunes. Only this file can look inside a saved one (see main.stet).
 import server/private_rows { Private }
 import ../share/music { all_tunes, Tune }
+import ../share/position { Position }
+import ./game { Ending, Stage }
+import ./referee
 
 // A game's tunes, by seat. Each belongs to the player in that seat.
 pub data Deal { tunes: List<Private<Tune>> }
@@ -20,6 +23,16 @@ pub fn Deal.own_tune(self, seat: Size, player_id: Str) -> Tune? {
 
   tune = try @tunes.get(seat)
   copy try tune.read(private_rows.read_as(player_id))
+}
+
+// The stage that a game is at after a move. This lets the tunes out only if the game is over.
+pub fn Deal.stage_at(self, position: Position) -> Stage {
+  everyones = @tunes.map(tune => {
+    copy (tune.read(private_rows.read_as(tune.owner)) else panic("its owner can read it"))
+  })
+
+  verdict = referee.judge(position, everyones) else return :playing
+  :over(Ending { verdict, tunes: everyones })
 }
 
 // Picks different tunes at random.
