@@ -39,6 +39,21 @@ test "only staff can tell what a member's email address is" with scenarios {
   })
 }
 
+test "only a game's players can tell what's played in it" with scenarios {
+  set_time_limit(5m)
+  two_worlds.run(play, worlds => {
+    (ann, bo, cy, admin) = (joined("ann"), joined("bo"), joined("cy"), signed_in("admin"))
+    code = started([ann, bo])
+    _ = worlds.secretly_either(
+      owner: bo,
+      outsiders: [cy, admin],
+      () => ann.post_call(Server.playing.lay(code, 0, 1, :c)),
+      () => ann.post_call(Server.playing.resign(code)),
+    )
+    try_each_move(admin, cy)
+  })
+}
+
 // List what a lower role may use after `except`, so that a route that's added later is refused too.
 const only_for_admins = """
   /_calls/people/* except /_calls/people/list /_calls/people/invite /_calls/people/withdraw
