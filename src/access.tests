@@ -42,7 +42,7 @@ test "only staff can tell what a member's email address is" with scenarios {
 test "only a game's players can tell what's played in it" with scenarios {
   set_time_limit(5m)
   two_worlds.run(play, worlds => {
-    (ann, bo, cy, admin) = (joined("ann"), joined("bo"), joined("cy"), signed_in("admin"))
+    (ann, bo, cy, admin) = (joined("ann"), joined("bo"), invited("cy").0, signed_in("admin"))
     code = started([ann, bo])
     _ = worlds.secretly_either(
       owner: bo,

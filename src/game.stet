@@ -23,3 +23,8 @@ pub data Game {
 pub fn Game.is_hosted_by(self, player_id: Str) -> Bool { @players.first() == player_id }
 
 pub fn Game.position(self) -> Position { replay(@track, @players.size, @moves) }
+
+// When the server will take this turn itself.
+pub fn Game.deadline(self) -> Moment? {
+  if @stage is :playing { @since + @pace.turn_time } else { none }
+}

@@ -1,5 +1,6 @@
 // How a saved game may change, whichever code changes it. `State.rules` asks each of these. `was`
 // is none for a new game, and `now` is none for one that's being removed.
+import ../share/position { Move }
 import ./game { Game }
 import ./tunes { Deal }
 
@@ -34,7 +35,7 @@ pub fn started_game_is_settled(was: Game?, now: Game?) -> Bool {
     and game.players == earlier.players
 }
 
-pub fn moves_are_fair(was: Game?, now: Game?, user_id: Str) -> Bool {
+pub fn moves_are_fair(was: Game?, now: Game?, user_id: Str, time: Moment) -> Bool {
   game = now else return true
   earlier = was else return game.moves.is_empty()
   if game.moves == earlier.moves { return true }
@@ -42,7 +43,12 @@ pub fn moves_are_fair(was: Game?, now: Game?, user_id: Str) -> Bool {
   earlier.stage is :playing
     and game.moves[..game.moves.size - 1] == earlier.moves
     and earlier.position().refusal(move) is none
-    and earlier.players.get(move.seat) == user_id
+    and may_make(earlier, move, user_id, time)
+}
+
+fn may_make(game: Game, move: Move, user_id: Str, time: Moment) -> Bool {
+  if move.action is :time_out { return time >= game.since + game.pace.turn_time }
+  game.players.get(move.seat) == user_id
 }
 
 pub fn referee_decides(was: Game?, now: Game?, deal: Deal?) -> Bool {

@@ -20,6 +20,7 @@ pub data GameView {
   is_host: Bool,
   stage: Stage,
   moves: List<Move>,
+  deadline: Moment?,
   my_tune: Tune?,
 }
 
@@ -34,6 +35,7 @@ export query one(user: User, db: State, code: Text) -> GameView {
     is_host: game.is_hosted_by(user.id),
     stage: game.stage,
     moves: game.moves,
+    deadline: game.deadline(),
     my_tune: access.own_tune(db, user.id, code),
   }
 }

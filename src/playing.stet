@@ -46,6 +46,16 @@ export mutation resign(edit db: State, edit tx: Tx, code: Text) {
   save_move(edit db, code, game, Move { seat, action: :resign }, tx.now)
 }
 
+// The server calls this when a turn's deadline comes (see routes.stet).
+pub fn take_overdue_turn(edit db: State, edit tx: Tx, code: Str) {
+  game = db.games.get(code) else panic("a game that's due is there")
+  if not (game.deadline() is some(deadline) and deadline <= tx.now) { return }
+  seat = game.position().turn() else panic("a game that's under way has players")
+  save_move(edit db, code, game, Move { seat, action: :time_out }, tx.now) catch _ {
+    panic("the server makes only legal moves")
+  }
+}
+
 fn take_turn(edit db: State, tx: Tx, code: Str, moves_seen: Int, action: Action) {
   (game, seat) = access.game_in_play(db, tx.user_id, code)
   if moves_seen != game.moves.size {

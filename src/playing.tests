@@ -1,6 +1,6 @@
 import calls { ExportCall }
 import tasks
-import server/scenarios { kill, TestClient }
+import server/scenarios { kill, TestClient, wait }
 import ../share/pace { Pace }
 import ../share/track { Track }
 import ./account { joined, signed_in }
@@ -167,5 +167,44 @@ test "a move is saved once, even if the server crashes or its disk fails" {
     _ = simulate(() => same_call.post_call(Server.playing.release(code, 0)))
     same_call.send(Server.playing.release(code, 0))
     expect moves_in(bo, code) == [Move { seat: 0, action: :release }]
+  })
+}
+
+test "the ball is released for a player who runs out of time, and their late move is refused" {
+  play(() => {
+    (ann, bo, cy) = (joined("ann"), joined("bo"), joined("cy"))
+    code = started([ann, bo, cy], pace: :brisk)
+    wait(115s)
+    cy.send(Server.playing.resign(code))
+    expect moves_in(ann, code).size == 1
+    wait(10s)
+    expect moves_in(ann, code)[1..] == [Move { seat: 0, action: :time_out }]
+    expect refusal_of(ann, Server.playing.lay(code, 1, 1, :c)).contains("The game moved on")
+  })
+}
+
+test "a long outage costs one turn, and the next player gets their whole time" {
+  play(() => {
+    (ann, bo) = (joined("ann"), joined("bo"))
+    code = started([ann, bo], pace: :brisk)
+    kill()
+    wait(3h)
+    scenarios.start([])
+    wait(110s)
+    expect moves_in(ann, code) == [Move { seat: 0, action: :time_out }]
+  })
+}
+
+test "a game that everyone has abandoned ends in a draw" {
+  play(() => {
+    code = started([joined("ann"), joined("bo")])
+    for turn in 0..8 {
+      wait(71h)
+      expect moves_in(signed_in("ann"), code).size == turn
+      wait(61m)
+    }
+
+    expect signed_in("ann").send(Server.games.one(code)).stage
+      is :over(Ending { verdict: :draw, .. })
   })
 }

@@ -14,11 +14,13 @@ pub type UserName = Text
 
 pub data GameIndexes {
   unfinished: store.Index<Text>,  // by player
+  deadline: store.Due,
 }
 
 pub GameIndexes is store.Indexes<Text, Game> {
   fn add_keys(edit self, _code: Text, game: Game) {
     for id in game.players { @unfinished.add(id) }
+    @deadline.add(game.deadline())
   }
 }
 
@@ -100,7 +102,7 @@ pub State is saved_state.Stored {
     proved require kept_dealt_once
 
     moves_fairly = games.all_changes(before.games, (_, was, now) => {
-      game_rules.moves_are_fair(was, now, tx.user_id)
+      game_rules.moves_are_fair(was, now, tx.user_id, tx.now)
     })
 
     kept_moves_fairly =

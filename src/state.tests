@@ -112,6 +112,15 @@ test "each move is legal, its player's own, and never taken back" {
   expect broken_by(gathering(), "ann", game => add_move(edit game, 0, :lay(1, :c))) == rule
 }
 
+test "a turn can be taken from a player only once their time is up" {
+  var db = under_way()
+  _ = db.games.update("code", game => game.since = Moment.epoch() - 119s)
+  expect broken_by(db, each("", "bo"), game => add_move(edit game, 0, :time_out)) is not none
+  _ = db.games.update("code", game => game.since = Moment.epoch() - 120s)
+  expect broken_by(db, "", game => add_move(edit game, 0, :time_out)) is none
+  expect broken_by(db, "", game => add_move(edit game, 0, each(:resign, :lay(1, :c)))) is not none
+}
+
 test "a game ends just when and how the referee says" {
   (rule, db) = ("a game ends just when and how the referee says", nearly_won())
   expect broken_by(db, "bo", game => release_to(edit game, won_by(0))) is none
