@@ -48,9 +48,13 @@ pub fn Board.route(self) -> List<Size> {
   route
 }
 
+pub fn Board.steps_on(self, route: [Size]) -> List<Int> {
+  route.flat_map(branch => @branches[branch].steps)
+}
+
 // The notes along a route, from the top. A bare step adds nothing.
 pub fn Board.melody_on(self, route: [Size]) -> List<Note> {
-  route.flat_map(branch => @branches[branch].steps).filter_map(step => @notes.get(step))
+  @steps_on(route).filter_map(step => @notes.get(step))
 }
 
 pub fn Board.release(edit self) -> Run {

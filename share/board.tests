@@ -1,12 +1,8 @@
 import ./music { spell }
 
-fn steps_of(board: Board, run: Run) -> List<Int> {
-  run.route.flat_map(branch => board.branches[branch].steps)
-}
-
 fn coming_steps(track: Track) -> List<List<Int>> {
   board = Board(track)
-  board.coming_runs().map(run => steps_of(board, run))
+  board.coming_runs().map(run => board.steps_on(run.route))
 }
 
 // Saved games are replayed on these tracks, so this also stops one from being changed.
