@@ -1,10 +1,10 @@
 // The forest animals, which can be given seats. src/instinct.stet chooses their moves.
 
 // `whimsy` is how often it lays a note at random.
-pub table Animal | title: Str | face: Str | manner: Str | whimsy: F64 {
-  hedgehog | "Hedgehog" | "🦔" | "Easily distracted" | 0.5
-  fox | "Fox" | "🦊" | "Bluffs now and then" | 0.2
-  owl | "Owl" | "🦉" | "Never wastes a note" | 0.0
+pub table Animal | title: Str | face: Str | manner: Str           | whimsy: F64 {
+  hedgehog       | "Hedgehog" | "🦔"      | "Easily distracted"   | 0.5
+  fox            | "Fox"      | "🦊"      | "Bluffs now and then" | 0.2
+  owl            | "Owl"      | "🦉"      | "Never wastes a note" | 0.0
 }
 
 // This stands where a person's account id would, and no account's id looks like it.

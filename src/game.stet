@@ -1,9 +1,13 @@
 // A game as it's saved.
+import ../share/animal { Animal }
 import ../share/music { Tune }
 import ../share/pace { Pace }
-import ../share/position { max_players, Move, Position, replay }
+import ../share/position { max_players, Move, Position, replay, Seat }
 import ../share/track { Track }
 import ./referee { Verdict }
+
+// An animal pauses, so that people can follow its moves.
+const animal_pause = 2s
 
 pub type Stage = gathering | playing | over(Ending)
 
@@ -24,7 +28,11 @@ pub fn Game.is_hosted_by(self, player_id: Str) -> Bool { @players.first() == pla
 
 pub fn Game.position(self) -> Position { replay(@track, @players.size, @moves) }
 
+pub fn Game.animal_in(self, seat: Seat) -> Animal? { Animal.with_id(try @players.get(seat)) }
+
 // When the server will take this turn itself.
 pub fn Game.deadline(self) -> Moment? {
-  if @stage is :playing { @since + @pace.turn_time } else { none }
+  if @stage is not :playing { return none }
+  is_animals_turn = @animal_in(try @position().turn()) is not none
+  @since + if is_animals_turn { animal_pause } else { @pace.turn_time }
 }

@@ -1,12 +1,17 @@
 // How a saved game may change, whichever code changes it. `State.rules` asks each of these. `was`
 // is none for a new game, and `now` is none for one that's being removed.
+import ../share/animal { Animal }
 import ../share/position { Move }
 import ./game { Game }
 import ./tunes { Deal }
 
 pub fn players_seat_themselves(was: Game?, now: Game?, user_id: Str) -> Bool {
   game = now else return true
-  game.players.all(id => id == user_id or (was is some(earlier) and earlier.players.has(id)))
+  game.players.all(id => {
+    id == user_id
+      or (was is some(earlier) and earlier.players.has(id))
+      or (Animal.with_id(id) is not none and game.is_hosted_by(user_id))
+  })
 }
 
 pub fn only_host_unseats_others(was: Game?, now: Game?, user_id: Str) -> Bool {
@@ -48,6 +53,9 @@ pub fn moves_are_fair(was: Game?, now: Game?, user_id: Str, time: Moment) -> Boo
 
 fn may_make(game: Game, move: Move, user_id: Str, time: Moment) -> Bool {
   if move.action is :time_out { return time >= game.since + game.pace.turn_time }
+
+  // A change that the server makes by itself has no user.
+  if user_id.is_empty() and game.animal_in(move.seat) is not none { return true }
   game.players.get(move.seat) == user_id
 }
 

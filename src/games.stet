@@ -1,5 +1,6 @@
 // What people are shown of their games.
 import server/backend { User }
+import ../share/animal { Animal }
 import ../share/music { Tune }
 import ../share/pace { Pace }
 import ../share/position { Move, Seat }
@@ -9,7 +10,12 @@ import ./account
 import ./game { Stage }
 import ./state { State }
 
-pub data Player { key id: Text, name: Text }
+pub data Player { key id: Text, name: Text, animal: Animal? }
+
+fn Player.new(db: State, id: Str) -> Player {
+  if Animal.with_id(id) is some(animal) { return Player { id, name: animal.title, animal } }
+  Player { id, name: account.name_of(db, id), animal: none }
+}
 
 pub data GameView {
   code: Text,
@@ -30,7 +36,7 @@ export query one(user: User, db: State, code: Text) -> GameView {
     code,
     track: game.track,
     pace: game.pace,
-    players: game.players.map(id => Player { id, name: account.name_of(db, id) }),
+    players: game.players.map(id => Player(db, id)),
     my_seat: game.players.find(user.id),
     is_host: game.is_hosted_by(user.id),
     stage: game.stage,

@@ -1,6 +1,7 @@
 // Hosting a game, and gathering its players.
 import calls
 import server/backend { After, Tx, User }
+import ../share/animal { Animal }
 import ../share/game_code
 import ../share/pace { Pace }
 import ../share/position { max_players }
@@ -34,6 +35,14 @@ export mutation join(edit db: State, edit tx: Tx, code: Text) {
   check_has_free_seat(game)
   check_has_room_for_a_game(db, tx.user_id)
   game.players.push(tx.user_id)
+  db.games.put(code, game)
+}
+
+export mutation seat_animal(edit db: State, edit tx: Tx, code: Text, animal: Animal) {
+  var game = access.hosted_game(db, tx.user_id, code)
+  if game.players.has(animal.id()) { return }
+  check_has_free_seat(game)
+  game.players.push(animal.id())
   db.games.put(code, game)
 }
 

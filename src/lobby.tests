@@ -55,6 +55,18 @@ test "only the host can remove a player or call the game off" {
   })
 }
 
+test "only the host can seat an animal, and only in a free seat" {
+  play(() => {
+    people = ["ann", "bo", "cy", "di"].map(name => joined(name))
+    (ann, code) = (people[0], gathered(people))
+    expect people[1].send(Server.lobby.seat_animal(code, :owl)) fails e and e.kind is :forbidden
+    for animal in [Animal.owl, :owl, :fox] { ann.send(Server.lobby.seat_animal(code, animal)) }
+    expect names_in(ann, code) == ["ann", "bo", "cy", "di", "Owl", "Fox"]
+    expect ann.send(Server.lobby.seat_animal(code, :hedgehog)) fails e
+      and e.message == "Every seat in this game is taken."
+  })
+}
+
 test "of three people who race for the last seat, one gets it" {
   set_time_limit(2m)
   play(() => {

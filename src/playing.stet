@@ -1,10 +1,13 @@
 // Starting a game, and making its moves.
 import calls
+import random
 import server/backend { After, Tx, User }
+import ../share/animal { Animal }
 import ../share/music { Note, Tune }
 import ../share/position { Action, max_players, min_players, Move }
 import ./access
 import ./game { Game }
+import ./instinct
 import ./state { State }
 import ./tunes { Deal }
 
@@ -51,9 +54,22 @@ pub fn take_overdue_turn(edit db: State, edit tx: Tx, code: Str) {
   game = db.games.get(code) else panic("a game that's due is there")
   if not (game.deadline() is some(deadline) and deadline <= tx.now) { return }
   seat = game.position().turn() else panic("a game that's under way has players")
-  save_move(edit db, code, game, Move { seat, action: :time_out }, tx.now) catch _ {
+  action: Action = match game.animal_in(seat) {
+    some(animal) => animal_action(db, code, game, animal)
+    none => :time_out
+  }
+
+  save_move(edit db, code, game, Move { seat, action }, tx.now) catch _ {
     panic("the server makes only legal moves")
   }
+}
+
+fn animal_action(db: State, code: Str, game: Game, animal: Animal) -> Action {
+  claim result is :lay(_, _) | :release
+
+  tune = access.own_tune(db, animal.id(), code) else panic("tunes are dealt as a game starts")
+  var rng = random.new(game.since.ms())
+  instinct.choose(animal, game.position().board, tune, edit rng)
 }
 
 fn take_turn(edit db: State, tx: Tx, code: Str, moves_seen: Int, action: Action) {

@@ -208,3 +208,20 @@ test "a game that everyone has abandoned ends in a draw" {
       is :over(Ending { verdict: :draw, .. })
   })
 }
+
+test "an animal takes its own turns, and wins if it's left alone" {
+  play(() => {
+    ann = joined("ann")
+    code = gathered([ann])
+    ann.send(Server.lobby.seat_animal(code, :owl))
+    ann.send(Server.playing.start(code))
+    for _ in 0..4 {
+      releases(ann, code)
+      expect releases(ann, code) fails e and e.message == "It isn't your turn yet."
+      wait(3s)
+    }
+
+    expect ann.send(Server.games.one(code)).stage
+      is :over(Ending { verdict: :sounded_twice(1), .. })
+  })
+}

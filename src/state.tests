@@ -121,6 +121,16 @@ test "a turn can be taken from a player only once their time is up" {
   expect broken_by(db, "", game => add_move(edit game, 0, each(:resign, :lay(1, :c)))) is not none
 }
 
+test "only the host seats an animal, and only the server moves for it" {
+  expect broken_by(gathering(), "ann", game => game.players.push("animal:owl")) is none
+  expect broken_by(gathering(), "bo", game => game.players.push("animal:owl")) is not none
+
+  var db = nearly_won()
+  _ = db.games.update("code", game => game.players[1] = "animal:owl")
+  expect broken_by(db, "", game => add_move(edit game, 1, :lay(4, :a))) is none
+  expect broken_by(db, "ann", game => add_move(edit game, 1, :lay(4, :a))) is not none
+}
+
 test "a game ends just when and how the referee says" {
   (rule, db) = ("a game ends just when and how the referee says", nearly_won())
   expect broken_by(db, "bo", game => release_to(edit game, won_by(0))) is none
