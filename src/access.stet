@@ -54,3 +54,18 @@ pub fn own_tune(db: State, user_id: Str, code: Str) -> Tune? {
   deal = try db.deals.get(code)
   deal.own_tune(try game.players.find(user_id), user_id)
 }
+
+pub fn unfinished_games(db: State, user_id: Str) -> List<(Text, Game)> {
+  db.games.all_with_key(it => it.unfinished, user_id).to_list()
+}
+
+// The newest come first.
+pub fn finished_games(db: State, user_id: Str, limit: Int) -> List<(Text, Game)> {
+  db.games.all_by(it => it.finished).under(user_id).reversed().limit(limit).to_list()
+}
+
+// How many games the user has finished, and how many of those they won.
+pub fn record(db: State, user_id: Str) -> (Int, Int) {
+  played = db.games.all_by(it => it.finished).under(user_id).count()
+  (played, db.games.count_by(it => it.winner, user_id))
+}

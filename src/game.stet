@@ -28,6 +28,11 @@ pub fn Game.is_hosted_by(self, player_id: Str) -> Bool { @players.first() == pla
 
 pub fn Game.position(self) -> Position { replay(@track, @players.size, @moves) }
 
+// The ids of those who still have a part in the game.
+pub fn Game.remaining_players(self) -> List<Text> {
+  if @stage is :over(_) { [] } else { @position().playing.map(seat => @players[seat]) }
+}
+
 pub fn Game.animal_in(self, seat: Seat) -> Animal? { Animal.with_id(try @players.get(seat)) }
 
 // When the server will take this turn itself.

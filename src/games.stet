@@ -12,7 +12,7 @@ import ./state { State }
 
 pub data Player { key id: Text, name: Text, animal: Animal? }
 
-fn Player.new(db: State, id: Str) -> Player {
+pub fn Player.new(db: State, id: Str) -> Player {
   if Animal.with_id(id) is some(animal) { return Player { id, name: animal.title, animal } }
   Player { id, name: account.name_of(db, id), animal: none }
 }

@@ -6,6 +6,7 @@ import ./account
 import ./account_mail
 import ./games
 import ./lobby
+import ./overview
 import ./people
 import ./playing
 import ./reset
@@ -23,6 +24,7 @@ pub fn add(edit router: backend.Router) {
   account.add_routes(edit router)
   games.add_routes(edit router)
   lobby.add_routes(edit router)
+  overview.add_routes(edit router)
   people.add_routes(edit router)
   playing.add_routes(edit router)
   reset.add_routes(edit router)

@@ -5,6 +5,7 @@ import server/private_rows { Private }
 import ../share/music { Tune }
 import ../share/position { Seat }
 import ./games
+import ./overview
 import ./state { State }
 
 // Swapping someone else's tune for any other makes no difference to what a user is shown or
@@ -22,10 +23,10 @@ pub fn tunes_stay_hidden(
   var deal = db.deals.get(code) else return proof_only(true)
   if seat >= deal.tunes.size or deal.tunes[seat].owner == user.id { return proof_only(true) }
 
-  before = reply(() => games.one(user, db, asked_code))
+  before = (reply(() => games.one(user, db, asked_code)), reply(() => overview.mine(user, db)))
   deal.tunes[seat] = Private(deal.tunes[seat].owner, other_tune)
   db.deals.put(code, deal)
-  after = reply(() => games.one(user, db, asked_code))
+  after = (reply(() => games.one(user, db, asked_code)), reply(() => overview.mine(user, db)))
   proof_only(identical(before, after))
 }
 

@@ -13,13 +13,23 @@ pub type UserName = Text
   where not it.is_blank() and it.char_count() <= 100, "Enter a name of up to 100 characters."
 
 pub data GameIndexes {
-  unfinished: store.Index<Text>,  // by player
+  unfinished: store.Index<Text>,          // by player
+  finished: store.Index<(Text, Moment)>,  // by player, and then oldest first
+  winner: store.Index<Text>,
   deadline: store.Due,
 }
 
 pub GameIndexes is store.Indexes<Text, Game> {
   fn add_keys(edit self, _code: Text, game: Game) {
-    for id in game.players { @unfinished.add(id) }
+    remaining = game.remaining_players()
+    for id in game.players {
+      if remaining.has(id) { @unfinished.add(id) } else { @finished.add((id, game.since)) }
+    }
+
+    if game.stage is :over(ending) and ending.verdict.winner() is some(seat) {
+      @winner.add(game.players[seat])
+    }
+
     @deadline.add(game.deadline())
   }
 }

@@ -1,0 +1,49 @@
+import server/scenarios { wait }
+import ./account { joined }
+import ./lobby { gathered }
+import ./main { play }
+import ./overview
+import ./playing { releases, started }
+
+with scenarios
+
+test "games that wait for me come first, and then the newest" {
+  play(() => {
+    (ann, bo, cy) = (joined("ann"), joined("bo"), joined("cy"))
+    _ = started([ann, bo])
+    wait(1s)
+    _ = started([cy, ann, bo])
+    wait(1s)
+    _ = (gathered([ann]), gathered([bo, cy]))
+    listed = ann.send(Server.overview.mine()).unfinished
+    expect listed.map(it => it.standing) == [:my_turn, :gathering, :waiting_for("cy")]
+    expect listed.map(it => it.rivals.join(" ")) == ["bo", "", "cy bo"]
+  })
+}
+
+test "my record counts the games that have ended, and those that I've resigned from" {
+  play(() => {
+    (ann, bo, cy) = (joined("ann"), joined("bo"), joined("cy"))
+    bo.send(Server.playing.resign(started([bo, ann])))
+    wait(1s)
+    ann.send(Server.playing.resign(started([ann, cy])))
+    wait(1s)
+    drawn = started([ann, bo])
+    for turn in 0..8 { releases([ann, bo][turn % 2], drawn) }
+    wait(1s)
+    ann.send(Server.playing.resign(started([ann, bo, cy])))
+
+    anns = ann.send(Server.overview.mine())
+    expect anns.finished.map(it => it.standing) == [:resigned, :drawn, :lost_to("cy"), :won]
+    expect (anns.played, anns.won, anns.unfinished.size) == (4, 1, 0)
+  })
+}
+
+test "only the last 20 finished games are listed, but all are counted" {
+  play(() => {
+    (ann, bo) = (joined("ann"), joined("bo"))
+    for _ in 0..21 { bo.send(Server.playing.resign(started([ann, bo]))) }
+    anns = ann.send(Server.overview.mine())
+    expect (anns.finished.size, anns.played, anns.won) == (20, 21, 21)
+  })
+}
