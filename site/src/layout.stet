@@ -1,4 +1,7 @@
 // What the screens share.
+import avatar { Avatar }
+import widgets/menus
+import ../../src/account
 import ./sign_in { SignInAgain }
 
 // Goes around every screen.
@@ -6,13 +9,41 @@ pub view Layout(children: view()) {
   <title>"Forest Xylophone"</title>
   if Server.session_ended { <SignInAgain/> }
 
-  // Put any header in here too. An invisible screen keeps its typing and its scroll position.
-  <div class.signed-out={Server.session_ended}>
-    <main class="flow narrow">children()</main>
-  </div>
+  // An invisible screen keeps its typing and its scroll position.
+  <div class="shell" class.signed-out={Server.session_ended}>children()</div>
 
   // The last title wins, and the screen's may be private.
   if Server.session_ended { <title>"Sign in again"</title> }
+}
+
+// Goes around the screens that need an account.
+pub view PlayerLayout(children: view()) in Layout {
+  live name = await Server.account.my_name()
+
+  task live { await Server.follow_changes() }
+
+  <Header>
+    <menus.Menu class="ghost" aria-label="Account menu">
+      view label() {<Avatar name={@name}/><span class="wide-only my-name">{@name}</span>}
+      <menus.MenuLink href="/">"Your games"</menus.MenuLink>
+      <menus.MenuLink href="/account">"Your account"</menus.MenuLink>
+      <menus.MenuItem on.click={Server.sign_out("/")}>"Sign out"</menus.MenuItem>
+    </menus.Menu>
+  </Header>
+  children()
+}
+
+// Goes around a screen that's a form or a short list.
+pub view NarrowLayout(children: view()) in Layout {
+  <Header/>
+  <main class="flow narrow">children()</main>
+}
+
+pub view Header(children: view()) {
+  <header>
+    <a class="brand" href="/"><img src="/icon.svg" alt="" width="28" height="28"/>"Forest Xylophone"</a>
+    <div class="row end tools">children()</div>
+  </header>
 }
 
 // An input and its label. If what's typed is refused, Stet puts the reason after the label, inside

@@ -1,0 +1,52 @@
+// The home screen, as its players use it.
+import test_tabs { css }
+import server/scenarios { wait }
+import ./account { joined }
+import ./games
+import ./lobby { gathered }
+import ./main { play }
+import ./playing { started }
+
+with scenarios, test_tabs
+
+test "a newcomer hosts a game on the track and at the pace that they choose" {
+  play(() => {
+    ann = joined("ann")
+    tab = ann.open_tab("/")
+    expect tab.has_text(css(".empty"), "The forest is quiet.")
+    tab.click("Braided Brook")
+    tab.type("Pace", "brisk")
+    tab.click("Set up the track")
+    game = ann.send(Server.games.one(tab.address().replace("/games/", "")))
+    expect game.track is :brook and game.pace is :brisk
+  })
+}
+
+test "a code is found however it's typed, and a bad one is explained" {
+  play(() => {
+    code = gathered([joined("ann")])
+    tab = joined("bo").open_tab("/")
+    tab.type("Game code", "oak")
+    tab.click("Find the game")
+    expect tab.is_visible("A code has eight letters and digits, like MK7D-X2RW.")
+    tab.type("Game code", code.lower_ascii().replace("-", " "))
+    tab.click("Find the game")
+    expect tab.address() == "/games/{code}"
+  })
+}
+
+test "each game is listed with its rivals and how it stands" {
+  play(() => {
+    (ann, bo, cy) = (joined("ann"), joined("bo"), joined("cy"))
+    _ = (started([cy, bo, ann]), started([ann, bo]))
+    bo.send(Server.playing.resign(started([ann, bo])))
+    wait(1s)
+    ann.send(Server.playing.resign(started([ann, cy])))
+
+    tab = ann.open_tab("/")
+    expect tab.texts(css(".unfinished strong")) == ["With bo", "With cy, bo"]
+    expect tab.texts(css(".unfinished .badge")) == ["Your turn", "cy's turn"]
+    expect tab.texts(css(".finished .badge")) == ["cy won", "You won"]
+    expect tab.is_visible("You've won 1 of 2")
+  })
+}
