@@ -18,30 +18,30 @@
     <use href="#fir" transform="translate(60 120) scale(.6)"/>
     <use href="#fir" transform="translate(250 112) scale(.55)"/>
     <use href="#fir" transform="translate(310 122) scale(.42)"/>
-    <use href="#fir" transform="translate(555 146) scale(.45)"/>
-    <use href="#fir" transform="translate(620 140) scale(.62)"/>
+    <use href="#fir" transform="translate(555 156) scale(.45)"/>
+    <use href="#fir" transform="translate(620 158) scale(.62)"/>
     <use href="#fir" transform="translate(810 130) scale(.6)"/>
     <path d="M0 130Q200 100 430 138T900 125V720H0Z"/>
   </g>
   <g fill="#629a6e">
-    <use href="#fir" transform="translate(130 240) scale(1.1)"/>
-    <use href="#fir" transform="translate(215 250) scale(.95)"/>
-    <use href="#fir" transform="translate(290 255) scale(.6)"/>
-    <use href="#fir" transform="translate(690 222) scale(1.05)"/>
-    <use href="#fir" transform="translate(860 235) scale(1.2)"/>
+    <use href="#fir" transform="translate(130 268) scale(1.1)"/>
+    <use href="#fir" transform="translate(215 268) scale(.95)"/>
+    <use href="#fir" transform="translate(290 266) scale(.6)"/>
+    <use href="#fir" transform="translate(690 240) scale(1.05)"/>
+    <use href="#fir" transform="translate(860 252) scale(1.2)"/>
     <path d="M0 240Q220 285 460 245T900 250V720H0Z"/>
   </g>
   <g fill="#3e7a55">
-    <use href="#fir" transform="translate(40 380) scale(1.6)"/>
-    <use href="#fir" transform="translate(175 375) scale(1.15)"/>
-    <use href="#fir" transform="translate(665 418) scale(.85)"/>
-    <use href="#fir" transform="translate(760 405) scale(1.55)"/>
+    <use href="#fir" transform="translate(40 412) scale(1.6)"/>
+    <use href="#fir" transform="translate(175 396) scale(1.15)"/>
+    <use href="#fir" transform="translate(665 436) scale(.85)"/>
+    <use href="#fir" transform="translate(760 434) scale(1.55)"/>
     <path d="M0 410Q220 365 460 410T900 405V720H0Z"/>
   </g>
   <g fill="#285c41">
-    <use href="#fir" transform="translate(125 560) scale(1.6)"/>
-    <use href="#fir" transform="translate(730 535) scale(1.1)"/>
-    <use href="#fir" transform="translate(860 540) scale(1.9)"/>
+    <use href="#fir" transform="translate(125 586) scale(1.6)"/>
+    <use href="#fir" transform="translate(730 556) scale(1.1)"/>
+    <use href="#fir" transform="translate(860 568) scale(1.9)"/>
     <path d="M0 560Q240 600 470 565T900 565V720H0Z"/>
   </g>
   <use href="#grass" x="245" y="470"/>

@@ -1,0 +1,2 @@
+.animal { background: var(--muted) }
+.animal span { font-size: 1.25rem }

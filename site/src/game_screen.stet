@@ -1,0 +1,11 @@
+// A game's address shows its lobby, and then the game itself.
+import ../../src/games
+import ./layout { PlayerLayout }
+import ./lobby_view { Lobby }
+
+view GameScreen(code: Text) at "/games/{code}" in PlayerLayout {
+  live game = await Server.games.one(code)
+
+  <title>"{@game.track.title} · Forest Xylophone"</title>
+  if @game.stage is :gathering { <Lobby game={@game}/> } else { <h1>"The game has started"</h1> }
+}

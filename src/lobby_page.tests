@@ -1,0 +1,49 @@
+// The lobby, as its players use it.
+import test_tabs { css, open_tab }
+import server/scenarios { becomes_true, wait }
+import ./account { join_by_form, joined }
+import ./lobby { gathered }
+import ./main { play }
+
+with scenarios, test_tabs
+
+test "a friend with no account follows the host's link, and takes a seat" {
+  play(() => {
+    ann = joined("ann")
+    code = gathered([ann])
+    host = ann.open_tab("/games/{code}")
+    expect host.is_visible(code) and host.is_disabled("Start the game")
+    host.click("Copy the link")
+    expect host.copied()?.ends_with("/games/{code}") == true
+
+    friend = open_tab("/games/{code}", browser: "phone")
+    join_by_form(friend, "bo")
+    expect friend.is_visible("ann's game") and friend.is_visible("Old Oak · 3 days a turn")
+    friend.click("Take a seat")
+    expect not friend.is_visible("Start the game") and not friend.is_visible("Add Owl")
+    expect becomes_true(2s, () => host.texts(css(".seats strong")) == ["ann", "bo"])
+    expect host.is_visible("2 of 6 seats taken") and host.is_enabled("Start the game")
+
+    friend.click("Leave")
+    expect friend.address() == "/"
+    expect becomes_true(2s, () => host.texts(css(".seats strong")) == ["ann"])
+  })
+}
+
+test "the host seats and removes animals, and calls the game off" {
+  play(() => {
+    (ann, bo) = (joined("ann"), joined("bo"))
+    address = "/games/{gathered([ann, bo])}"
+    (host, friend) = (ann.open_tab(address), bo.open_tab(address))
+    host.click("Add Owl")
+    host.click("Add Fox")
+    wait(1s)
+    host.click("Remove Owl")
+    expect host.texts(css(".seats strong")) == ["ann", "bo", "Fox"]
+
+    host.click("Call it off")
+    host.click("Yes, call it off")
+    expect host.address() == "/"
+    expect becomes_true(2s, () => friend.has_text(css("main"), "No game is open with that code."))
+  })
+}
