@@ -10,7 +10,14 @@
   --card: light-dark(#fffdf7, #1b251f);
   --bark: #4d3016;
   --plank: #e6c694;
+  --note-ink: #2a1a0a;
 }
+
+.note-c { --note: #f2705f; --pitch: 0 }
+.note-d { --note: #f7a140; --pitch: 1 }
+.note-e { --note: #f7dc3e; --pitch: 2 }
+.note-g { --note: #62b8ec; --pitch: 3 }
+.note-a { --note: #bb97f0; --pitch: 4 }
 
 h2 { font-family: var(--font-heading) }
 .brand { font-family: var(--font-heading); font-size: 1.1rem; white-space: nowrap }

@@ -1,0 +1,66 @@
+// A game that has started, as one of its players sees it.
+import ../../share/position { replay }
+import ../../src/games { GameView }
+import ../../src/playing
+import ./board_view { BoardView, Choice }
+import ./tune_card { TuneCard }
+import ./turn_controls { TurnControls }
+import ./turn_status { TurnStatus }
+
+pub view GameTable(game: GameView) {
+  var picked = Choice {}
+  var is_covered = false
+
+  live position = replay(game.track, game.players.size, game.moves)
+  live is_playing = game.stage is :playing and @position.playing.any(seat => game.my_seat == seat)
+  live is_my_turn = @is_playing and @position.turn() == game.my_seat
+
+  // A player can plan while they wait, and a rival may take the step that they had picked.
+  live choice = Choice {
+    step: @position.board.bare_steps().first_where(step => @picked.step == step),
+    note: @picked.note,
+  }
+
+  fn lay() {
+    (some(step), some(note)) = (@choice.step, @choice.note) else return
+    await Server.playing.lay(game.code, game.moves.size, step, note)
+    @picked = Choice {}
+  }
+
+  fn release() { await Server.playing.release(game.code, game.moves.size) }
+
+  <main class="game">
+    <div class="hand">
+      <section class="card headline" class.my-turn={@is_my_turn}>
+        if @position.turn() is some(turn) {
+          <TurnStatus game={game} turn={turn} last_move={game.moves.last()}/>
+        }
+      </section>
+      if game.my_tune is some(tune) {
+        <section class="card">
+          <TuneCard tune={tune} times_heard={tune.times_heard(@position.melodies())} is_covered={edit @is_covered}/>
+        </section>
+      }
+      if @is_playing {
+        <section class="card controls" aria-label="Your move">
+          <TurnControls
+            choice={@choice}
+            is_my_turn={@is_my_turn}
+            on.pick={@picked.note = value}
+            on.lay={await lay()}
+            on.release={await release()}
+          />
+        </section>
+      }
+    </div>
+    <div class="forest">
+      <BoardView
+        track={game.track}
+        board={@position.board}
+        choice={@choice}
+        is_open={@is_playing}
+        on.choose={@picked.step = value}
+      />
+    </div>
+  </main>
+}

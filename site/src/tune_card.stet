@@ -1,0 +1,29 @@
+// A player's own tune, which they can cover if a rival is sitting beside them.
+import icons { Icon }
+import ../../share/music { Tune }
+import ./melody { Melody }
+
+pub view TuneCard(tune: Tune, times_heard: Int, edit is_covered: Bool) {
+  <div class="secret">
+    <h2>"Your secret tune"</h2>
+    <button class="ghost icon" aria-label="Cover my tune" aria-pressed={@is_covered} on.click={@is_covered = not @is_covered}>
+      <Icon name={if @is_covered { icons.eye_off } else { icons.eye }}/>
+    </button>
+    if @is_covered {
+      <p class="notes muted">"• • •"</p>
+      <p class="heard muted">"Covered up"</p>
+    } else {
+      <p class="notes"><Melody notes={tune.notes()}/></p>
+      <p class="heard" class.muted={times_heard == 0} class.success={times_heard > 0}>{sounded(times_heard)}</p>
+    }
+  </div>
+}
+
+pub fn sounded(times: Int) -> Text {
+  match times {
+    0 => "Hasn't sounded"
+    1 => "Sounded once"
+    2 => "Sounded twice"
+    else => "Sounded {times} times"
+  }
+}

@@ -1,0 +1,12 @@
+.keys { display: grid; grid-template-columns: repeat(5, minmax(0, 1fr)); align-items: center; gap: .5rem }
+.key { height: 2.75rem; padding: 0; border: 0; border-radius: .6rem; background: var(--note); color: var(--note-ink); font-size: 1.25rem; font-weight: 700; box-shadow: inset 0 -4px #0002 }
+.key:hover { filter: brightness(1.08) }
+.key[aria-pressed=true] { box-shadow: 0 0 0 2px var(--card), 0 0 0 5px var(--foreground) }
+
+.moves { display: grid; grid-template-columns: 1fr 1fr; gap: .5rem }
+.moves button { padding-inline: .5rem }
+
+@media (min-width: 46rem) {
+  .key { height: calc(6.5rem - var(--pitch) * .55rem) }
+  .moves { grid-template-columns: 1fr }
+}
