@@ -5,7 +5,7 @@ import ../share/music { Note, spell }
 import ./account { joined }
 import ./lobby { gathered }
 import ./main { play }
-import ./playing { lays, moves_in, started, tune_dealt }
+import ./playing { lays, moves_in, releases, started, tune_dealt }
 
 with scenarios, test_tabs
 
@@ -85,5 +85,78 @@ test "a brisk turn counts down" {
     wait(75s)
     expect tab.is_visible("You ran out of time, so the ball rolled.")
       and tab.is_visible("bo's turn")
+  })
+}
+
+// Each row of notes that matches, written as in "CDE".
+pub fn melodies(tab: BrowserTab, within: Str) -> List<Text> {
+  tab.texts(css("{within} .melody")).map(text => text.replace(" ", ""))
+}
+
+test "the page lists what has been played, who laid what, and what would be played next" {
+  play(() => {
+    (ann, bo) = (joined("ann"), joined("bo"))
+    code = started([ann, bo])
+    releases(ann, code)
+    lays(bo, code, 17, :a)
+    lays(ann, code, 2, :c)
+    lays(bo, code, 5, :e)
+    lays(ann, code, 8, :g)
+    releases(bo, code)
+
+    tab = ann.open_tab("/games/{code}")
+    expect melodies(tab, ".played") == ["CGA", "Silence"]
+    expect tab.texts(css(".played small.muted")) == ["Run 2 · bo", "Run 1 · ann"]
+    expect melodies(tab, ".players") == ["CG", "AE"]
+    expect tab.texts(css(".players [aria-current] strong")) == ["ann (you)"]
+    expect melodies(tab, ".coming") == ["CE", "CG", "CE", "CGA"]
+    tab.click("Step 14")
+    tab.click("Note D")
+    expect melodies(tab, ".coming") == ["CED", "CG", "CE", "CGA"]
+  })
+}
+
+test "only its owner is told that a tune has sounded, and they can cover that up" {
+  play(() => {
+    (ann, bo) = (joined("ann"), joined("bo"))
+    code = started([ann, bo])
+    for i, note in tune_dealt(ann, code).notes() { lays([ann, bo][i % 2], code, i + 1, note) }
+    releases(bo, code)
+
+    (anns, bos) = (ann.open_tab("/games/{code}"), bo.open_tab("/games/{code}"))
+    expect anns.is_visible("Sounded once") and anns.is_visible("Your tune!")
+    expect anns.count(css(".played .in-tune")) == 3
+    expect bos.is_visible("Hasn't sounded")
+    anns.click("Cover my tune")
+    expect anns.count(css(".secret .tone")) == 0
+    for tab in [anns, bos] {
+      expect not tab.is_visible("Sounded once") and not tab.is_visible("Your tune!")
+      expect tab.count(css(".in-tune")) == 0
+    }
+  })
+}
+
+test "players are warned that a draw is near" {
+  play(() => {
+    people = [joined("ann"), joined("bo")]
+    code = started(people)
+    for turn in 0..5 { releases(people[turn % 2], code) }
+    tab = people[0].open_tab("/games/{code}")
+    expect tab.is_visible("It's a draw after 3 more runs with no new note.")
+    for step in 1..=21 { lays(people[step % 2], code, step, :c) }
+    tab.reload()
+    expect tab.is_visible("The track is full. It's a draw if nobody wins in 8 more runs.")
+  })
+}
+
+test "a player who resigns can watch, but has no controls" {
+  play(() => {
+    (ann, bo, cy) = (joined("ann"), joined("bo"), joined("cy"))
+    tab = ann.open_tab("/games/{started([ann, bo, cy])}")
+    tab.click("Resign")
+    tab.click("Yes, resign")
+    expect tab.texts(css(".players small")) == ["Resigned", "No notes laid", "No notes laid"]
+    expect tab.is_visible("bo's turn") and not tab.is_visible("Release the ball")
+    expect not tab.is_visible("Resign")
   })
 }

@@ -1,16 +1,23 @@
 /* A phone has one column, with the controls kept in reach under the track. */
 .game { display: flex; flex-direction: column; gap: .5rem; width: 100%; max-width: 84rem; margin-inline: auto; padding: .5rem }
-.hand { display: contents }
+.hand, .record { display: contents }
 .card { display: grid; grid-template-columns: minmax(0, 1fr); gap: .625rem; padding: .5rem .875rem; border-radius: var(--radius) }
 .forest { order: 1; height: clamp(27rem, 100svh - 21rem, 44rem); padding: .25rem }
 .controls { order: 2; position: sticky; bottom: 0; z-index: 1; padding: .625rem }
+.melodies { order: 3 }
+.below { order: 4 }
 
 .headline { transition: background-color .3s }
 .my-turn { border-color: var(--primary); background: var(--primary); color: var(--primary-foreground) }
 
 @media (min-width: 46rem) {
   .game { display: grid; grid-template: auto 1fr / 19rem minmax(0, 1fr); align-items: start; gap: .75rem 1rem; padding: 1rem }
-  .hand { display: grid; grid-template-columns: minmax(0, 1fr); gap: .75rem }
-  .card { position: static; padding: .875rem 1rem }
+  .hand, .record { display: grid; grid-template-columns: minmax(0, 1fr); gap: .75rem }
+  .card { order: 0; position: static; padding: .875rem 1rem }
   .forest { grid-area: 1 / 2 / 3; position: sticky; top: calc(var(--look-bars) + 1rem); height: clamp(28rem, 100dvh - var(--look-bars) - 2rem, 58rem); padding: .75rem }
+}
+
+@media (min-width: 68rem) {
+  .game { grid-template-columns: 19rem minmax(0, 1fr) 19rem }
+  .record { grid-area: 1 / 3 }
 }

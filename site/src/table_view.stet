@@ -3,6 +3,8 @@ import ../../share/position { replay }
 import ../../src/games { GameView }
 import ../../src/playing
 import ./board_view { BoardView, Choice }
+import ./player_list { PlayerList }
+import ./runs { ComingRuns, DrawWarning, PlayedRuns }
 import ./tune_card { TuneCard }
 import ./turn_controls { TurnControls }
 import ./turn_status { TurnStatus }
@@ -14,6 +16,7 @@ pub view GameTable(game: GameView) {
   live position = replay(game.track, game.players.size, game.moves)
   live is_playing = game.stage is :playing and @position.playing.any(seat => game.my_seat == seat)
   live is_my_turn = @is_playing and @position.turn() == game.my_seat
+  live shown_tune = if @is_covered { none } else { game.my_tune }
 
   // A player can plan while they wait, and a rival may take the step that they had picked.
   live choice = Choice {
@@ -50,6 +53,10 @@ pub view GameTable(game: GameView) {
             on.lay={await lay()}
             on.release={await release()}
           />
+          <DrawWarning position={@position}/>
+        </section>
+        <section class="card below">
+          <ComingRuns board={@position.board} choice={@choice} tune={@shown_tune}/>
         </section>
       }
     </div>
@@ -61,6 +68,10 @@ pub view GameTable(game: GameView) {
         is_open={@is_playing}
         on.choose={@picked.step = value}
       />
+    </div>
+    <div class="record">
+      <section class="card below"><PlayerList game={game} position={@position} moves={game.moves}/></section>
+      <section class="card melodies"><PlayedRuns game={game} position={@position} tune={@shown_tune}/></section>
     </div>
   </main>
 }

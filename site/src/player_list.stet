@@ -1,0 +1,53 @@
+// The players, with the notes that each has laid. Those are the best clue to their tunes.
+import widgets/dialog
+import ../../share/music { Note }
+import ../../share/position { Move, Position, Seat }
+import ../../src/games { GameView }
+import ../../src/playing
+import ./face { Face }
+import ./melody { Melody }
+
+pub view PlayerList(game: GameView, position: Position, moves: [Move]) {
+  <div class="row">
+    <h2>"Players"</h2>
+    if game.my_seat is some(seat) and position.playing.has(seat) {
+      <button class="ghost small end" on.click={await resign(game.code)}>"Resign"</button>
+    }
+  </div>
+  <ol class="players">
+    for seat, player in game.players {
+      laid = notes_laid(moves, seat)
+      <li aria-current={if position.turn() == seat { "true" }}>
+        <Face player={player}/>
+        <div>
+          <strong>{player.name} if game.my_seat == seat { " (you)" }</strong>
+          <small class="muted">
+            if not position.playing.has(seat) {
+              "Resigned"
+            } else if laid.is_empty() {
+              "No notes laid"
+            } else {
+              "Laid " <Melody notes={laid}/>
+            }
+          </small>
+        </div>
+      </li>
+    }
+  </ol>
+}
+
+fn notes_laid(moves: [Move], seat: Seat) -> List<Note> {
+  moves.filter_map(move => {
+    if move.seat == seat and move.action is :lay(_, note) { some(note) } else { none }
+  })
+}
+
+fn resign(code: Text) {
+  is_sure = await dialog.confirm(
+    "Resign from this game?",
+    detail: "Your notes stay on the track, but your tune can no longer win.",
+    accept: "Yes, resign",
+    is_destructive: true,
+  )
+  if is_sure { await Server.playing.resign(code) }
+}

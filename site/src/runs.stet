@@ -1,0 +1,60 @@
+// The melodies that the ball has played, and those that it would play next.
+import ../../share/board { Board }
+import ../../share/music { Tune }
+import ../../share/position { Position, runs_to_draw }
+import ../../src/games { GameView }
+import ./board_view { Choice }
+import ./melody { Melody }
+
+// The newest comes first.
+pub view PlayedRuns(game: GameView, position: Position, tune: Tune?) {
+  live releases = game.moves.filter(move => move.action is :release | :time_out)
+
+  <h2>"Melodies"</h2>
+  if position.runs.is_empty() {
+    <p class="muted">"The ball hasn't run yet. Each run's melody will be listed here."</p>
+  } else {
+    <ol class="played">
+      for index, run in reverse position.runs key index {
+        <li>
+          <small class="muted">"Run {index + 1} · {game.players[@releases[index].seat].name}"</small>
+          <Melody notes={run.melody} tune={tune}/>
+          if tune is some(mine) and mine.times_in(run.melody) > 0 {
+            <small class="success">"Your tune!"</small>
+          }
+        </li>
+      }
+    </ol>
+  }
+}
+
+// This includes the note that the player is thinking of laying.
+pub view ComingRuns(board: Board, choice: Choice, tune: Tune?) {
+  live runs = with_choice(copy board, choice).coming_runs()
+
+  <h2>"Coming runs"</h2>
+  <ol class="coming">
+    for index, run in @runs key index {
+      <li>
+        <small class="muted">if index == 0 { "Next" } else { "Then" }</small>
+        <Melody notes={run.melody} tune={tune}/>
+      </li>
+    }
+  </ol>
+}
+
+fn with_choice(take board: Board, choice: Choice) -> Board {
+  if choice.step is some(step) and choice.note is some(note) { board.lay(step, note) }
+  board
+}
+
+pub view DrawWarning(position: Position) {
+  live runs_left = runs_to_draw - position.runs_in_a_row
+  live limit = @runs_left.with_noun("more run", "more runs")
+
+  if position.board.bare_steps().is_empty() {
+    <p class="alert warning">"The track is full. It's a draw if nobody wins in {@limit}."</p>
+  } else if @runs_left <= runs_to_draw / 2 {
+    <p class="alert warning">"It's a draw after {@limit} with no new note."</p>
+  }
+}
