@@ -27,9 +27,10 @@ button.large { min-height: 2.75rem; padding-inline: 1.25rem; font-weight: 600 }
 
 /* This is the backdrop for a track. Its first layer makes it dusk in dark mode. */
 .forest {
-  --dusk: light-dark(transparent, #06121fa0);
+  --dusk: light-dark(transparent, #4f68a0);
   border-radius: var(--radius);
   background: linear-gradient(var(--dusk), var(--dusk)), url(/forest.svg) center / cover #3e7a55;
+  background-blend-mode: multiply, normal;
 }
 
 .sign-in { width: 100%; max-width: 24rem; margin-inline: auto }

@@ -106,7 +106,7 @@ test "the page lists what has been played, who laid what, and what would be play
 
     tab = ann.open_tab("/games/{code}")
     expect melodies(tab, ".played") == ["CGA", "Silence"]
-    expect tab.texts(css(".played small.muted")) == ["Run 2 · bo", "Run 1 · ann"]
+    expect tab.texts(css(".played button")) == ["Run 2 · bo", "Run 1 · ann"]
     expect melodies(tab, ".players") == ["CG", "AE"]
     expect tab.texts(css(".players [aria-current] strong")) == ["ann (you)"]
     expect melodies(tab, ".coming") == ["CE", "CG", "CE", "CGA"]

@@ -18,3 +18,25 @@ text { text-anchor: middle; dominant-baseline: central }
 .top { fill: var(--note); stroke: var(--bark); stroke-width: 2 }
 .bar circle { fill: #fffaf0; stroke: #0005 }
 .bar text { fill: var(--note-ink); font-size: 22px; font-weight: 700 }
+.bar .chime { fill: white; font-size: 30px; opacity: 0 }
+
+.ball { --hop: 280ms; pointer-events: none }
+.marble { fill: #e9eef2; stroke: #2b3640; stroke-width: 2; filter: drop-shadow(0 3px 2px #0007) }
+.gleam { fill: white; stroke: none }
+.sunk .marble { scale: 0 }
+.splash { fill: none; stroke: white; stroke-width: 4; opacity: 0 }
+
+@media (prefers-reduced-motion: no-preference) {
+  .laid { animation: drop .35s cubic-bezier(.3, 1.4, .6, 1) }
+  .struck { animation: strike .5s ease-out }
+  .chime { animation: rise 1s ease-out }
+  .rolling { transition: translate var(--hop) cubic-bezier(.5, 0, .5, 1) }
+  .rolling .fall { transition: translate var(--hop) linear }
+  .marble { transition: scale .25s }
+  .sunk .splash { animation: splash .5s ease-out }
+}
+
+@keyframes drop { from { scale: 1.5; opacity: 0 } }
+@keyframes strike { from { scale: 1.18; filter: brightness(1.35) } }
+@keyframes rise { from { opacity: 1 } to { translate: 14px -36px } }
+@keyframes splash { from { scale: .2; opacity: 1 } to { scale: 1.2 } }

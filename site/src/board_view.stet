@@ -2,28 +2,55 @@
 import ../../share/board { Board }
 import ../../share/music { Note }
 import ../../share/track { Track }
+import ./geometry { nest }
+import ./roll { Roll }
 import ./track_picture { TrackPicture }
 
 // What a player has picked, and hasn't yet laid.
 pub data Choice { step: Int? = none, note: Note? = none }
 
-pub view BoardView(track: Track, board: Board, choice: Choice, is_open: Bool, on.choose: Int) {
+// While the ball rolls, this shows the track as it was for that run.
+pub view BoardView(
+  track: Track,
+  board: Board,
+  roll: Roll?,
+  choice: Choice = Choice {},
+  is_open: Bool = false,
+  on.choose: Int,
+) {
+  live shown = roll?.board else board
+  live crossed = roll?.crossed() else []
+
   <TrackPicture
     track={track}
-    board={board}
-    lit_route={board.route()}
+    branches={roll?.branches() else board.branches}
+    lit_route={@shown.route()}
     class="board"
     role="group"
     aria-label="The track"
   >
     view step(number) {
-      if board.notes.get(number) is some(note) {
-        <g class="laid" role="img" aria-label="{note.letter} on step {number}"><Bar note={note}/></g>
+      if @shown.notes.get(number) is some(note) {
+        <g class="laid" role="img" aria-label="{note.letter} on step {number}">
+          <Bar note={note} is_struck={@crossed.has(number)}/>
+        </g>
       } else {
-        <BareStep number={number} choice={choice} is_open={is_open} on.choose={on.choose(number)}/>
+        <BareStep number={number} choice={choice} is_open={is_open and roll is none} on.choose={on.choose(number)}/>
       }
     }
+    <Ball roll={roll}/>
   </TrackPicture>
+}
+
+// Each direction has its own element and easing, which makes the ball follow a curve in the rail.
+view Ball(roll: Roll?) {
+  point = roll?.heading() else nest
+  <g class="ball" class.rolling={roll is not none} class.sunk={roll?.is_in_pond() == true} style.translate="{point.x}px 0">
+    <g class="fall" style.translate="0 {point.y}px">
+      <ellipse class="splash" cy="4" rx="40" ry="18"/>
+      <g class="marble"><circle r="14"/><circle class="gleam" cx="-4" cy="-5" r="4"/></g>
+    </g>
+  </g>
 }
 
 view BareStep(number: Int, choice: Choice, is_open: Bool, on.choose) {
@@ -49,9 +76,10 @@ view BareStep(number: Int, choice: Choice, is_open: Bool, on.choose) {
 }
 
 // As on a real xylophone, a lower note has a longer bar.
-pub view Bar(note: Note) {
+view Bar(note: Note, is_struck: Bool = false) {
   half = 48 - 3 * Int(note)
-  <g class="bar note-{note.name}">
+  <g class="bar note-{note.name}" class.struck={is_struck}>
+    if is_struck { <text class="chime" x={half + 10} aria-hidden="true">"♪"</text> }
     <rect class="underside" x={-half} y="-14" width={2 * half} height="35" rx="9"/>
     <rect class="top" x={-half} y="-18" width={2 * half} height="35" rx="9"/>
     <circle cx={11 - half} r="3"/>

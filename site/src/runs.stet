@@ -1,14 +1,15 @@
 // The melodies that the ball has played, and those that it would play next.
+import icons { Icon }
 import ../../share/board { Board }
 import ../../share/music { Tune }
-import ../../share/position { Position, runs_to_draw }
+import ../../share/position { Move, Position, runs_to_draw }
 import ../../src/games { GameView }
 import ./board_view { Choice }
 import ./melody { Melody }
 
-// The newest comes first.
-pub view PlayedRuns(game: GameView, position: Position, tune: Tune?) {
-  live releases = game.moves.filter(move => move.action is :release | :time_out)
+// The newest comes first. `on.replay` gets the index of the move that released the ball.
+pub view PlayedRuns(game: GameView, position: Position, tune: Tune?, on.replay: Size) {
+  live releases = release_indexes(game.moves)
 
   <h2>"Melodies"</h2>
   if position.runs.is_empty() {
@@ -16,8 +17,12 @@ pub view PlayedRuns(game: GameView, position: Position, tune: Tune?) {
   } else {
     <ol class="played">
       for index, run in reverse position.runs key index {
+        move_index = @releases[index]
         <li>
-          <small class="muted">"Run {index + 1} · {game.players[@releases[index].seat].name}"</small>
+          <button class="link muted" aria-label="Replay run {index + 1}" on.click={on.replay(move_index)}>
+            <Icon name={icons.circle_play}/>
+            <small>"Run {index + 1} · {game.players[game.moves[move_index].seat].name}"</small>
+          </button>
           <Melody notes={run.melody} tune={tune}/>
           if tune is some(mine) and mine.times_in(run.melody) > 0 {
             <small class="success">"Your tune!"</small>
@@ -26,6 +31,15 @@ pub view PlayedRuns(game: GameView, position: Position, tune: Tune?) {
       }
     </ol>
   }
+}
+
+fn release_indexes(moves: [Move]) -> List<Size> {
+  var indexes = List<Size>()
+  for index, move in moves {
+    if move.action is :release | :time_out { indexes.push(index) }
+  }
+
+  indexes
 }
 
 // This includes the note that the player is thinking of laying.

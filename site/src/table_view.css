@@ -2,6 +2,7 @@
 .game { display: flex; flex-direction: column; gap: .5rem; width: 100%; max-width: 84rem; margin-inline: auto; padding: .5rem }
 .hand, .record { display: contents }
 .card { display: grid; grid-template-columns: minmax(0, 1fr); gap: .625rem; padding: .5rem .875rem; border-radius: var(--radius) }
+.card :global(:is(h1, h2, p)) { margin: 0 }
 .forest { order: 1; height: clamp(27rem, 100svh - 21rem, 44rem); padding: .25rem }
 .controls { order: 2; position: sticky; bottom: 0; z-index: 1; padding: .625rem }
 .melodies { order: 3 }

@@ -1,21 +1,23 @@
 // A game that has started, as one of its players sees it.
-import ../../share/position { replay }
 import ../../src/games { GameView }
 import ../../src/playing
 import ./board_view { BoardView, Choice }
+import ./playback { playback }
 import ./player_list { PlayerList }
 import ./runs { ComingRuns, DrawWarning, PlayedRuns }
 import ./tune_card { TuneCard }
 import ./turn_controls { TurnControls }
-import ./turn_status { TurnStatus }
+import ./turn_status { RollStatus, TurnStatus }
 
 pub view GameTable(game: GameView) {
   var picked = Choice {}
   var is_covered = false
 
-  live position = replay(game.track, game.players.size, game.moves)
-  live is_playing = game.stage is :playing and @position.playing.any(seat => game.my_seat == seat)
-  live is_my_turn = @is_playing and @position.turn() == game.my_seat
+  live shown = playback(game)
+  live position = @shown.position
+  live is_over = game.stage is :over(_) and @shown.is_caught_up
+  live is_playing = not @is_over and @position.playing.any(seat => game.my_seat == seat)
+  live is_my_turn = @is_playing and @shown.is_caught_up and @position.turn() == game.my_seat
   live shown_tune = if @is_covered { none } else { game.my_tune }
 
   // A player can plan while they wait, and a rival may take the step that they had picked.
@@ -32,11 +34,18 @@ pub view GameTable(game: GameView) {
 
   fn release() { await Server.playing.release(game.code, game.moves.size) }
 
+  fn replay(move_index: Size) {
+    Window.scroll_into_view("track")
+    @shown.show_again(move_index)
+  }
+
   <main class="game">
     <div class="hand">
       <section class="card headline" class.my-turn={@is_my_turn}>
-        if @position.turn() is some(turn) {
-          <TurnStatus game={game} turn={turn} last_move={game.moves.last()}/>
+        if @shown.roll is some(roll) {
+          <RollStatus roll={roll}/>
+        } else if @position.turn() is some(turn) {
+          <TurnStatus game={game} turn={turn} last_move={@shown.moves.last()}/>
         }
       </section>
       if game.my_tune is some(tune) {
@@ -60,18 +69,19 @@ pub view GameTable(game: GameView) {
         </section>
       }
     </div>
-    <div class="forest">
+    <div class="forest" id="track">
       <BoardView
         track={game.track}
         board={@position.board}
+        roll={@shown.roll}
         choice={@choice}
         is_open={@is_playing}
         on.choose={@picked.step = value}
       />
     </div>
     <div class="record">
-      <section class="card below"><PlayerList game={game} position={@position} moves={game.moves}/></section>
-      <section class="card melodies"><PlayedRuns game={game} position={@position} tune={@shown_tune}/></section>
+      <section class="card below"><PlayerList game={game} position={@position} moves={@shown.moves}/></section>
+      <section class="card melodies"><PlayedRuns game={game} position={@position} tune={@shown_tune} on.replay={replay(value)}/></section>
     </div>
   </main>
 }

@@ -1,13 +1,13 @@
 // The wooden track, with its forks and ponds.
 import ../../share/board { Board }
-import ../../share/track { Side, Track }
+import ../../share/track { Branch, Side, Track }
 import ./geometry { nest, Point }
 
 // `step` draws each step around the origin, and the children go on top of everything. `lit_route`
 // is marked with a dotted line.
 pub view TrackPicture(
   track: Track,
-  board: Board,
+  branches: [Branch],
   lit_route: [Size] = [],
   step: view(Int),
   children: view(),
@@ -22,7 +22,7 @@ pub view TrackPicture(
     <path class="rail groove" d={@rails}/>
     if not lit_route.is_empty() { <path class="rail lit" d={geometry.rail(track, lit_route)}/> }
     <circle class="stump" cx={nest.x} cy={nest.y} r="22"/>
-    for index, branch in board.branches key index {
+    for index, branch in branches key index {
       match branch.exit {
         :fork(_, _, points) => {
           <Fork at={geometry.exit_point(track, index)} points={points} steps={branch.steps}/>
@@ -60,7 +60,7 @@ view Pond(at: Point) {
 
 // A bare track, for choosing one.
 pub view Thumbnail(track: Track) {
-  <TrackPicture track={track} board={Board(track)} class="thumbnail" aria-hidden="true">
+  <TrackPicture track={track} branches={track.branches()} class="thumbnail" aria-hidden="true">
     view step(_number) {<rect class="plank" x="-42" y="-16" width="84" height="32" rx="8"/>}
   </TrackPicture>
 }

@@ -1,5 +1,5 @@
 .turn { display: grid; grid-template-columns: minmax(0, 1fr) auto; align-items: baseline; gap: 0 .5rem }
 [role=status] { display: contents }
 h1 { overflow: hidden; color: inherit; font-size: 1.3rem; text-overflow: ellipsis; white-space: nowrap }
-[role=status] p { grid-area: 2 / 1 / 3 / 3; overflow: hidden; font-size: .9rem; text-overflow: ellipsis; white-space: nowrap }
+[role=status] p, .so-far { --tone-size: .7rem; height: 1.4rem; grid-area: 2 / 1 / 3 / 3; overflow: hidden; font-size: .9rem; text-overflow: ellipsis; white-space: nowrap }
 .clock { grid-area: 1 / 2; font-size: .8rem; font-variant-numeric: tabular-nums }

@@ -1,7 +1,8 @@
 // Whose turn it is, what has just happened, and how much time is left.
-import widgets/relative_time { RelativeTime }
 import ../../share/position { Move, Seat }
 import ../../src/games { GameView }
+import ./melody { Melody }
+import ./roll { Roll }
 
 pub view TurnStatus(game: GameView, turn: Seat, last_move: Move?) {
   <div class="turn">
@@ -10,13 +11,15 @@ pub view TurnStatus(game: GameView, turn: Seat, last_move: Move?) {
       <p>if last_move is some(move) { {describe(game, move)} } else { "The track is empty." }</p>
     </div>
     if game.players[turn].animal is none and game.deadline is some(deadline) {
-      <p class="clock">
-        match game.pace {
-          :brisk => <Countdown deadline={deadline}/>
-          :leisurely => { "Due " <RelativeTime at={deadline}/> }
-        }
-      </p>
+      <p class="clock"><Countdown deadline={deadline}/></p>
     }
+  </div>
+}
+
+pub view RollStatus(roll: Roll) {
+  <div class="turn">
+    <h1>"The ball is rolling…"</h1>
+    <p class="so-far"><Melody notes={roll.melody()}/></p>
   </div>
 }
 
@@ -32,7 +35,6 @@ fn describe(game: GameView, move: Move) -> Text {
 
 view Countdown(deadline: Moment) {
   var now = Clock.now()
-  live seconds = max(0, (deadline - @now).ms() / 1000)
 
   task tick {
     restart on deadline
@@ -43,5 +45,14 @@ view Countdown(deadline: Moment) {
     }
   }
 
-  <time role="timer">"{@seconds / 60}:{(@seconds % 60).zero_pad(2)} left"</time>
+  <time role="timer">"{time_left(deadline - @now)} left"</time>
 }
+
+fn time_left(left: Duration) -> Text {
+  seconds = max(0, left.ms() / 1000)
+  hours = (seconds + 1800) / 3600
+  if seconds >= 3600 { return hours.with_noun("hour", "hours") }
+  "{seconds / 60}:{(seconds % 60).zero_pad(2)}"
+}
+
+expect [72h - 1s, 61m, 65s, -5s].map(time_left) == ["72 hours", "1 hour", "1:05", "0:00"]

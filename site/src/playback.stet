@@ -1,0 +1,53 @@
+// The server settles a move at once, but a run takes a few seconds to watch. So the page shows a
+// game's moves one at a time, and nobody learns how a run ends before the ball gets there.
+import ../../share/position { replay }
+import ../../src/games { GameView }
+import ./roll { Roll }
+
+const hop_time = 280ms  // board_view.css has this too.
+const splash_time = 500ms
+
+// A screen that's further behind than this skips to the latest move.
+const longest_backlog = 6
+
+pub helper playback(game: GameView) {
+  var shown: Size = game.moves.size
+  var encore: Size? = none  // the move of an earlier run that's to be shown again
+  pub var roll: Roll? = none
+
+  pub live moves = game.moves[..min(@shown, game.moves.size)].list()
+  pub live position = replay(game.track, game.players.size, @moves)
+  pub live is_caught_up = @shown >= game.moves.size
+
+  pub fn show_again(move_index: Size) { @encore = move_index }
+
+  task show_moves {
+    loop {
+      await until not @is_caught_up or @encore is not none
+      if @encore.take() is some(move_index) { await show_run(move_index) } else { await show_next() }
+
+      // This lets the ball be seen back in its nest before another run begins.
+      await sleep(hop_time)
+    }
+  }
+
+  fn show_next() {
+    if game.moves.size - @shown > longest_backlog { @shown = game.moves.size - 1 }
+    if game.moves[@shown].action is :release | :time_out { await show_run(@shown) }
+    @shown += 1
+  }
+
+  fn show_run(move_index: Size) {
+    before = replay(game.track, game.players.size, game.moves[..move_index])
+    var rolling = Roll(game.track, before.board)
+    @roll = copy rolling
+    while not rolling.is_in_pond() {
+      await sleep(hop_time)
+      _ = rolling.hop()
+      @roll = copy rolling
+    }
+
+    await sleep(splash_time)
+    @roll = none
+  }
+}

@@ -1,0 +1,71 @@
+// Watching the ball. It lands on a step, a fork or a pond every 280ms.
+import test_tabs { BrowserTab, css, role }
+import server/scenarios { becomes_true, wait }
+import ./account { joined }
+import ./main { play }
+import ./playing { lays, releases, started }
+import ./table_page { melodies }
+
+with scenarios, test_tabs
+
+fn fork_points(tab: BrowserTab, below_step: Int, side: Str) -> Bool {
+  tab.is_visible(role(:img, "The fork below step {below_step} points {side}"))
+}
+
+test "notes are listed as the ball reaches them, and a fork flips only after it has passed" {
+  play(() => {
+    (ann, bo) = (joined("ann"), joined("bo"))
+    code = started([ann, bo])
+    lays(ann, code, 3, :c)
+    lays(bo, code, 4, :g)
+    tab = ann.open_tab("/games/{code}")
+    tab.click("Release the ball")
+    expect tab.is_visible("The ball is rolling…") and tab.is_disabled("Release the ball")
+
+    wait(1250ms)  // The ball is just leaving the first fork.
+    expect melodies(tab, ".so-far") == ["C"] and fork_points(tab, 3, "left")
+    wait(280ms)
+    expect melodies(tab, ".so-far") == ["CG"] and fork_points(tab, 3, "right")
+    expect fork_points(tab, 6, "left") and melodies(tab, ".played") == []
+
+    wait(3s)
+    expect melodies(tab, ".played") == ["CG"] and tab.is_visible("bo's turn")
+    expect fork_points(tab, 3, "right") and fork_points(tab, 6, "right")
+    expect fork_points(tab, 9, "left")
+  })
+}
+
+test "moves that come quickly are shown in order, and a run can be replayed as it was" {
+  play(() => {
+    (ann, bo) = (joined("ann"), joined("bo"))
+    code = started([ann, bo])
+    tab = bo.open_tab("/games/{code}")
+    lays(ann, code, 8, :e)
+    releases(bo, code)
+    releases(ann, code)
+    lays(bo, code, 1, :a)
+    expect becomes_true(6s, () => melodies(tab, ".played") == ["Silence"])
+    expect not tab.is_visible(role(:img, "A on step 1"))
+    wait(6s)
+    expect melodies(tab, ".played") == ["E", "Silence"]
+
+    tab.click("Replay run 2")
+    wait(3s)
+    expect melodies(tab, ".so-far") == ["E"] and not tab.is_visible(role(:img, "A on step 1"))
+    wait(2s)
+    expect tab.is_visible(role(:img, "A on step 1")) and fork_points(tab, 3, "left")
+  })
+}
+
+test "a screen that has missed many moves shows only the last" {
+  play(() => {
+    people = [joined("ann"), joined("bo")]
+    code = started(people)
+    tab = people[1].open_tab("/games/{code}")
+    tab.hide()
+    for turn in 0..7 { releases(people[turn % 2], code) }
+    tab.show()
+    expect becomes_true(6s, () => tab.is_visible("Your turn"))
+    expect tab.count(css(".played li")) == 7
+  })
+}
