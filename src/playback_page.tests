@@ -69,3 +69,13 @@ test "a screen that has missed many moves shows only the last" {
     expect tab.count(css(".played li")) == 7
   })
 }
+
+test "the sound stays off through a reload" {
+  play(() => {
+    tab = joined("ann").open_tab("/")
+    expect tab.attribute("Mute", "aria-pressed") == "false"
+    tab.click("Mute")
+    tab.reload()
+    expect tab.attribute("Mute", "aria-pressed") == "true"
+  })
+}

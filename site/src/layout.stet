@@ -5,6 +5,7 @@ import widgets/menus
 import widgets/toasts
 import ../../src/account
 import ./sign_in { SignInAgain }
+import ./xylophone { MuteButton }
 
 // Goes around every screen.
 pub view Layout(children: view()) {
@@ -12,7 +13,7 @@ pub view Layout(children: view()) {
   if Server.session_ended { <SignInAgain/> }
 
   // An invisible screen keeps its typing and its scroll position.
-  <div class="shell" class.signed-out={Server.session_ended}>children()</div>
+  <div class="shell" class.signed-out={Server.session_ended} on.click={xylophone.wake()} on.keyup={xylophone.wake()}>children()</div>
   <dialog.ConfirmDialog/>
   <toasts.ToastList/>
 
@@ -27,6 +28,7 @@ pub view PlayerLayout(children: view()) in Layout {
   task live { await Server.follow_changes() }
 
   <Header>
+    <MuteButton/>
     <menus.Menu class="ghost" aria-label="Account menu">
       view label() {<Avatar name={@name}/><span class="wide-only my-name">{@name}</span>}
       <menus.MenuLink href="/">"Your games"</menus.MenuLink>

@@ -3,6 +3,7 @@
 import ../../share/position { replay }
 import ../../src/games { GameView }
 import ./roll { Roll }
+import ./xylophone
 
 const hop_time = 280ms  // board_view.css has this too.
 const splash_time = 500ms
@@ -33,7 +34,12 @@ pub helper playback(game: GameView) {
 
   fn show_next() {
     if game.moves.size - @shown > longest_backlog { @shown = game.moves.size - 1 }
-    if game.moves[@shown].action is :release | :time_out { await show_run(@shown) }
+    match game.moves[@shown].action {
+      :lay(_, note) => xylophone.strike(note)
+      :release | :time_out => await show_run(@shown)
+      :resign => {}
+    }
+
     @shown += 1
   }
 
@@ -43,7 +49,7 @@ pub helper playback(game: GameView) {
     @roll = copy rolling
     while not rolling.is_in_pond() {
       await sleep(hop_time)
-      _ = rolling.hop()
+      if rolling.hop() is some(note) { xylophone.strike(note) }
       @roll = copy rolling
     }
 

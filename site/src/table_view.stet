@@ -1,4 +1,5 @@
 // A game that has started, as one of its players sees it.
+import ../../share/music { Note }
 import ../../src/games { GameView }
 import ../../src/playing
 import ./board_view { BoardView, Choice }
@@ -8,6 +9,7 @@ import ./runs { ComingRuns, DrawWarning, PlayedRuns }
 import ./tune_card { TuneCard }
 import ./turn_controls { TurnControls }
 import ./turn_status { RollStatus, TurnStatus }
+import ./xylophone
 
 pub view GameTable(game: GameView) {
   var picked = Choice {}
@@ -24,6 +26,11 @@ pub view GameTable(game: GameView) {
   live choice = Choice {
     step: @position.board.bare_steps().first_where(step => @picked.step == step),
     note: @picked.note,
+  }
+
+  fn pick(note: Note) {
+    @picked.note = note
+    xylophone.strike(note)
   }
 
   fn lay() {
@@ -58,7 +65,7 @@ pub view GameTable(game: GameView) {
           <TurnControls
             choice={@choice}
             is_my_turn={@is_my_turn}
-            on.pick={@picked.note = value}
+            on.pick={pick(value)}
             on.lay={await lay()}
             on.release={await release()}
           />
