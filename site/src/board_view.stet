@@ -35,7 +35,12 @@ pub view BoardView(
           <Bar note={note} is_struck={@crossed.has(number)}/>
         </g>
       } else {
-        <BareStep number={number} choice={choice} is_open={is_open and roll is none} on.choose={on.choose(number)}/>
+        <BareStep
+          number={number}
+          choice={choice}
+          is_open={is_open and roll is none}
+          on.choose={on.choose(number)}
+        />
       }
     }
     <Ball roll={roll}/>
@@ -45,7 +50,13 @@ pub view BoardView(
 // Each direction has its own element and easing, which makes the ball follow a curve in the rail.
 view Ball(roll: Roll?) {
   point = roll?.heading() else nest
-  <g class="ball" class.rolling={roll is not none} class.sunk={roll?.is_in_pond() == true} style.translate="{point.x}px 0">
+
+  <g
+    class="ball"
+    class.rolling={roll is not none}
+    class.sunk={roll?.is_in_pond() == true}
+    style.translate="{point.x}px 0"
+  >
     <g class="fall" style.translate="0 {point.y}px">
       <ellipse class="splash" cy="4" rx="40" ry="18"/>
       <g class="marble"><circle r="14"/><circle class="gleam" cx="-4" cy="-5" r="4"/></g>
@@ -78,8 +89,11 @@ view BareStep(number: Int, choice: Choice, is_open: Bool, on.choose) {
 // As on a real xylophone, a lower note has a longer bar.
 view Bar(note: Note, is_struck: Bool = false) {
   half = 48 - 3 * Int(note)
+
   <g class="bar note-{note.name}" class.struck={is_struck}>
-    if is_struck { <text class="chime" x={half + 10} aria-hidden="true">"♪"</text> }
+    if is_struck {
+      <text class="chime" x={half + 10} aria-hidden="true">"♪"</text>
+    }
     <rect class="underside" x={-half} y="-14" width={2 * half} height="35" rx="9"/>
     <rect class="top" x={-half} y="-18" width={2 * half} height="35" rx="9"/>
     <circle cx={11 - half} r="3"/>

@@ -16,7 +16,9 @@ view HomeScreen() at "/" in PlayerLayout {
           "The forest is quiet. Host a game for your friends, or play one against the animals."
         </p>
       } else {
-        <ul class="games unfinished">for game in @mine.unfinished { <GameRow game={game}/> }</ul>
+        <ul class="games unfinished">
+          for game in @mine.unfinished { <GameRow game={game}/> }
+        </ul>
       }
     </div>
     <div class="stack new"><HostForm/><CodeForm/></div>
@@ -26,7 +28,9 @@ view HomeScreen() at "/" in PlayerLayout {
           <h2>"Finished"</h2>
           <p class="end muted">"You've won {@mine.won} of {@mine.played}"</p>
         </div>
-        <ul class="games finished">for game in @mine.finished { <GameRow game={game}/> }</ul>
+        <ul class="games finished">
+          for game in @mine.finished { <GameRow game={game}/> }
+        </ul>
       </div>
     }
   </main>
@@ -40,9 +44,15 @@ view GameRow(game: Summary) {
         <strong>
           if game.rivals.is_empty() { "Just you so far" } else { "With {game.rivals.join(", ")}" }
         </strong>
-        <small class="muted">"{game.track.title} · " <RelativeTime at={game.since} is_past={true}/></small>
+        <small class="muted">
+          "{game.track.title} · " <RelativeTime at={game.since} is_past={true}/>
+        </small>
       </span>
-      <span class="badge" class.warning={game.standing is :my_turn} class.success={game.standing is :won}>
+      <span
+        class="badge"
+        class.warning={game.standing is :my_turn}
+        class.success={game.standing is :won}
+      >
         {describe(game.standing)}
       </span>
     </a>

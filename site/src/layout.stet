@@ -13,7 +13,14 @@ pub view Layout(children: view()) {
   if Server.session_ended { <SignInAgain/> }
 
   // An invisible screen keeps its typing and its scroll position.
-  <div class="shell" class.signed-out={Server.session_ended} on.click={xylophone.wake()} on.keyup={xylophone.wake()}>children()</div>
+  <div
+    class="shell"
+    class.signed-out={Server.session_ended}
+    on.click={xylophone.wake()}
+    on.keyup={xylophone.wake()}
+  >
+    children()
+  </div>
   <dialog.ConfirmDialog/>
   <toasts.ToastList/>
 
@@ -30,7 +37,9 @@ pub view PlayerLayout(children: view()) in Layout {
   <Header>
     <MuteButton/>
     <menus.Menu class="ghost" aria-label="Account menu">
-      view label() {<Avatar name={@name}/><span class="wide-only my-name">{@name}</span>}
+      view label() {
+        <Avatar name={@name}/><span class="wide-only my-name">{@name}</span>
+      }
       <menus.MenuLink href="/">"Your games"</menus.MenuLink>
       <menus.MenuLink href="/account">"Your account"</menus.MenuLink>
       <menus.MenuItem on.click={Server.sign_out("/")}>"Sign out"</menus.MenuItem>
@@ -47,7 +56,9 @@ pub view NarrowLayout(children: view()) in Layout {
 
 pub view Header(children: view()) {
   <header>
-    <a class="brand" href="/"><img src="/icon.svg" alt="" width="28" height="28"/>"Forest Xylophone"</a>
+    <a class="brand" href="/">
+      <img src="/icon.svg" alt="" width="28" height="28"/>"Forest Xylophone"
+    </a>
     <div class="row end tools">children()</div>
   </header>
 }

@@ -19,7 +19,9 @@ pub view Lobby(game: GameView) {
     <div class="forest"><Thumbnail track={game.track}/></div>
     <div class="stack">
       <hgroup>
-        <h1>if game.is_host { "Gather your friends" } else { "{game.players[0].name}'s game" }</h1>
+        <h1>
+          if game.is_host { "Gather your friends" } else { "{game.players[0].name}'s game" }
+        </h1>
         <p>"{game.track.title} · {game.pace.limit}"</p>
       </hgroup>
       if game.my_seat is not none { <Invitation code={game.code}/> }
@@ -38,11 +40,21 @@ pub view Lobby(game: GameView) {
           <HostButtons game={game}/>
         } else if game.my_seat is not none {
           <p role="status">"You're in. Waiting for {game.players[0].name} to start…"</p>
-          <button class="ghost end" on.click={await Server.lobby.leave(game.code); router.push("/")}>"Leave"</button>
+          <button
+            class="ghost end"
+            on.click={
+              await Server.lobby.leave(game.code)
+              router.push("/")
+            }
+          >
+            "Leave"
+          </button>
         } else if @is_full {
           <p class="alert">"Every seat in this game is taken."</p>
         } else {
-          <button class="primary large" on.click={await Server.lobby.join(game.code)}>"Take a seat"</button>
+          <button class="primary large" on.click={await Server.lobby.join(game.code)}>
+            "Take a seat"
+          </button>
         }
       </div>
     </div>
@@ -55,7 +67,9 @@ view Invitation(code: Str) {
       <p class="muted">"Friends can join with this code"</p>
       <p class="code">{code}</p>
     </div>
-    <button class="end" on.click={await copy_link(code)}><Icon name={icons.link}/>"Copy the link"</button>
+    <button class="end" on.click={await copy_link(code)}>
+      <Icon name={icons.link}/>"Copy the link"
+    </button>
   </section>
 }
 
@@ -103,7 +117,11 @@ view AnimalButtons(game: GameView) {
 view HostButtons(game: GameView) {
   live needs_players = game.players.size < min_players
 
-  <button class="primary large" disabled={@needs_players} on.click={await Server.playing.start(game.code)}>
+  <button
+    class="primary large"
+    disabled={@needs_players}
+    on.click={await Server.playing.start(game.code)}
+  >
     "Start the game"
   </button>
   if @needs_players { <p class="muted">"You need a rival first."</p> }

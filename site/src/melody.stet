@@ -8,7 +8,9 @@ pub view Melody(notes: [Note], tune: Tune? = none, ...span) {
   } else {
     <span class="melody" role="img" aria-label={spell(notes)} ...>
       for index, note in notes key index {
-        <span class="tone note-{note.name}" class.in-tune={tune?.covers(notes, index) == true}>{note.letter}</span>
+        <span class="tone note-{note.name}" class.in-tune={tune?.covers(notes, index) == true}>
+          {note.letter}
+        </span>
       }
     </span>
   }

@@ -59,7 +59,13 @@ pub view CodeForm() {
     <h2>"Join a friend"</h2>
     <div class="last-row code">
       <div>
-        <input name="code" aria-label="Game code" placeholder="Their game’s code" required autocomplete="off"/>
+        <input
+          name="code"
+          aria-label="Game code"
+          placeholder="Their game’s code"
+          required
+          autocomplete="off"
+        />
       </div>
       <button>"Find the game"</button>
     </div>

@@ -25,7 +25,11 @@ pub helper playback(game: GameView) {
   task show_moves {
     loop {
       await until not @is_caught_up or @encore is not none
-      if @encore.take() is some(move_index) { await show_run(move_index) } else { await show_next() }
+      if @encore.take() is some(move_index) {
+        await show_run(move_index)
+      } else {
+        await show_next()
+      }
 
       // This lets the ball be seen back in its nest before another run begins.
       await sleep(hop_time)

@@ -20,7 +20,9 @@ pub view PlayerList(game: GameView, position: Position, moves: [Move]) {
       <li aria-current={if position.turn() == seat { "true" }}>
         <Face player={player}/>
         <div>
-          <strong>{player.name} if game.my_seat == seat { " (you)" }</strong>
+          <strong>
+            {player.name} if game.my_seat == seat { " (you)" }
+          </strong>
           <small class="muted">
             if not position.playing.has(seat) {
               "Resigned"

@@ -43,7 +43,9 @@ pub fn Roll.branches(self) -> List<Branch> {
   var branches = copy @board.branches
   for i in 1..@reached {
     above = @stops[i - 1]
-    if above.step is none { branches[above.branch].exit = branches[above.branch].exit.flipped() }
+    if above.step is none {
+      branches[above.branch].exit = branches[above.branch].exit.flipped()
+    }
   }
 
   branches

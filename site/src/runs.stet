@@ -19,7 +19,11 @@ pub view PlayedRuns(game: GameView, position: Position, tune: Tune?, on.replay: 
       for index, run in reverse position.runs key index {
         move_index = @releases[index]
         <li>
-          <button class="link muted" aria-label="Replay run {index + 1}" on.click={on.replay(move_index)}>
+          <button
+            class="link muted"
+            aria-label="Replay run {index + 1}"
+            on.click={on.replay(move_index)}
+          >
             <Icon name={icons.circle_play}/>
             <small>"Run {index + 1} · {game.players[game.moves[move_index].seat].name}"</small>
           </button>
@@ -50,7 +54,9 @@ pub view ComingRuns(board: Board, choice: Choice, tune: Tune?) {
   <ol class="coming">
     for index, run in @runs key index {
       <li>
-        <small class="muted">if index == 0 { "Next" } else { "Then" }</small>
+        <small class="muted">
+          if index == 0 { "Next" } else { "Then" }
+        </small>
         <Melody notes={run.melody} tune={tune}/>
       </li>
     }

@@ -57,7 +57,11 @@ pub view GameTable(game: GameView) {
       </section>
       if game.my_tune is some(tune) {
         <section class="card">
-          <TuneCard tune={tune} times_heard={tune.times_heard(@position.melodies())} is_covered={edit @is_covered}/>
+          <TuneCard
+            tune={tune}
+            times_heard={tune.times_heard(@position.melodies())}
+            is_covered={edit @is_covered}
+          />
         </section>
       }
       if @is_playing {
@@ -87,8 +91,12 @@ pub view GameTable(game: GameView) {
       />
     </div>
     <div class="record">
-      <section class="card below"><PlayerList game={game} position={@position} moves={@shown.moves}/></section>
-      <section class="card melodies"><PlayedRuns game={game} position={@position} tune={@shown_tune} on.replay={replay(value)}/></section>
+      <section class="card below">
+        <PlayerList game={game} position={@position} moves={@shown.moves}/>
+      </section>
+      <section class="card melodies">
+        <PlayedRuns game={game} position={@position} tune={@shown_tune} on.replay={replay(value)}/>
+      </section>
     </div>
   </main>
 }

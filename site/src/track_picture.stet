@@ -20,7 +20,9 @@ pub view TrackPicture(
     <path class="rail edge" d={@rails}/>
     <path class="rail wood" d={@rails}/>
     <path class="rail groove" d={@rails}/>
-    if not lit_route.is_empty() { <path class="rail lit" d={geometry.rail(track, lit_route)}/> }
+    if not lit_route.is_empty() {
+      <path class="rail lit" d={geometry.rail(track, lit_route)}/>
+    }
     <circle class="stump" cx={nest.x} cy={nest.y} r="22"/>
     for index, branch in branches key index {
       match branch.exit {
@@ -61,6 +63,8 @@ view Pond(at: Point) {
 // A bare track, for choosing one.
 pub view Thumbnail(track: Track) {
   <TrackPicture track={track} branches={track.branches()} class="thumbnail" aria-hidden="true">
-    view step(_number) {<rect class="plank" x="-42" y="-16" width="84" height="32" rx="8"/>}
+    view step(_number) {
+      <rect class="plank" x="-42" y="-16" width="84" height="32" rx="8"/>
+    }
   </TrackPicture>
 }

@@ -6,7 +6,12 @@ import ./melody { Melody }
 pub view TuneCard(tune: Tune, times_heard: Int, edit is_covered: Bool) {
   <div class="secret">
     <h2>"Your secret tune"</h2>
-    <button class="ghost icon" aria-label="Cover my tune" aria-pressed={@is_covered} on.click={@is_covered = not @is_covered}>
+    <button
+      class="ghost icon"
+      aria-label="Cover my tune"
+      aria-pressed={@is_covered}
+      on.click={@is_covered = not @is_covered}
+    >
       <Icon name={if @is_covered { icons.eye_off } else { icons.eye }}/>
     </button>
     if @is_covered {
@@ -14,7 +19,9 @@ pub view TuneCard(tune: Tune, times_heard: Int, edit is_covered: Bool) {
       <p class="heard muted">"Covered up"</p>
     } else {
       <p class="notes"><Melody notes={tune.notes()}/></p>
-      <p class="heard" class.muted={times_heard == 0} class.success={times_heard > 0}>{sounded(times_heard)}</p>
+      <p class="heard" class.muted={times_heard == 0} class.success={times_heard > 0}>
+        {sounded(times_heard)}
+      </p>
     }
   </div>
 }

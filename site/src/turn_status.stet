@@ -7,8 +7,12 @@ import ./roll { Roll }
 pub view TurnStatus(game: GameView, turn: Seat, last_move: Move?) {
   <div class="turn">
     <div role="status">
-      <h1>if game.my_seat == turn { "Your turn" } else { "{game.players[turn].name}'s turn" }</h1>
-      <p>if last_move is some(move) { {describe(game, move)} } else { "The track is empty." }</p>
+      <h1>
+        if game.my_seat == turn { "Your turn" } else { "{game.players[turn].name}'s turn" }
+      </h1>
+      <p>
+        if last_move is some(move) { {describe(game, move)} } else { "The track is empty." }
+      </p>
     </div>
     if game.players[turn].animal is none and game.deadline is some(deadline) {
       <p class="clock"><Countdown deadline={deadline}/></p>

@@ -44,7 +44,12 @@ fn ring(context: AudioContext, hertz: F64, loudness: F64, seconds: F64) {
 }
 
 pub view MuteButton() {
-  <button class="ghost icon" aria-label="Mute" aria-pressed={@muted.value} on.click={@muted.set(not @muted.value)}>
+  <button
+    class="ghost icon"
+    aria-label="Mute"
+    aria-pressed={@muted.value}
+    on.click={@muted.set(not @muted.value)}
+  >
     <Icon name={if @muted.value { icons.volume_x } else { icons.volume_2 }}/>
   </button>
 }
