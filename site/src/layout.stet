@@ -13,14 +13,7 @@ pub view Layout(children: view()) {
   if Server.session_ended { <SignInAgain/> }
 
   // An invisible screen keeps its typing and its scroll position.
-  <div
-    class="shell"
-    class.signed-out={Server.session_ended}
-    on.click={xylophone.wake()}
-    on.keyup={xylophone.wake()}
-  >
-    children()
-  </div>
+  <div class="shell" class.signed-out={Server.session_ended}>children()</div>
   <dialog.ConfirmDialog/>
   <toasts.ToastList/>
 

@@ -46,7 +46,9 @@ pub view GameTable(game: GameView) {
     @shown.show_again(move_index)
   }
 
-  <main class="game">
+  task start_sound { xylophone.wake() }
+
+  <main class="game" on.click={xylophone.wake()} on.keyup={xylophone.wake()}>
     <div class="hand">
       <section class="card headline" class.my-turn={@is_my_turn}>
         if @shown.roll is some(roll) {

@@ -7,7 +7,7 @@ import ../../share/music { Note }
 live muted = storage.slot("muted", false, area: :device)
 var audio: AudioContext? = none
 
-// A browser allows sound only after a click or a key press, so call this for those.
+// A browser allows sound only after a click or a key press, so call this again for each.
 pub fn wake() {
   if @audio is none and window.supports("AudioContext") { @audio = AudioContext() }
   if @audio is some(context) and context.state is not :running { resume(context) }
