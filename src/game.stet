@@ -1,18 +1,14 @@
 // A game as it's saved.
 import ../share/animal { Animal }
-import ../share/music { Tune }
+import ../share/ending { Ending }
 import ../share/pace { Pace }
 import ../share/position { max_players, Move, Position, replay, Seat }
 import ../share/track { Track }
-import ./referee { Verdict }
 
 // An animal pauses, so that people can follow its moves.
 const animal_pause = 2s
 
 pub type Stage = gathering | playing | over(Ending)
-
-// The tunes are no longer secret, so they're copied here for all the players to see, by seat.
-pub data Ending { verdict: Verdict, tunes: List<Tune> }
 
 pub data Game {
   track: Track,

@@ -1,10 +1,10 @@
 import calls { ExportCall }
 import tasks
 import server/scenarios { kill, TestClient, wait }
+import ../share/ending { Ending }
 import ../share/pace { Pace }
 import ../share/track { Track }
 import ./account { joined, signed_in }
-import ./game { Ending }
 import ./games
 import ./lobby { gathered }
 import ./main { play }

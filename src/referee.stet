@@ -1,15 +1,7 @@
 // Decides when a game is over, and who has won it.
+import ../share/ending { Verdict }
 import ../share/music { Note, Tune }
 import ../share/position { Position, runs_to_draw, Seat }
-
-pub type Verdict = sounded_twice(Seat) | last_left(Seat) | draw
-
-pub fn Verdict.winner(self) -> Seat? {
-  match self {
-    :sounded_twice(seat) | :last_left(seat) => seat
-    :draw => none
-  }
-}
 
 // This is asked after every move, and returns none while the game goes on. `tunes` is by seat.
 pub fn judge(position: Position, tunes: [Tune]) -> Verdict? {

@@ -1,8 +1,9 @@
 // These tests break each rule in `State.rules` on purpose. The mutations never do, so nothing else
 // would notice if a rule were weakened or removed. The same works for a rule that you add.
+import ../share/ending { Ending }
 import ../share/music { Tune, tune_of }
 import ../share/position { Action, Move, Seat }
-import ./game { Ending, Stage }
+import ./game { Stage }
 
 // Returns the rule that `user_id` would break by making this edit, or none if it's allowed.
 fn broken(before: State, user_id: Str, role: Int = 0, make_edit: fn(edit State)) -> Text? {

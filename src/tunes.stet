@@ -1,8 +1,9 @@
 // The secret tunes. Only this file can look inside a saved one (see main.stet).
 import server/private_rows { Private }
+import ../share/ending { Ending }
 import ../share/music { all_tunes, Tune }
 import ../share/position { Position }
-import ./game { Ending, Stage }
+import ./game { Stage }
 import ./referee
 
 // A game's tunes, by seat. Each belongs to the player in that seat.

@@ -19,6 +19,7 @@ pub helper playback(game: GameView) {
   pub live moves = game.moves[..min(@shown, game.moves.size)].list()
   pub live position = replay(game.track, game.players.size, @moves)
   pub live is_caught_up = @shown >= game.moves.size
+  pub live ending = if @is_caught_up and game.stage is :over(it) { some(copy it) } else { none }
 
   pub fn show_again(move_index: Size) { @encore = move_index }
 

@@ -8,7 +8,13 @@ import ./board_view { Choice }
 import ./melody { Melody }
 
 // The newest comes first. `on.replay` gets the index of the move that released the ball.
-pub view PlayedRuns(game: GameView, position: Position, tune: Tune?, on.replay: Size) {
+pub view PlayedRuns(
+  game: GameView,
+  position: Position,
+  tune: Tune?,
+  tune_label: Str,
+  on.replay: Size,
+) {
   live releases = release_indexes(game.moves)
 
   <h2>"Melodies"</h2>
@@ -28,8 +34,8 @@ pub view PlayedRuns(game: GameView, position: Position, tune: Tune?, on.replay: 
             <small>"Run {index + 1} · {game.players[game.moves[move_index].seat].name}"</small>
           </button>
           <Melody notes={run.melody} tune={tune}/>
-          if tune is some(mine) and mine.times_in(run.melody) > 0 {
-            <small class="success">"Your tune!"</small>
+          if tune is some(marked) and marked.times_in(run.melody) > 0 {
+            <small class="success">{tune_label}</small>
           }
         </li>
       }

@@ -1,8 +1,8 @@
 // A game that has started, as one of its players sees it.
-import ../../share/music { Note }
 import ../../src/games { GameView }
-import ../../src/playing
-import ./board_view { BoardView, Choice }
+import ./board_view { BoardView }
+import ./ending_view { Outcome, RevealedTunes }
+import ./hand { hand }
 import ./playback { playback }
 import ./player_list { PlayerList }
 import ./runs { ComingRuns, DrawWarning, PlayedRuns }
@@ -12,34 +12,9 @@ import ./turn_status { RollStatus, TurnStatus }
 import ./xylophone
 
 pub view GameTable(game: GameView) {
-  var picked = Choice {}
   var is_covered = false
-
   live shown = playback(game)
-  live position = @shown.position
-  live is_over = game.stage is :over(_) and @shown.is_caught_up
-  live is_playing = not @is_over and @position.playing.any(seat => game.my_seat == seat)
-  live is_my_turn = @is_playing and @shown.is_caught_up and @position.turn() == game.my_seat
-  live shown_tune = if @is_covered { none } else { game.my_tune }
-
-  // A player can plan while they wait, and a rival may take the step that they had picked.
-  live choice = Choice {
-    step: @position.board.bare_steps().first_where(step => @picked.step == step),
-    note: @picked.note,
-  }
-
-  fn pick(note: Note) {
-    @picked.note = note
-    xylophone.strike(note)
-  }
-
-  fn lay() {
-    (some(step), some(note)) = (@choice.step, @choice.note) else return
-    await Server.playing.lay(game.code, game.moves.size, step, note)
-    @picked = Choice {}
-  }
-
-  fn release() { await Server.playing.release(game.code, game.moves.size) }
+  live mine = hand(game, @shown)
 
   fn replay(move_index: Size) {
     Window.scroll_into_view("track")
@@ -48,57 +23,74 @@ pub view GameTable(game: GameView) {
 
   task start_sound { xylophone.wake() }
 
-  <main class="game" on.click={xylophone.wake()} on.keyup={xylophone.wake()}>
+  <main class="game" on.pointerup={xylophone.wake()} on.keyup={xylophone.wake()}>
     <div class="hand">
-      <section class="card headline" class.my-turn={@is_my_turn}>
-        if @shown.roll is some(roll) {
-          <RollStatus roll={roll}/>
-        } else if @position.turn() is some(turn) {
-          <TurnStatus game={game} turn={turn} last_move={@shown.moves.last()}/>
-        }
-      </section>
-      if game.my_tune is some(tune) {
+      if @shown.ending is some(ending) {
         <section class="card">
-          <TuneCard
-            tune={tune}
-            times_heard={tune.times_heard(@position.melodies())}
-            is_covered={edit @is_covered}
-          />
+          <Outcome game={game} ending={ending} position={@shown.position}/>
         </section>
-      }
-      if @is_playing {
-        <section class="card controls" aria-label="Your move">
-          <TurnControls
-            choice={@choice}
-            is_my_turn={@is_my_turn}
-            on.pick={pick(value)}
-            on.lay={await lay()}
-            on.release={await release()}
-          />
-          <DrawWarning position={@position}/>
+        <section class="card">
+          <RevealedTunes game={game} ending={ending} position={@shown.position}/>
         </section>
-        <section class="card below">
-          <ComingRuns board={@position.board} choice={@choice} tune={@shown_tune}/>
-        </section>
+      } else {
+        <TurnCards game={game} shown={@shown} mine={@mine} is_covered={edit @is_covered}/>
       }
     </div>
     <div class="forest" id="track">
       <BoardView
         track={game.track}
-        board={@position.board}
+        board={@shown.position.board}
         roll={@shown.roll}
-        choice={@choice}
-        is_open={@is_playing}
-        on.choose={@picked.step = value}
+        choice={@mine.choice}
+        is_open={@mine.is_playing}
+        on.choose={@mine.pick_step(value)}
       />
     </div>
     <div class="record">
-      <section class="card below">
-        <PlayerList game={game} position={@position} moves={@shown.moves}/>
-      </section>
+      if @shown.ending is none {
+        <section class="card below">
+          <PlayerList game={game} position={@shown.position} moves={@shown.moves}/>
+        </section>
+      }
       <section class="card melodies">
-        <PlayedRuns game={game} position={@position} tune={@shown_tune} on.replay={replay(value)}/>
+        winning_tune = @shown.ending?.winning_tune()
+        <PlayedRuns
+          game={game}
+          position={@shown.position}
+          tune={if winning_tune is none and not @is_covered { game.my_tune } else { winning_tune }}
+          tune_label={if winning_tune is none { "Your tune!" } else { "Winning tune" }}
+          on.replay={replay(value)}
+        />
       </section>
     </div>
   </main>
+}
+
+view TurnCards(game: GameView, shown: playback, mine: hand, edit is_covered: Bool) {
+  <section class="card headline" class.my-turn={mine.is_my_turn}>
+    if shown.roll is some(roll) {
+      <RollStatus roll={roll}/>
+    } else if shown.position.turn() is some(turn) {
+      <TurnStatus game={game} turn={turn} last_move={shown.moves.last()}/>
+    }
+  </section>
+  if game.my_tune is some(tune) {
+    times_heard = tune.times_heard(shown.position.melodies())
+    <section class="card">
+      <TuneCard tune={tune} times_heard={times_heard} is_covered={edit @is_covered}/>
+    </section>
+  }
+  if mine.is_playing {
+    <section class="card controls" aria-label="Your move">
+      <TurnControls mine={mine}/>
+      <DrawWarning position={shown.position}/>
+    </section>
+    <section class="card below">
+      <ComingRuns
+        board={shown.position.board}
+        choice={mine.choice}
+        tune={if @is_covered { none } else { game.my_tune }}
+      />
+    </section>
+  }
 }

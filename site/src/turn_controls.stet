@@ -1,16 +1,16 @@
 // The keys for choosing a note, and the buttons for the two kinds of move.
 import icons { Icon }
 import ../../share/music { Note }
-import ./board_view { Choice }
+import ./hand { hand }
 
-pub view TurnControls(choice: Choice, is_my_turn: Bool, on.pick: Note, on.lay, on.release) {
+pub view TurnControls(mine: hand) {
   <div class="keys" role="group" aria-label="Notes">
     for note in Note.all {
       <button
         class="key note-{note.name}"
         aria-label="Note {note.letter}"
-        aria-pressed={choice.note == note}
-        on.click={on.pick(note)}
+        aria-pressed={mine.choice.note == note}
+        on.click={mine.pick_note(note)}
       >
         {note.letter}
       </button>
@@ -19,16 +19,16 @@ pub view TurnControls(choice: Choice, is_my_turn: Bool, on.pick: Note, on.lay, o
   <div class="moves">
     <button
       class="primary large"
-      disabled={not is_my_turn or choice.note is none or choice.step is none}
-      on.click={await on.lay()}
+      disabled={not mine.is_my_turn or mine.choice.note is none or mine.choice.step is none}
+      on.click={await mine.lay()}
     >
-      match (choice.note, choice.step) {
+      match (mine.choice.note, mine.choice.step) {
         (some(note), some(step)) => "Lay {note.letter} on step {step}"
         (some(_), none) => "Pick a bare step"
         (none, _) => "Pick a note"
       }
     </button>
-    <button class="large" disabled={not is_my_turn} on.click={await on.release()}>
+    <button class="large" disabled={not mine.is_my_turn} on.click={await mine.release()}>
       <Icon name={icons.circle_arrow_down}/>"Release the ball"
     </button>
   </div>

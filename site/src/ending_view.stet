@@ -1,0 +1,61 @@
+// How a game ended, with everyone's tunes.
+import icons { Icon }
+import ../../share/ending { Ending }
+import ../../share/music { Note }
+import ../../share/position { Position, runs_to_draw, Seat }
+import ../../src/games { GameView }
+import ./face { Face }
+import ./melody { Melody }
+import ./tune_card { sounded }
+
+pub view Outcome(game: GameView, ending: Ending, position: Position) {
+  <div class="outcome" role="status">
+    <Icon
+      name={if ending.verdict is :draw { icons.handshake } else { icons.trophy }}
+      class="emblem"
+    />
+    <h1>{headline(game, ending.verdict.winner())}</h1>
+    <p>{reason(ending, position.melodies())}</p>
+  </div>
+}
+
+fn headline(game: GameView, winner: Seat?) -> Text {
+  seat = winner else return "It's a draw"
+  if game.my_seat == seat { "You win!" } else { "{game.players[seat].name} wins!" }
+}
+
+fn reason(ending: Ending, melodies: [List<Note>]) -> Text {
+  match ending.verdict {
+    :sounded_twice(seat) => {
+      tune = music.spell(ending.tunes[seat].notes())
+      "{tune} was the first tune in play to sound twice, on run {melodies.size}."
+    }
+    :last_left(_) => "Everyone else resigned."
+    :draw => "The ball ran {runs_to_draw} times in a row, and nobody won."
+  }
+}
+
+pub view RevealedTunes(game: GameView, ending: Ending, position: Position) {
+  <h2>"Everyone's tunes"</h2>
+  <ol class="revealed">
+    for seat, player in game.players {
+      tune = ending.tunes[seat]
+      <li class.winner={ending.verdict.winner() == seat}>
+        <Face player={player}/>
+        <div>
+          <strong>
+            {player.name} if game.my_seat == seat { " (you)" }
+          </strong>
+          <small class="muted">
+            if position.playing.has(seat) {
+              {sounded(tune.times_heard(position.melodies()))}
+            } else {
+              "Resigned"
+            }
+          </small>
+        </div>
+        <Melody notes={tune.notes()}/>
+      </li>
+    }
+  </ol>
+}

@@ -1,0 +1,45 @@
+// The end of a game, as its players see it.
+import test_tabs { css }
+import server/scenarios { becomes_true, wait }
+import ../share/music { spell }
+import ./account { joined }
+import ./main { play }
+import ./playing { lays, releases, started, tune_dealt }
+import ./table_page { melodies }
+
+with scenarios, test_tabs
+
+test "the winner and the tunes are shown once the ball has reached the pond" {
+  play(() => {
+    people = [joined("ann"), joined("bo")]
+    code = started(people)
+    tunes = people.map(person => tune_dealt(person, code).notes())
+    for i, note in tunes[1] { lays(people[i % 2], code, i + 1, note) }
+    releases(people[1], code)
+
+    (anns, bos) = (people[0].open_tab("/games/{code}"), people[1].open_tab("/games/{code}"))
+    anns.click("Release the ball")
+    wait(2s)
+    expect not anns.is_visible("bo wins!") and melodies(anns, ".revealed") == []
+    expect becomes_true(4s, () => anns.is_visible("bo wins!") and bos.is_visible("You win!"))
+    expect anns.is_visible("{spell(tunes[1])} was the first tune in play to sound twice, on run 2.")
+    expect melodies(anns, ".revealed") == tunes.map(tune => spell(tune).replace(" ", ""))
+    expect anns.texts(css(".revealed small")) == ["Hasn't sounded", "Sounded twice"]
+    expect anns.texts(css(".played .success")) == ["Winning tune", "Winning tune"]
+    expect not anns.is_visible("Release the ball") and not anns.is_visible("Resign")
+  })
+}
+
+test "a draw and a resignation are each explained" {
+  play(() => {
+    people = [joined("ann"), joined("bo")]
+    (drawn, given_up) = (started(people), started(people))
+    for turn in 0..8 { releases(people[turn % 2], drawn) }
+    people[1].send(Server.playing.resign(given_up))
+
+    tab = people[0].open_tab("/games/{drawn}")
+    expect tab.is_visible("It's a draw")
+    tab.visit("/games/{given_up}")
+    expect tab.is_visible("You win!") and tab.is_visible("Everyone else resigned.")
+  })
+}
