@@ -5,7 +5,7 @@ import ../share/music { spell }
 import ./account { joined }
 import ./main { play }
 import ./playing { lays, releases, started, tune_dealt }
-import ./table_page { melodies }
+import ./table_page { melodies, open_game }
 
 with scenarios, test_tabs
 
@@ -17,7 +17,7 @@ test "the winner and the tunes are shown once the ball has reached the pond" {
     for i, note in tunes[1] { lays(people[i % 2], code, i + 1, note) }
     releases(people[1], code)
 
-    (anns, bos) = (people[0].open_tab("/games/{code}"), people[1].open_tab("/games/{code}"))
+    (anns, bos) = (open_game(people[0], code), open_game(people[1], code))
     anns.click("Release the ball")
     wait(2s)
     expect not anns.is_visible("bo wins!") and melodies(anns, ".revealed") == []
@@ -37,7 +37,7 @@ test "a draw and a resignation are each explained" {
     for turn in 0..8 { releases(people[turn % 2], drawn) }
     people[1].send(Server.playing.resign(given_up))
 
-    tab = people[0].open_tab("/games/{drawn}")
+    tab = open_game(people[0], drawn)
     expect tab.is_visible("It's a draw")
     tab.visit("/games/{given_up}")
     expect tab.is_visible("You win!") and tab.is_visible("Everyone else resigned.")

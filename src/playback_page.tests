@@ -4,7 +4,7 @@ import server/scenarios { becomes_true, wait }
 import ./account { joined }
 import ./main { play }
 import ./playing { lays, releases, started }
-import ./table_page { melodies }
+import ./table_page { melodies, open_game }
 
 with scenarios, test_tabs
 
@@ -13,12 +13,13 @@ fn fork_points(tab: BrowserTab, below_step: Int, side: Str) -> Bool {
 }
 
 test "notes are listed as the ball reaches them, and a fork flips only after it has passed" {
+  set_time_limit(2m)
   play(() => {
     (ann, bo) = (joined("ann"), joined("bo"))
     code = started([ann, bo])
     lays(ann, code, 3, :c)
     lays(bo, code, 4, :g)
-    tab = ann.open_tab("/games/{code}")
+    tab = ann.open_tab("/games/{code}")  // This leaves the sound on.
     tab.click("Release the ball")
     expect tab.is_visible("The ball is rolling…") and tab.is_disabled("Release the ball")
 
@@ -39,7 +40,7 @@ test "moves that come quickly are shown in order, and a run can be replayed as i
   play(() => {
     (ann, bo) = (joined("ann"), joined("bo"))
     code = started([ann, bo])
-    tab = bo.open_tab("/games/{code}")
+    tab = open_game(bo, code)
     lays(ann, code, 8, :e)
     releases(bo, code)
     releases(ann, code)
@@ -61,7 +62,7 @@ test "a screen that has missed many moves shows only the last" {
   play(() => {
     people = [joined("ann"), joined("bo")]
     code = started(people)
-    tab = people[1].open_tab("/games/{code}")
+    tab = open_game(people[1], code)
     tab.hide()
     for turn in 0..7 { releases(people[turn % 2], code) }
     tab.show()

@@ -1,6 +1,6 @@
 // A game in progress, as its players use it.
 import test_tabs { BrowserTab, css, role }
-import server/scenarios { becomes_true, wait }
+import server/scenarios { becomes_true, TestClient, wait }
 import ../share/music { Note, spell }
 import ./account { joined }
 import ./lobby { gathered }
@@ -8,6 +8,14 @@ import ./main { play }
 import ./playing { lays, moves_in, releases, started, tune_dealt }
 
 with scenarios, test_tabs
+
+// The sound is turned off first, since it would move the test to Chromium, which is much slower.
+pub fn open_game(person: TestClient, code: Str) -> BrowserTab {
+  tab = person.open_tab("/")
+  tab.click("Mute")
+  tab.visit("/games/{code}")
+  tab
+}
 
 pub fn lay_on_page(tab: BrowserTab, step: Int, note: Note) {
   tab.click("Note {note.letter}")
@@ -19,7 +27,7 @@ test "the host starts the game, and each player sees their own tune and the othe
   play(() => {
     (ann, bo) = (joined("ann"), joined("bo"))
     code = gathered([ann, bo])
-    (anns, bos) = (ann.open_tab("/games/{code}"), bo.open_tab("/games/{code}"))
+    (anns, bos) = (open_game(ann, code), open_game(bo, code))
     anns.click("Start the game")
     expect becomes_true(2s, () => bos.is_visible("ann's turn"))
     expect anns.texts(css(".secret .tone")).join(" ") == spell(tune_dealt(ann, code).notes())
@@ -39,7 +47,7 @@ test "a player can plan while they wait, and loses their step if a rival takes i
   play(() => {
     (ann, bo) = (joined("ann"), joined("bo"))
     code = started([ann, bo])
-    tab = bo.open_tab("/games/{code}")
+    tab = open_game(bo, code)
     tab.press_in("Step 2", "enter")
     tab.click("Note E")
     expect tab.is_disabled("Lay E on step 2")
@@ -53,7 +61,7 @@ test "a note is laid once, whatever the network does" {
   play(() => {
     (ann, bo) = (joined("ann"), joined("bo"))
     code = started([ann, bo])
-    tab = ann.open_tab("/games/{code}")
+    tab = open_game(ann, code)
     tab.set_network(each(:lost_request(1), :lost_reply(1), :repeat(5s)))
     lay_on_page(tab, 1, :c)
     wait(45s)
@@ -66,7 +74,7 @@ test "a move that's overtaken on a slow connection is refused, and the player is
   play(() => {
     (ann, bo) = (joined("ann"), joined("bo"))
     code = started([ann, bo])
-    tab = ann.open_tab("/games/{code}")
+    tab = open_game(ann, code)
     tab.set_network(:late_request(1s))
     tab.click("Release the ball")
     lays(ann, code, 1, :c)
@@ -79,7 +87,7 @@ test "a move that's overtaken on a slow connection is refused, and the player is
 test "a brisk turn counts down" {
   play(() => {
     (ann, bo) = (joined("ann"), joined("bo"))
-    tab = ann.open_tab("/games/{started([ann, bo], pace: :brisk)}")
+    tab = open_game(ann, started([ann, bo], pace: :brisk))
     wait(54s)
     expect tab.texts(role(:timer)) == ["1:05 left"]
     wait(75s)
@@ -104,7 +112,7 @@ test "the page lists what has been played, who laid what, and what would be play
     lays(ann, code, 8, :g)
     releases(bo, code)
 
-    tab = ann.open_tab("/games/{code}")
+    tab = open_game(ann, code)
     expect melodies(tab, ".played") == ["CGA", "Silence"]
     expect tab.texts(css(".played button")) == ["Run 2 · bo", "Run 1 · ann"]
     expect melodies(tab, ".players") == ["CG", "AE"]
@@ -123,7 +131,7 @@ test "only its owner is told that a tune has sounded, and they can cover that up
     for i, note in tune_dealt(ann, code).notes() { lays([ann, bo][i % 2], code, i + 1, note) }
     releases(bo, code)
 
-    (anns, bos) = (ann.open_tab("/games/{code}"), bo.open_tab("/games/{code}"))
+    (anns, bos) = (open_game(ann, code), open_game(bo, code))
     expect anns.is_visible("Sounded once") and anns.is_visible("Your tune!")
     expect anns.count(css(".played .in-tune")) == 3
     expect bos.is_visible("Hasn't sounded")
@@ -141,7 +149,7 @@ test "players are warned that a draw is near" {
     people = [joined("ann"), joined("bo")]
     code = started(people)
     for turn in 0..5 { releases(people[turn % 2], code) }
-    tab = people[0].open_tab("/games/{code}")
+    tab = open_game(people[0], code)
     expect tab.is_visible("It's a draw after 3 more runs with no new note.")
     for step in 1..=21 { lays(people[step % 2], code, step, :c) }
     tab.reload()
@@ -152,7 +160,7 @@ test "players are warned that a draw is near" {
 test "a player who resigns can watch, but has no controls" {
   play(() => {
     (ann, bo, cy) = (joined("ann"), joined("bo"), joined("cy"))
-    tab = ann.open_tab("/games/{started([ann, bo, cy])}")
+    tab = open_game(ann, started([ann, bo, cy]))
     tab.click("Resign")
     tab.click("Yes, resign")
     expect tab.texts(css(".players small")) == ["Resigned", "No notes laid", "No notes laid"]

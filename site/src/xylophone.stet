@@ -9,6 +9,7 @@ var audio: AudioContext? = none
 
 // A browser allows sound only after a click or a key press, so call this again for each.
 pub fn wake() {
+  if @muted.value { return }
   if @audio is none and window.supports("AudioContext") { @audio = AudioContext() }
   if @audio is some(context) and context.state is not :running { resume(context) }
 }
@@ -48,7 +49,10 @@ pub view MuteButton() {
     class="ghost icon"
     aria-label="Mute"
     aria-pressed={@muted.value}
-    on.click={@muted.set(not @muted.value)}
+    on.click={
+      @muted.set(not @muted.value)
+      wake()
+    }
   >
     <Icon name={if @muted.value { icons.volume_x } else { icons.volume_2 }}/>
   </button>
