@@ -49,6 +49,18 @@ pub fn game_in_play(db: State, user_id: Str, code: Str) -> (Game, Seat) {
   }
 }
 
+pub fn ended_game(db: State, user_id: Str, code: Str) -> Game {
+  game = visible_game(db, user_id, code)
+  if game.stage is not :over(_) { fail calls.invalid("This game isn't over yet.") }
+  game
+}
+
+// A game's players are all invited to its rematch, for as long as that's gathering.
+pub fn open_rematch(db: State, user_id: Str, code: Str) -> (Text, Game)? {
+  if not (try db.games.get(code)).players.has(user_id) { return none }
+  copy try db.games.all_with_key(it => it.open_rematch, code).to_list().first()
+}
+
 pub fn own_tune(db: State, user_id: Str, code: Str) -> Tune? {
   game = try db.games.get(code)
   deal = try db.deals.get(code)

@@ -86,4 +86,7 @@ fn try_each_move(host: TestClient, friend: TestClient) {
   lays(friend, code, 2, :d)
   releases(host, code)
   releases(friend, code)
+  ended = started([host, friend])
+  host.send(Server.playing.resign(ended))
+  _ = friend.send(Server.lobby.rematch(ended))
 }

@@ -43,3 +43,17 @@ test "a draw and a resignation are each explained" {
     expect tab.is_visible("You win!") and tab.is_visible("Everyone else resigned.")
   })
 }
+
+test "one player offers a rematch, and the other joins it" {
+  play(() => {
+    (ann, bo) = (joined("ann"), joined("bo"))
+    code = started([ann, bo], :brook, :brisk)
+    bo.send(Server.playing.resign(code))
+    (anns, bos) = (open_game(ann, code), open_game(bo, code))
+    bos.click("Play again")
+    wait(2s)
+    anns.click("Join bo's rematch")
+    expect anns.texts(css(".seats strong")) == ["bo", "ann"]
+    expect anns.is_visible("Braided Brook · 2 minutes a turn")
+  })
+}

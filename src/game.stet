@@ -16,7 +16,8 @@ pub data Game {
   players: List<Text>,  // their ids, by seat
   stage: Stage = :gathering,
   moves: List<Move> = [],
-  since: Moment,  // when this stage, or this turn, began
+  since: Moment,             // when this stage, or this turn, began
+  rematch_of: Text? = none,  // the code of the game that this one follows
 } where 1 <= players.size <= max_players
 
 // The host has the first seat.

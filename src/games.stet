@@ -28,10 +28,12 @@ pub data GameView {
   moves: List<Move>,
   deadline: Moment?,
   my_tune: Tune?,
+  rematch_host: Player?,  // who has offered a rematch
 }
 
 export query one(user: User, db: State, code: Text) -> GameView {
   game = access.visible_game(db, user.id, code)
+  rematch = access.open_rematch(db, user.id, code)
   GameView {
     code,
     track: game.track,
@@ -43,5 +45,6 @@ export query one(user: User, db: State, code: Text) -> GameView {
     moves: game.moves,
     deadline: game.deadline(),
     my_tune: access.own_tune(db, user.id, code),
+    rematch_host: rematch.map(((_, offered)) => Player(db, offered.players[0])),
   }
 }

@@ -22,19 +22,56 @@ data NewGame { code: Text, track: Track, pace: Pace }
 NewGame is backend.Change {
   fn save(self, _user: User, edit db: State, edit tx: Tx) -> Text {
     game = Game { track: @track, pace: @pace, players: [tx.user_id], since: tx.now }
-    check_has_room_for_a_game(db, tx.user_id)
-    if db.games.has(@code) { fail calls.invalid("That didn't work. Please try again.") }
-    db.games.insert(@code, game)
+    add_game(edit db, tx.user_id, @code, game)
     @code
   }
 }
 
+fn add_game(edit db: State, host_id: Str, code: Str, game: Game) {
+  check_has_room_for_a_game(db, host_id)
+  if db.games.has(code) { fail calls.invalid("That didn't work. Please try again.") }
+  db.games.insert(code, game)
+}
+
+// Offers a rematch, or joins the one that's already on offer, and returns its code.
+export mutation rematch(_user: User, code: Text) -> After<Rematch, Text> {
+  After(Rematch { code, new_code: random_code() })
+}
+
+data Rematch { code: Text, new_code: Text }
+
+Rematch is backend.Change {
+  fn save(self, _user: User, edit db: State, edit tx: Tx) -> Text {
+    ended = access.ended_game(db, tx.user_id, @code)
+    if access.open_rematch(db, tx.user_id, @code) is some((offered_code, _)) {
+      take_seat(edit db, tx.user_id, offered_code)
+      return offered_code
+    }
+
+    animals = ended.players.filter(id => Animal.with_id(id) is not none)
+    game = Game {
+      track: ended.track,
+      pace: ended.pace,
+      players: [tx.user_id] + animals,
+      since: tx.now,
+      rematch_of: @code,
+    }
+
+    add_game(edit db, tx.user_id, @new_code, game)
+    @new_code
+  }
+}
+
 export mutation join(edit db: State, edit tx: Tx, code: Text) {
-  var game = access.open_game(db, tx.user_id, code)
-  if game.players.has(tx.user_id) { return }
+  take_seat(edit db, tx.user_id, code)
+}
+
+fn take_seat(edit db: State, user_id: Str, code: Str) {
+  var game = access.open_game(db, user_id, code)
+  if game.players.has(user_id) { return }
   check_has_free_seat(game)
-  check_has_room_for_a_game(db, tx.user_id)
-  game.players.push(tx.user_id)
+  check_has_room_for_a_game(db, user_id)
+  game.players.push(user_id)
   db.games.put(code, game)
 }
 

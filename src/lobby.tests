@@ -3,6 +3,7 @@ import server/scenarios { anonymous, TestClient }
 import ./account { joined }
 import ./games
 import ./main { play }
+import ./playing { started }
 
 with scenarios
 
@@ -88,5 +89,30 @@ test "nobody is in more than 20 unfinished games" {
     expect gathered([bo, ann]) fails e and e.message.contains("You're in 20 games.")
     ann.send(Server.lobby.call_off(codes[0]))
     _ = gathered([bo, ann])
+  })
+}
+
+test "only a player can ask for a rematch, once the game is over, and the animals come too" {
+  play(() => {
+    ann = joined("ann")
+    code = gathered([ann])
+    ann.send(Server.lobby.seat_animal(code, :fox))
+    ann.send(Server.playing.start(code))
+    expect ann.send(Server.lobby.rematch(code)) fails e and e.message == "This game isn't over yet."
+    ann.send(Server.playing.resign(code))
+    expect joined("bo").send(Server.lobby.rematch(code)) fails e and e.kind is :not_found
+    expect names_in(ann, ann.send(Server.lobby.rematch(code))) == ["ann", "Fox"]
+  })
+}
+
+test "two players who ask for a rematch at once end up in the same one" {
+  play(() => {
+    people = [joined("ann"), joined("bo")]
+    code = started(people)
+    people[0].send(Server.playing.resign(code))
+    simulate(only: [], () => {
+      codes = tasks.map_index(2, i => people[i].send(Server.lobby.rematch(code)))
+      expect codes[0] == codes[1] and names_in(people[0], codes[0]).sorted() == ["ann", "bo"]
+    })
   })
 }

@@ -16,6 +16,7 @@ pub data GameIndexes {
   unfinished: store.Index<Text>,          // by player
   finished: store.Index<(Text, Moment)>,  // by player, and then oldest first
   winner: store.Index<Text>,
+  open_rematch: store.Index<Text>,  // by the code of the game that it follows
   deadline: store.Due,
 }
 
@@ -30,6 +31,7 @@ pub GameIndexes is store.Indexes<Text, Game> {
       @winner.add(game.players[seat])
     }
 
+    if game.stage is :gathering and game.rematch_of is some(code) { @open_rematch.add(code) }
     @deadline.add(game.deadline())
   }
 }

@@ -1,5 +1,6 @@
 .outcome { display: grid; justify-items: center; gap: .375rem; padding-block: .75rem; text-align: center; overflow-wrap: anywhere }
 .emblem { box-sizing: content-box; width: 2.25rem; height: 2.25rem; padding: .875rem; border-radius: 50%; background: #f7dc3e; color: var(--bark) }
+button { height: auto; white-space: normal; overflow-wrap: anywhere }
 
 h2 { font-size: 1rem }
 .revealed { --tone-size: 1rem; display: grid; margin: 0 -.5rem; padding: 0; list-style: none }

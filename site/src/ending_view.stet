@@ -1,9 +1,11 @@
 // How a game ended, with everyone's tunes.
 import icons { Icon }
+import router
 import ../../share/ending { Ending }
 import ../../share/music { Note }
 import ../../share/position { Position, runs_to_draw, Seat }
 import ../../src/games { GameView }
+import ../../src/lobby
 import ./face { Face }
 import ./melody { Melody }
 import ./tune_card { sounded }
@@ -17,6 +19,15 @@ pub view Outcome(game: GameView, ending: Ending, position: Position) {
     <h1>{headline(game, ending.verdict.winner())}</h1>
     <p>{reason(ending, position.melodies())}</p>
   </div>
+  <button
+    class="primary large"
+    on.click={
+      code = await Server.lobby.rematch(game.code)
+      router.push("/games/{code}")
+    }
+  >
+    if game.rematch_host is some(host) { "Join {host.name}'s rematch" } else { "Play again" }
+  </button>
 }
 
 fn headline(game: GameView, winner: Seat?) -> Text {
