@@ -1,5 +1,5 @@
 // The home screen, as its players use it.
-import test_tabs { css }
+import test_tabs { css, open_tab, role }
 import server/scenarios { wait }
 import ./account { joined }
 import ./games
@@ -48,5 +48,18 @@ test "each game is listed with its rivals and how it stands" {
     expect tab.texts(css(".unfinished .badge")) == ["Your turn", "cy's turn"]
     expect tab.texts(css(".finished .badge")) == ["cy won", "You won"]
     expect tab.is_visible("You've won 1 of 2")
+  })
+}
+
+test "a visitor can read the rules and try a run" {
+  play(() => {
+    tab = open_tab("/")
+    tab.click("How to play")
+    expect tab.is_visible("The first tune to sound twice wins.")
+    tab.click("Got it")
+    tab.click("Mute")
+    tab.click("Try a run")
+    wait(5s)
+    expect tab.is_visible(role(:img, "The fork below step 3 points right"))
   })
 }

@@ -4,6 +4,7 @@ import widgets/dialog
 import widgets/menus
 import widgets/toasts
 import ../../src/account
+import ./how_to_play { HowToPlayButton }
 import ./sign_in { SignInAgain }
 import ./xylophone { MuteButton }
 
@@ -28,7 +29,6 @@ pub view PlayerLayout(children: view()) in Layout {
   task live { await Server.follow_changes() }
 
   <Header>
-    <MuteButton/>
     <menus.Menu class="ghost" aria-label="Account menu">
       view label() {
         <Avatar name={@name}/><span class="wide-only my-name">{@name}</span>
@@ -52,7 +52,7 @@ pub view Header(children: view()) {
     <a class="brand" href="/">
       <img src="/icon.svg" alt="" width="28" height="28"/>"Forest Xylophone"
     </a>
-    <div class="row end tools">children()</div>
+    <div class="row end tools"><HowToPlayButton/><MuteButton/>children()</div>
   </header>
 }
 

@@ -2,11 +2,8 @@
 // game's moves one at a time, and nobody learns how a run ends before the ball gets there.
 import ../../share/position { replay }
 import ../../src/games { GameView }
-import ./roll { Roll }
+import ./rolling { ball, hop_time }
 import ./xylophone
-
-const hop_time = 280ms  // board_view.css has this too.
-const splash_time = 500ms
 
 // A screen that's further behind than this skips to the latest move.
 const longest_backlog = 6
@@ -14,8 +11,9 @@ const longest_backlog = 6
 pub helper playback(game: GameView) {
   var shown: Size = game.moves.size
   var encore: Size? = none  // the move of an earlier run that's to be shown again
-  pub var roll: Roll? = none
+  live marble = ball(game.track)
 
+  pub live roll = @marble.roll
   pub live moves = game.moves[..min(@shown, game.moves.size)].list()
   pub live position = replay(game.track, game.players.size, @moves)
   pub live is_caught_up = @shown >= game.moves.size
@@ -50,15 +48,6 @@ pub helper playback(game: GameView) {
 
   fn show_run(move_index: Size) {
     before = replay(game.track, game.players.size, game.moves[..move_index])
-    var rolling = Roll(game.track, before.board)
-    @roll = copy rolling
-    while not rolling.is_in_pond() {
-      await sleep(hop_time)
-      if rolling.hop() is some(note) { xylophone.strike(note) }
-      @roll = copy rolling
-    }
-
-    await sleep(splash_time)
-    @roll = none
+    await @marble.run_down(before.board)
   }
 }
