@@ -25,6 +25,11 @@ button.large { min-height: 2.75rem; padding-inline: 1.25rem; font-weight: 600 }
 .tools { --gap: .125rem; flex-wrap: nowrap }
 .my-name { max-width: 10rem; overflow: hidden; text-overflow: ellipsis }
 
+@media (width < 30rem) {
+  .brand { font-size: 1rem }
+  .tools > button { padding-inline: .375rem }
+}
+
 /* This is the backdrop for a track. Its first layer makes it dusk in dark mode. */
 .forest {
   --dusk: light-dark(transparent, #4f68a0);
@@ -34,6 +39,7 @@ button.large { min-height: 2.75rem; padding-inline: 1.25rem; font-weight: 600 }
 }
 
 .sign-in { width: 100%; max-width: 24rem; margin-inline: auto }
+.sign-in button { width: 100% }
 .signed-out { visibility: hidden }
 .sign-in-again { width: 26rem; border: 0; background: none; box-shadow: none }
 .sign-in-again[open] { display: grid; gap: 1rem }

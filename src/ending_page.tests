@@ -22,7 +22,7 @@ test "the winner and the tunes are shown once the ball has reached the pond" {
     wait(2s)
     expect not anns.is_visible("bo wins!") and melodies(anns, ".revealed") == []
     expect becomes_true(4s, () => anns.is_visible("bo wins!") and bos.is_visible("You win!"))
-    expect anns.is_visible("{spell(tunes[1])} was the first tune in play to sound twice, on run 2.")
+    expect anns.is_visible("{spell(tunes[1])} sounded for the second time on run 2.")
     expect melodies(anns, ".revealed") == tunes.map(tune => spell(tune).replace(" ", ""))
     expect anns.texts(css(".revealed small")) == ["Hasn't sounded", "Sounded twice"]
     expect anns.texts(css(".played .success")) == ["Winning tune", "Winning tune"]

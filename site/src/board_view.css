@@ -2,7 +2,7 @@
 text { text-anchor: middle; dominant-baseline: central }
 
 .bare { cursor: pointer; outline: none }
-.bare[aria-disabled=true] { pointer-events: none }
+.bare[aria-disabled=true] { opacity: 1; pointer-events: none }
 .reach { fill: transparent }
 .plank { fill: var(--plank); stroke: var(--bark); stroke-width: 2; transition: fill .15s }
 .grain { fill: none; stroke: #c49c62; stroke-width: 1.5; stroke-linecap: round }

@@ -2,7 +2,7 @@
 import icons { Icon }
 import router
 import ../../share/ending { Ending }
-import ../../share/music { Note }
+import ../../share/music
 import ../../share/position { Position, runs_to_draw, Seat }
 import ../../src/games { GameView }
 import ../../src/lobby
@@ -17,7 +17,7 @@ pub view Outcome(game: GameView, ending: Ending, position: Position) {
       class="emblem"
     />
     <h1>{headline(game, ending.verdict.winner())}</h1>
-    <p>{reason(ending, position.melodies())}</p>
+    <p>{reason(ending, position)}</p>
   </div>
   <button
     class="primary large"
@@ -35,11 +35,14 @@ fn headline(game: GameView, winner: Seat?) -> Text {
   if game.my_seat == seat { "You win!" } else { "{game.players[seat].name} wins!" }
 }
 
-fn reason(ending: Ending, melodies: [List<Note>]) -> Text {
+fn reason(ending: Ending, position: Position) -> Text {
   match ending.verdict {
     :sounded_twice(seat) => {
       tune = music.spell(ending.tunes[seat].notes())
-      "{tune} was the first tune in play to sound twice, on run {melodies.size}."
+      finishers =
+        position.playing.count(it => ending.tunes[it].times_heard(position.melodies()) >= 2)
+      margin: Str = if finishers > 1 { ", just ahead of another tune" } else { "" }
+      "{tune} sounded for the second time on run {position.runs.size}{margin}."
     }
     :last_left(_) => "Everyone else resigned."
     :draw => "The ball ran {runs_to_draw} times in a row, and nobody won."

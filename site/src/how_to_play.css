@@ -1,3 +1,6 @@
+/* The dialog would inherit the header's single line. */
+.stack { white-space: normal }
+
 h2 { outline: none }
 ol { display: grid; gap: .75rem; margin: 0; padding-inline-start: 1.25rem }
 li::marker { color: var(--primary-text); font-weight: 700 }

@@ -7,7 +7,7 @@
 }
 
 h1 { overflow-wrap: anywhere }
-.code { font: 700 1.6rem ui-monospace, monospace; letter-spacing: .08em; user-select: all }
+.code { font: 700 clamp(1.2rem, 5vw, 1.6rem) ui-monospace, monospace; letter-spacing: .08em; user-select: all }
 
 .seats { display: grid; grid-template-columns: minmax(0, 1fr); gap: .375rem; margin: 0; padding: 0; list-style: none }
 .seats li { display: flex; align-items: center; gap: .75rem; min-height: 2.25rem }

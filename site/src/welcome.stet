@@ -1,5 +1,6 @@
 // What a visitor sees: a track to try, and the form for signing in.
 import icons { Icon }
+import router
 import ../../share/board { Board }
 import ../../share/music { Note }
 import ./board_view { BoardView }
@@ -18,7 +19,13 @@ pub view Welcome() {
   <main class="welcome">
     <div class="stack">
       <hgroup>
-        <h1>"One ball. One track. Everyone has a secret tune."</h1>
+        <h1>
+          if router.segments().first() == "games" {
+            "A game is waiting for you"
+          } else {
+            "Everyone has a secret tune"
+          }
+        </h1>
         <p>
           "Take turns to lay notes down a branching wooden track, and hope that the ball plays your three before anyone else's."
         </p>
