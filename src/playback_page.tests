@@ -80,3 +80,15 @@ test "the sound stays off through a reload" {
     expect tab.attribute("Mute", "aria-pressed") == "true"
   })
 }
+
+test "a tab in the background says in its title that it's the player's turn" {
+  play(() => {
+    (ann, bo) = (joined("ann"), joined("bo"))
+    code = started([ann, bo])
+    tab = open_game(bo, code)
+    tab.hide()
+    expect tab.title() == "Old Oak · Forest Xylophone"
+    lays(ann, code, 1, :c)
+    expect becomes_true(15s, () => tab.title() == "♪ Your turn · Forest Xylophone")
+  })
+}

@@ -1,5 +1,7 @@
 // A game's address shows its lobby, and then the game itself.
-import ../../src/games
+import tab
+import ../../share/position { replay }
+import ../../src/games { GameView }
 import ./layout { PlayerLayout }
 import ./lobby_view { Lobby }
 import ./table_view { GameTable }
@@ -7,6 +9,23 @@ import ./table_view { GameTable }
 view GameScreen(code: Text) at "/games/{code}" in PlayerLayout {
   live game = await Server.games.one(code)
 
-  <title>"{@game.track.title} · Forest Xylophone"</title>
+  // A tab that's in the background keeps asking, so that its title can call the player back.
+  task watch_while_hidden {
+    run while not tab.visible and @game.stage is not :over(_)
+
+    loop {
+      await sleep(10s)
+      Server.refresh()
+    }
+  }
+
+  <title>
+    "{if is_my_turn(@game) { "♪ Your turn" } else { @game.track.title }} · Forest Xylophone"
+  </title>
   if @game.stage is :gathering { <Lobby game={@game}/> } else { <GameTable game={@game}/> }
+}
+
+fn is_my_turn(game: GameView) -> Bool {
+  game.stage is :playing
+    and replay(game.track, game.players.size, game.moves).turn() == game.my_seat
 }
