@@ -48,8 +48,8 @@ test "a player can plan while they wait, and loses their step if a rival takes i
     (ann, bo) = (joined("ann"), joined("bo"))
     code = started([ann, bo])
     tab = open_game(bo, code)
+    tab.press("e")
     tab.press_in("Step 2", "enter")
-    tab.click("Note E")
     expect tab.is_disabled("Lay E on step 2")
     lays(ann, code, 2, :c)
     expect becomes_true(2s, () => tab.is_visible("Your turn"))
@@ -121,6 +121,10 @@ test "the page lists what has been played, who laid what, and what would be play
     tab.click("Step 14")
     tab.click("Note D")
     expect melodies(tab, ".coming") == ["CED", "CG", "CE", "CGA"]
+    tab.press("a")
+    expect melodies(tab, ".coming")[0] == "CEA" and tab.is_visible("with A on step 14")
+    tab.click("Step 14")
+    expect melodies(tab, ".coming")[0] == "CE"
   })
 }
 

@@ -1,4 +1,5 @@
 // The move that a player is putting together, and sending it.
+import widgets/shortcuts
 import ../../share/music { Note }
 import ../../src/games { GameView }
 import ../../src/playing
@@ -6,8 +7,13 @@ import ./board_view { Choice }
 import ./playback { playback }
 import ./xylophone
 
+// Each note can be picked by typing its letter.
+const note_keys =
+  Note.all.map(note => shortcuts.Command { id: note, label: note.letter, keys: note.name })
+
 pub helper hand(game: GameView, shown: playback) {
   var picked = Choice {}
+  var listener = shortcuts.Listener()
 
   pub live is_playing =
     shown.ending is none and shown.position.playing.any(seat => game.my_seat == seat)
@@ -20,11 +26,18 @@ pub helper hand(game: GameView, shown: playback) {
     note: @picked.note,
   }
 
-  pub fn pick_step(step: Int) { @picked.step = step }
+  // Picking a step again lets go of it.
+  pub fn pick_step(step: Int) {
+    @picked.step = if @picked.step == step { none } else { step }
+  }
 
   pub fn pick_note(note: Note) {
     @picked.note = note
     xylophone.strike(note)
+  }
+
+  pub fn press(key: KeyEvent) {
+    if @listener.press(key, note_keys) is some(note) { pick_note(note) }
   }
 
   pub fn lay() {

@@ -18,6 +18,7 @@ pub view HowToPlayButton() {
       <div class="stack">
         <h2 tabindex="-1" autofocus>"Get the ball to play your tune twice"</h2>
         <Rules/>
+        <p class="muted wide-only">"You can pick a note by typing its letter."</p>
         <button class="primary" on.click={@is_open = false}>"Got it"</button>
       </div>
     </dialog.Dialog>

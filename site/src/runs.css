@@ -1,4 +1,5 @@
 h2 { font-size: 1rem }
+.heading { display: flex; align-items: baseline; justify-content: space-between }
 p { font-size: .9rem }
 ol { display: grid; grid-template-columns: minmax(0, 1fr); margin: 0; padding: 0; list-style: none }
 

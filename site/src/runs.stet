@@ -56,7 +56,12 @@ fn release_indexes(moves: [Move]) -> List<Size> {
 pub view ComingRuns(board: Board, choice: Choice, tune: Tune?) {
   live runs = with_choice(copy board, choice).coming_runs()
 
-  <h2>"Coming runs"</h2>
+  <div class="heading">
+    <h2>"Coming runs"</h2>
+    if choice.step is some(step) and choice.note is some(note) {
+      <small class="muted">"with {note.letter} on step {step}"</small>
+    }
+  </div>
   <ol class="coming">
     for index, run in @runs key index {
       <li>

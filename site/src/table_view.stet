@@ -23,7 +23,14 @@ pub view GameTable(game: GameView) {
 
   task start_sound { xylophone.wake() }
 
-  <main class="game" on.pointerup={xylophone.wake()} on.keyup={xylophone.wake()}>
+  <main
+    class="game"
+    on.pointerup={xylophone.wake()}
+    on.keydown={
+      xylophone.wake()
+      @mine.press(event)
+    }
+  >
     <div class="hand">
       if @shown.ending is some(ending) {
         <section class="card">

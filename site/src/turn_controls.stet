@@ -9,6 +9,7 @@ pub view TurnControls(mine: hand) {
       <button
         class="key note-{note.name}"
         aria-label="Note {note.letter}"
+        aria-keyshortcuts={note.letter}
         aria-pressed={mine.choice.note == note}
         on.click={mine.pick_note(note)}
       >
