@@ -1,66 +1,66 @@
-// How a saved game may change, whichever code changes it. `State.rules` asks each of these. `was`
-// is none for a new game, and `now` is none for one that's being removed.
+// How a saved game may change, whichever code changes it. `State.rules` asks each of these.
+// `before` is none for a new game, and `after` is none for one that's being removed.
 import ../share/animal { Animal }
 import ../share/position { Move }
 import ./game { Game }
 import ./tunes { Deal }
 
-pub fn players_seat_themselves(was: Game?, now: Game?, user_id: Str) -> Bool {
-  game = now else return true
+pub fn players_seat_themselves(before: Game?, after: Game?, user_id: Str) -> Bool {
+  game = after else return true
   game.players.all(id => {
     id == user_id
-      or (was is some(earlier) and earlier.players.has(id))
+      or (before is some(earlier) and earlier.players.has(id))
       or (Animal.with_id(id) is not none and game.is_hosted_by(user_id))
   })
 }
 
-pub fn only_host_unseats_others(was: Game?, now: Game?, user_id: Str) -> Bool {
-  earlier = was else return true
+pub fn only_host_unseats_others(before: Game?, after: Game?, user_id: Str) -> Bool {
+  earlier = before else return true
   if earlier.is_hosted_by(user_id) { return true }
-  game = now else return false
+  game = after else return false
   game.players.first() == earlier.players.first()
     and earlier.players.all(id => id == user_id or game.players.has(id))
 }
 
-pub fn only_host_starts(was: Game?, now: Game?, user_id: Str) -> Bool {
-  game = now else return true
+pub fn only_host_starts(before: Game?, after: Game?, user_id: Str) -> Bool {
+  game = after else return true
   if game.stage is :gathering { return true }
-  earlier = was else return false
+  earlier = before else return false
   if earlier.stage is not :gathering { return true }
   earlier.is_hosted_by(user_id) and game.players.size >= 2
 }
 
-pub fn started_game_is_settled(was: Game?, now: Game?) -> Bool {
-  earlier = was else return true
+pub fn started_game_is_settled(before: Game?, after: Game?) -> Bool {
+  earlier = before else return true
   if earlier.stage is :gathering { return true }
-  game = now else return false
+  game = after else return false
   game.stage is not :gathering
     and game.track == earlier.track
     and game.pace == earlier.pace
     and game.players == earlier.players
 }
 
-pub fn moves_are_fair(was: Game?, now: Game?, user_id: Str, time: Moment) -> Bool {
-  game = now else return true
-  earlier = was else return game.moves.is_empty()
+pub fn moves_are_fair(before: Game?, after: Game?, user_id: Str, now: Moment) -> Bool {
+  game = after else return true
+  earlier = before else return game.moves.is_empty()
   if game.moves == earlier.moves { return true }
   move = game.moves.last() else return false
   earlier.stage is :playing
     and game.moves[..game.moves.size - 1] == earlier.moves
     and earlier.position().refusal(move) is none
-    and may_make(earlier, move, user_id, time)
+    and may_make(earlier, move, user_id, now)
 }
 
-fn may_make(game: Game, move: Move, user_id: Str, time: Moment) -> Bool {
-  if move.action is :time_out { return time >= game.since + game.pace.turn_time }
+fn may_make(game: Game, move: Move, user_id: Str, now: Moment) -> Bool {
+  if move.action is :time_out { return now >= game.since + game.pace.turn_time }
 
   // A change that the server makes by itself has no user.
   if user_id.is_empty() and game.animal_in(move.seat) is not none { return true }
   game.players.get(move.seat) == user_id
 }
 
-pub fn referee_decides(was: Game?, now: Game?, deal: Deal?) -> Bool {
-  (some(earlier), some(game)) = (was, now) else return true
+pub fn referee_decides(before: Game?, after: Game?, deal: Deal?) -> Bool {
+  (some(earlier), some(game)) = (before, after) else return true
   if game.moves == earlier.moves {
     return game.stage is not :over(_) or earlier.stage is :over(_)
   }

@@ -53,7 +53,7 @@ pub const store_options: saved_state.Options = saved_state.Options {
     token_transport: :cookie,
     names: :confirmed_emails,
     // So that an admin who leaves can be removed by another. Any admin can then demote or disable
-    // the rest, so say that in your README.
+    // the rest.
     top_role: Role.admin.rank(),
   },
 }
@@ -75,30 +75,30 @@ pub State is saved_state.Stored {
       only_own_name or tx.role >= Role.staff.rank(),
     )
 
-    joins_freely = games.all_changes(before.games, (_, was, now) => {
-      game_rules.players_seat_themselves(was, now, tx.user_id)
+    joins_freely = games.all_changes(before.games, (_, old_game, game) => {
+      game_rules.players_seat_themselves(old_game, game, tx.user_id)
     })
 
     kept_joins_freely = tx.keeps_rule("nobody is put in a game by someone else", joins_freely)
     proved require kept_joins_freely
 
-    seats_are_safe = games.all_changes(before.games, (_, was, now) => {
-      game_rules.only_host_unseats_others(was, now, tx.user_id)
+    seats_are_safe = games.all_changes(before.games, (_, old_game, game) => {
+      game_rules.only_host_unseats_others(old_game, game, tx.user_id)
     })
 
     kept_seats_are_safe =
       tx.keeps_rule("only the host can take someone else out of a game", seats_are_safe)
     proved require kept_seats_are_safe
 
-    starts_fairly = games.all_changes(before.games, (_, was, now) => {
-      game_rules.only_host_starts(was, now, tx.user_id)
+    starts_fairly = games.all_changes(before.games, (_, old_game, game) => {
+      game_rules.only_host_starts(old_game, game, tx.user_id)
     })
 
     kept_starts_fairly = tx.keeps_rule("only the host can start a game", starts_fairly)
     proved require kept_starts_fairly
 
-    is_settled = games.all_changes(before.games, (_, was, now) => {
-      game_rules.started_game_is_settled(was, now)
+    is_settled = games.all_changes(before.games, (_, old_game, game) => {
+      game_rules.started_game_is_settled(old_game, game)
     })
 
     kept_is_settled =
@@ -113,16 +113,20 @@ pub State is saved_state.Stored {
       tx.keeps_rule("tunes are dealt as a game starts, and never change", dealt_once)
     proved require kept_dealt_once
 
-    moves_fairly = games.all_changes(before.games, (_, was, now) => {
-      game_rules.moves_are_fair(was, now, tx.user_id, tx.now)
+    moves_fairly = games.all_changes(before.games, (_, old_game, game) => {
+      game_rules.moves_are_fair(old_game, game, tx.user_id, tx.now)
     })
 
     kept_moves_fairly =
       tx.keeps_rule("each move is legal, its player's own, and never taken back", moves_fairly)
     proved require kept_moves_fairly
 
-    is_refereed = games.all_changes(before.games, (code, was, now) => {
-      game_rules.referee_decides(was, now, deals.get(code))
+    is_on_time = games.all_new_values(before.games, game => game.since, since => since == tx.now)
+    kept_is_on_time = tx.keeps_rule("a turn's clock is never backdated", is_on_time)
+    proved require kept_is_on_time
+
+    is_refereed = games.all_changes(before.games, (code, old_game, game) => {
+      game_rules.referee_decides(old_game, game, deals.get(code))
     })
 
     kept_is_refereed = tx.keeps_rule("a game ends just when and how the referee says", is_refereed)

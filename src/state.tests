@@ -122,6 +122,11 @@ test "a turn can be taken from a player only once their time is up" {
   expect broken_by(db, "", game => add_move(edit game, 0, each(:resign, :lay(1, :c)))) is not none
 }
 
+test "a turn's clock is never backdated" {
+  expect broken_by(under_way(), "bo", game => game.since = Moment.epoch() - 1s)
+    == "a turn's clock is never backdated"
+}
+
 test "only the host seats an animal, and only the server moves for it" {
   expect broken_by(gathering(), "ann", game => game.players.push("animal:owl")) is none
   expect broken_by(gathering(), "bo", game => game.players.push("animal:owl")) is not none
