@@ -30,6 +30,22 @@ test "the winner and the tunes are shown once the ball has reached the pond" {
   })
 }
 
+test "when two tunes get there in one run, the page says why only one has won" {
+  play(() => {
+    people = [joined("ann"), joined("bo")]
+    code = started(people)
+    (anns, bos) = (tune_dealt(people[0], code).notes(), tune_dealt(people[1], code).notes())
+    for i, note in bos + anns + anns { lays(people[i % 2], code, i + 1, note) }
+    releases(people[1], code)
+    releases(people[0], code)
+
+    tab = open_game(people[0], code)
+    expect tab.texts(css(".revealed small")) == ["Sounded twice", "Sounded twice"]
+    expect tab.texts(css(".winner strong")) == ["bo"]
+    expect tab.has_text(css(".outcome"), "on run 2, just ahead of another tune.")
+  })
+}
+
 test "a draw and a resignation are each explained" {
   play(() => {
     people = [joined("ann"), joined("bo")]

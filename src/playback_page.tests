@@ -58,6 +58,19 @@ test "moves that come quickly are shown in order, and a run can be replayed as i
   })
 }
 
+test "the dotted line ends at the pond that the ball will reach next" {
+  play(() => {
+    people = [joined("ann"), joined("bo")]
+    code = started(people)
+    tab = open_game(people[0], code)
+    for turn, pond_x in [58, 274, 166, 382] {
+      expect tab.attribute(css(".lit"), "d")?.ends_with("{pond_x} 530V680") == true
+      releases(people[turn % 2], code)
+      wait(5s)
+    }
+  })
+}
+
 test "a screen that has missed many moves shows only the last" {
   play(() => {
     people = [joined("ann"), joined("bo")]
