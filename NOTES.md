@@ -30,6 +30,7 @@ The brief leaves these open. Each says what the app does today.
 
 ## Other rules that a player would notice
 - A game has two to six players, who take turns in the order that they joined.
+- Someone whom the host has removed can join again with the code, until the game starts.
 - There are five notes, C, D, E, G and A, and they never run out. A tune has three different ones, so no tune is easier than another.
 - Every fork starts by pointing left.
 - The host chooses how long a turn may take: two minutes or three days. When that runs out, the ball is released for the player.
@@ -37,4 +38,4 @@ The brief leaves these open. Each says what the app does today.
 - A player may resign at any time. Their notes stay, their turns are skipped, and their tune can't win. The last player left wins.
 - The host may give seats to forest animals, which the server plays. An animal knows only the track and its own tune.
 - After a game, any of its players can offer a rematch, which they host. The others choose whether to join.
-- Nobody can be in more than 20 unfinished games. The home screen lists those, and the 20 that ended last.
+- Nobody can be in more than 20 unfinished games. The home screen lists those, and the 20 that ended last. A game that I've resigned from counts as finished for me.
