@@ -11,6 +11,8 @@ It's written in Stet, and needs no settings or data to start. Its tests and `ste
     stet prove             # checks the proofs
     stet release           # writes the server, with the page in it, to out/
 
+A built server also starts with no settings, but nobody can join until it can send mail. To try one out, set SMTP=log, and it prints each mail.
+
 ## What's proved
 These hold for every change that the server can save (`State.rules`, in src/state.stet):
 - Nobody is put in a game by someone else. Only the host can start it, or take someone else out, and once it has started its players are fixed.
