@@ -21,7 +21,7 @@ pub view GameTable(game: GameView) {
     @shown.show_again(move_index)
   }
 
-  task start_sound { xylophone.wake() }
+  task start_sound { xylophone.start() }
 
   <main
     class="game"

@@ -7,10 +7,15 @@ import ../../share/music { Note }
 live muted = storage.slot("muted", false, area: :device)
 var audio: AudioContext? = none
 
-// A browser allows sound only after a click or a key press, so call this again for each.
+pub fn start() {
+  if @audio is none and not @muted.value and window.supports("AudioContext") {
+    @audio = AudioContext()
+  }
+}
+
+// A browser may hold the sound back until a click or a key press, so call this for each of those.
 pub fn wake() {
-  if @muted.value { return }
-  if @audio is none and window.supports("AudioContext") { @audio = AudioContext() }
+  start()
   if @audio is some(context) and context.state is not :running { resume(context) }
 }
 
