@@ -31,6 +31,13 @@ pub fn Exit.flipped(self) -> Exit {
   }
 }
 
+// The board's claims and its code both rely on the two functions above.
+pub proof fn a_fork_alternates(left: Size, right: Size) {
+  claim Exit.fork(left, right, :left).leads_to() == left
+  claim Exit.fork(left, right, :left).flipped().leads_to() == right
+  claim Exit.fork(left, right, :left).flipped().flipped() == :fork(left, right, :left)
+}
+
 // The ball starts on branch 0. A saved game is replayed from its moves, so never change a track
 // that has been played on. Add another instead.
 pub fn Track.branches(self) -> List<Branch> {
