@@ -1,5 +1,5 @@
 // A track with notes on it, and the ball's way down.
-import ./music { Note }
+import ./music { Note, Tune }
 import ./track { Branch, Track }
 
 // One trip of the ball: the branches that it rolled down, and the notes that it sounded.
@@ -11,21 +11,32 @@ pub type Board {
 }
 
 pub fn Board.new(track: Track) -> Board {
-  claim result.notes.size == 0
+  claim result.notes.size == 0 and result.branches == track.branches()
 
   Board { branches: track.branches(), notes: Map() }
 }
 
-pub fn Board.has_step(self, step: Int) -> Bool { @branches.any(branch => branch.steps.has(step)) }
+pub fn Board.has_step(self, step: Int) -> Bool {
+  claim result == any branch in @branches { branch.steps.has(step) }
+
+  @branches.any(branch => branch.steps.has(step))
+}
 
 pub fn Board.bare_steps(self) -> List<Int> {
+  claim every step: Int {
+    result.has(step) == (@has_step(step) and not @notes.has(step))
+  }
+
   @branches.flat_map(branch => branch.steps).filter(step => not @notes.has(step))
 }
 
 pub fn Board.lay(edit self, step: Int, note: Note) {
   require not @notes.has(step)
   claim @notes.get(step) == note
-  claim every other, laid in old @notes { @notes.get(other) == laid }
+  claim every other: Int {
+    other == step or @notes.get(other) == (old @notes).get(other)
+  }
+
   claim identical(@branches, old @branches)
 
   @notes[step] = note
@@ -54,7 +65,48 @@ pub fn Board.steps_on(self, route: [Size]) -> List<Int> {
 
 // The notes along a route, from the top. A bare step adds nothing.
 pub fn Board.melody_on(self, route: [Size]) -> List<Note> {
+  // Each step that the ball crosses sounds once if it has a note, in order, and nothing else does.
+  spec crossed = route.flat_map(branch => @branches[branch].steps)
+  spec with_notes = crossed.filter(step => @notes.has(step))
+  claim result.size == with_notes.size
+  claim every i, step in with_notes { @notes.get(step) == result[i] }
+
   @steps_on(route).filter_map(step => @notes.get(step))
+}
+
+// However many bare steps lie between a tune's notes, it sounds.
+pub proof fn bare_steps_are_ignored(
+  board: Board,
+  route: [Size],
+  tune: Tune,
+  i: Size,
+  j: Size,
+  k: Size,
+) {
+  spec steps = board.steps_on(route)
+
+  require i < j < k < steps.size
+  require board.notes.get(steps[i]) == tune.first
+  require board.notes.get(steps[j]) == tune.second
+  require board.notes.get(steps[k]) == tune.third
+  require every between in i + 1..k { between == j or not board.notes.has(steps[between]) }
+
+  claim tune.times_in(board.melody_on(route)) >= 1
+
+  spec above = steps[..i].filter(step => board.notes.has(step))
+  spec below = steps[k + 1..].filter(step => board.notes.has(step))
+  filter_none(steps[i + 1..j], step => board.notes.has(step))
+  filter_none(steps[j + 1..k], step => board.notes.has(step))
+  prove steps[..i + 1].filter(step => board.notes.has(step)) == above + [steps[i]]
+  filter_join(steps[..i + 1], steps[i + 1..j], step => board.notes.has(step))
+  prove steps[..j + 1].filter(step => board.notes.has(step)) == above + [steps[i], steps[j]]
+  filter_join(steps[..j + 1], steps[j + 1..k], step => board.notes.has(step))
+  prove steps[..k + 1].filter(step => board.notes.has(step))
+    == above + [steps[i], steps[j], steps[k]]
+  filter_join(steps[..k + 1], steps[k + 1..], step => board.notes.has(step))
+  prove steps.filter(step => board.notes.has(step))
+    == above + [steps[i], steps[j], steps[k]] + below
+  prove tune.starts_at(board.melody_on(route), above.size)
 }
 
 pub fn Board.release(edit self) -> Run {

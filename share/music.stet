@@ -27,6 +27,7 @@ pub fn Tune.starts_at(self, melody: [Note], index: Int) -> Bool {
 // How many times the tune sounds in one run's melody.
 pub fn Tune.times_in(self, melody: [Note]) -> Int {
   claim result == range_list(0, melody.size).count(index => @starts_at(melody, index))
+  claim (result > 0) == any index in 0..melody.size { @starts_at(melody, index) }
 
   var times = 0
   for index in 0..melody.size {

@@ -36,11 +36,18 @@ pub proof fn a_fork_alternates(left: Size, right: Size) {
   claim Exit.fork(left, right, :left).leads_to() == left
   claim Exit.fork(left, right, :left).flipped().leads_to() == right
   claim Exit.fork(left, right, :left).flipped().flipped() == :fork(left, right, :left)
+  claim Exit.fork(left, right, :left).flipped() == :fork(left, right, :right)
+  claim Exit.pond.leads_to() is none and Exit.pond.flipped() == :pond
 }
 
 // The ball starts on branch 0. A saved game is replayed from its moves, so never change a track
 // that has been played on. Add another instead.
 pub fn Track.branches(self) -> List<Branch> {
+  // Every fork starts by pointing left, and leads downhill to two different branches.
+  claim every i, branch in result {
+    if branch.exit is :fork(left, right, points) { points == :left and i < left < right < result.size }
+  }
+
   match self {
     :sapling => [
       Branch { steps: [1, 2, 3], exit: :fork(1, 2, :left) },
