@@ -115,13 +115,7 @@ pub fn Board.release(edit self) -> Run {
   claim result.melody == (old self).melody_on(result.route)
 
   // The forks that it passed have flipped, and nothing else has changed.
-  claim @branches.size == old @branches.size
-  claim every i in 0..@branches.size {
-    was = (old @branches)[i]
-    @branches[i]
-      == if result.route.has(i) { Branch { ..was, exit: was.exit.flipped() } } else { was }
-  }
-
+  claim @has_flipped(result.route, since: old self)
   claim identical(@notes, old @notes)
 
   route = @route()
@@ -131,6 +125,13 @@ pub fn Board.release(edit self) -> Run {
   }
 
   Run { route, melody }
+}
+
+// Whether the forks on the route have each flipped once, and the rest of the track is as it was.
+pub spec fn Board.has_flipped(self, route: [Size], since: Board) -> Bool {
+  @branches.size == since.branches.size and every i, was in since.branches {
+    @branches[i] == if route.has(i) { Branch { ..was, exit: was.exit.flipped() } } else { was }
+  }
 }
 
 // The runs that would follow if no more notes were laid, until the forks are back as they are now.

@@ -29,20 +29,56 @@ pub type Position {
   pub readonly runs: List<Run> = [],
   pub readonly runs_in_a_row: Int = 0,  // since the last note was laid
 }
+  // Nobody has two places in the order of turns.
+  claim every j in 0..@playing.size {
+    every i in 0..j { @playing[i] != @playing[j] }
+  }
 
 pub fn Position.new(track: Track, player_count: Size) -> Position {
+  claim result.board.notes.size == 0 and result.board.branches == track.branches()
+  claim result.runs.is_empty() and result.runs_in_a_row == 0
+  claim result.playing.size == player_count and every i, seat in result.playing { seat == i }
+
   Position { board: Board(track), playing: List.filled_by(player_count, seat => seat) }
 }
 
 // Only moves are saved, so the notes, the forks and the melodies can't disagree with them.
 pub fn replay(track: Track, player_count: Size, moves: [Move]) -> Position {
+  claim identical(some(result), replayed(Position(track, player_count), moves))
+
   var position = Position(track, player_count)
-  for move in moves { position.make(move) }
+  for made, move in moves {
+    invariant identical(some(position), replayed(Position(track, player_count), moves[..made]))
+
+    position.make(move)
+  }
+
   position
 }
 
-pub fn Position.turn(self) -> Seat? { @playing.first() }
-pub fn Position.melodies(self) -> List<List<Note>> { @runs.map(run => run.melody) }
+// A new position, with each move made once, in order. It's none if one of them would panic.
+spec fn replayed(start: Position, moves: [Move]) -> Position? {
+  last = moves.last() else return start
+  with_move(try replayed(start, moves[..moves.size - 1]), last)
+}
+
+fn with_move(position: Position, move: Move) -> Position? {
+  var next = copy position
+  next.make(move)
+  next
+}
+
+pub fn Position.turn(self) -> Seat? {
+  claim result == @playing.get(0)
+
+  @playing.first()
+}
+
+pub fn Position.melodies(self) -> List<List<Note>> {
+  claim result.size == @runs.size and every i, run in @runs { result[i] == run.melody }
+
+  @runs.map(run => run.melody)
+}
 
 // Returns why a move can't be made, or none if it can.
 pub fn Position.refusal(self, move: Move) -> Refusal? {
@@ -65,6 +101,35 @@ pub fn Position.refusal(self, move: Move) -> Refusal? {
 
 // Makes a move that `refusal` allows.
 pub fn Position.make(edit self, move: Move) {
+  // Laying puts that note on that step, and nothing else adds a note.
+  claim if move.action is :lay(step, note) { @board.notes.get(step) == note }
+  claim every step, note in @board.notes {
+    (old @board.notes).has(step) or move.action == :lay(step, note)
+  }
+
+  // A release is one run down the track as it stood, which is listed after the earlier ones.
+  claim if move.action is :release | :time_out {
+    route = (old @board).route()
+    @runs.size == old @runs.size + 1
+      and @runs[..@runs.size - 1] == old @runs
+      and @runs[@runs.size - 1].route == route
+      and @runs[@runs.size - 1].melody == (old @board).melody_on(route)
+      and @board.has_flipped(route, since: old @board)
+  }
+
+  claim @runs_in_a_row == match move.action {
+    :lay(_, _) => 0
+    :release | :time_out => old @runs_in_a_row + 1
+    :resign => old @runs_in_a_row
+  }
+
+  // The turn passes to the next in line, and whoever had it goes to the back.
+  claim if move.action is not :resign and (old self).turn() == move.seat {
+    @playing == (old @playing)[1..] + [move.seat]
+  }
+
+  claim if move.action is :resign { @playing == (old @playing).filter(seat => seat != move.seat) }
+
   // Nothing but the ball flips a fork or makes a sound.
   claim if move.action is :lay(_, _) | :resign {
     @board.branches == old @board.branches and @runs == old @runs
@@ -83,6 +148,11 @@ pub fn Position.make(edit self, move: Move) {
       @runs_in_a_row += 1
     }
     :resign => {}
+  }
+
+  prove if @turn() == move.seat { @playing.filter(seat => seat != move.seat) == @playing[1..] } by {
+    filter_join(@playing[..1], @playing[1..], seat => seat != move.seat)
+    filter_all(@playing[1..], seat => seat != move.seat)
   }
 
   @playing.retain(seat => seat != move.seat)
