@@ -23,7 +23,12 @@ pub data Game {
 // The host has the first seat.
 pub fn Game.is_hosted_by(self, player_id: Str) -> Bool { @players.first() == player_id }
 
-pub fn Game.position(self) -> Position { replay(@track, @players.size, @moves) }
+pub fn Game.position(self) -> Position {
+  // `State.rules` and the moves both go by this, so a slip here wouldn't set them at odds.
+  claim identical(result, replay(@track, @players.size, @moves))
+
+  replay(@track, @players.size, @moves)
+}
 
 // The ids of those who still have a part in the game.
 pub fn Game.remaining_players(self) -> List<Text> {

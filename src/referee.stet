@@ -20,7 +20,8 @@ pub fn judge(position: Position, tunes: [Tune]) -> Verdict? {
   }
 
   claim if result is some(:last_left(winner)) { position.playing == [winner] }
-  claim if result == :draw { position.runs_in_a_row >= 8 }
+  claim if result == :draw { position.runs_in_a_row >= 8 and position.playing.size != 1 }
+  claim if result is none { position.runs_in_a_row < 8 and position.playing.size != 1 }
 
   finishers = position.playing.filter(seat => has_sounded_twice(tunes[seat], position))
   if finishers.min_by(seat => notes_to_win(tunes[seat], position.melodies())) is some(first) {
@@ -40,6 +41,13 @@ fn has_sounded_twice(tune: Tune, position: Position) -> Bool {
 
 // How many notes of the latest run it took for the tune to have sounded twice.
 fn notes_to_win(tune: Tune, melodies: [List<Note>]) -> Int {
+  claim if melodies.last() is some(last) {
+    earlier = melodies[..melodies.size - 1].sum(melody => tune.times_in(melody))
+    0 <= result <= last.size
+      and (result == last.size or earlier + tune.times_in(last[..result]) >= 2)
+      and every fewer in 0..result { earlier + tune.times_in(last[..fewer]) < 2 }
+  }
+
   latest = melodies.last() else return 0
   notes_until_twice(tune, latest, tune.times_heard(melodies[..melodies.size - 1]))
 }
@@ -54,4 +62,28 @@ fn notes_until_twice(tune: Tune, melody: [Note], times_before: Int) -> Int {
   }
 
   melody.size
+}
+
+// Two different tunes never sound for the second time on the same note.
+pub proof fn there_is_no_tie(
+  melody: [Note],
+  one: Tune,
+  ones_before: Int,
+  other: Tune,
+  others_before: Int,
+) {
+  require one != other
+  require ones_before < 2 <= ones_before + one.times_in(melody)
+  require others_before < 2 <= others_before + other.times_in(melody)
+  claim notes_until_twice(one, melody, ones_before)
+    != notes_until_twice(other, melody, others_before)
+
+  sounds_at_its_last_note(one, melody[..notes_until_twice(one, melody, ones_before)])
+  sounds_at_its_last_note(other, melody[..notes_until_twice(other, melody, others_before)])
+}
+
+proof fn sounds_at_its_last_note(tune: Tune, melody: [Note]) {
+  claim if melody.size > 0 and tune.times_in(melody) > tune.times_in(melody[..melody.size - 1]) {
+    tune.starts_at(melody, melody.size - 3)
+  }
 }

@@ -9,6 +9,16 @@ import ./referee
 // A game's tunes, by seat. Each belongs to the player in that seat.
 pub data Deal { tunes: List<Private<Tune>> }
 
+// The tunes themselves, by seat.
+fn Deal.everyones(self) -> List<Tune> {
+  claim result.size == @tunes.size
+  claim every seat, tune in @tunes { tune.read(private_rows.read_as(tune.owner)) == result[seat] }
+
+  @tunes.map(tune => {
+    copy (tune.read(private_rows.read_as(tune.owner)) else panic("its owner can read it"))
+  })
+}
+
 pub fn Deal.new(players: [Text], tunes: [Tune]) -> Deal {
   claim result.tunes.size == players.size
   claim every seat in 0..players.size { result.tunes[seat].owner == players[seat] }
@@ -28,10 +38,20 @@ pub fn Deal.own_tune(self, seat: Size, player_id: Str) -> Tune? {
 
 // The stage that a game is at after a move. This lets the tunes out only if the game is over.
 pub fn Deal.stage_at(self, position: Position) -> Stage {
-  everyones = @tunes.map(tune => {
-    copy (tune.read(private_rows.read_as(tune.owner)) else panic("its owner can read it"))
-  })
+  claim match referee.judge(position, @everyones()) {
+    some(verdict) =>
+      result is :over(ending) and ending.verdict == verdict and ending.tunes == @everyones()
+    none => result is :playing
+  }
 
+  // Whatever the referee says, no tune is shown while there's still a game to play.
+  claim if result is not :playing {
+    position.playing.size == 1
+      or position.runs_in_a_row >= 8
+      or any seat in position.playing { @everyones()[seat].times_heard(position.melodies()) >= 2 }
+  }
+
+  everyones = @everyones()
   verdict = referee.judge(position, everyones) else return :playing
   :over(Ending { verdict, tunes: everyones })
 }
