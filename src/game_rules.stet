@@ -30,6 +30,12 @@ pub fn only_host_starts(before: Game?, after: Game?, user_id: Str) -> Bool {
   earlier.is_hosted_by(user_id) and game.players.size >= 2
 }
 
+pub fn starts_with_fair_deal(before: Game?, after: Game?, deal: Deal?) -> Bool {
+  (some(earlier), some(game)) = (before, after) else return true
+  if earlier.stage is not :gathering or game.stage is :gathering { return true }
+  deal is some(dealt) and dealt.is_fair_to(game.players)
+}
+
 pub fn started_game_is_settled(before: Game?, after: Game?) -> Bool {
   earlier = before else return true
   if earlier.stage is :gathering { return true }

@@ -19,7 +19,7 @@ import ./state { database }
 import ./tunes
 
 // Only these can look inside a saved tune.
-claim never uses private_rows.read_as except [tunes.Deal.own_tune, tunes.Deal.stage_at]
+claim never uses private_rows.read_as except [tunes.Deal.own_tune, tunes.Deal.stage_at, tunes.Deal.is_fair_to]
 
 fn main() {
   system.private_file_modes()  // so that this machine's other users can't read what it saves

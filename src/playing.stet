@@ -6,6 +6,7 @@ import ../share/animal { Animal }
 import ../share/music { Note, Tune }
 import ../share/position { Action, max_players, min_players, Move }
 import ./access
+import ./distinct { are_distinct }
 import ./game { Game }
 import ./instinct
 import ./state { State }
@@ -15,7 +16,8 @@ export mutation start(_user: User, code: Text) -> After<Start, ()> {
   After(Start { code, tunes: tunes.draw(max_players) })
 }
 
-data Start { code: Text, tunes: List<Tune> }
+type Start { code: Text, tunes: List<Tune> }
+  claim are_distinct(@tunes)
 
 Start is backend.Change {
   fn save(self, _user: User, edit db: State, edit tx: Tx) {

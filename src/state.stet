@@ -113,6 +113,13 @@ pub State is saved_state.Stored {
       tx.keeps_rule("tunes are dealt as a game starts, and never change", dealt_once)
     proved require kept_dealt_once
 
+    dealt_fairly = games.all_changes(before.games, (code, old_game, game) => {
+      game_rules.starts_with_fair_deal(old_game, game, deals.get(code))
+    })
+
+    kept_dealt_fairly = tx.keeps_rule("each player starts with a different tune", dealt_fairly)
+    proved require kept_dealt_fairly
+
     moves_fairly = games.all_changes(before.games, (_, old_game, game) => {
       game_rules.moves_are_fair(old_game, game, tx.user_id, tx.now)
     })

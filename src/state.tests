@@ -28,11 +28,12 @@ fn gathering() -> State {
 
 fn sample_tunes() -> List<Tune> { [tune_of("C D E"), tune_of("A G E"), tune_of("G A C")] }
 
+fn sample_deal() -> Deal { Deal(["ann", "bo", "cy"], sample_tunes()) }
+
 // That game has started.
 fn under_way() -> State {
   var db = gathering()
-  _ = db.games.update("code", game => game.stage = :playing)
-  db.deals.insert("code", Deal(["ann", "bo", "cy"], sample_tunes()))
+  start_with(edit db, sample_deal())
   db
 }
 
@@ -57,10 +58,27 @@ test "only the host can take someone else out of a game" {
   expect broken(gathering(), "bo", db => db.games.remove("code")) == rule
 }
 
+fn start_with(edit db: State, deal: Deal) {
+  _ = db.games.update("code", game => game.stage = :playing)
+  db.deals.insert("code", deal)
+}
+
 test "only the host can start a game" {
   rule = "only the host can start a game"
-  expect broken_by(gathering(), "ann", game => game.stage = :playing) is none
-  expect broken_by(gathering(), "bo", game => game.stage = :playing) == rule
+  expect broken(gathering(), "ann", db => start_with(edit db, sample_deal())) is none
+  expect broken(gathering(), "bo", db => start_with(edit db, sample_deal())) == rule
+}
+
+test "each player starts with a different tune" {
+  (rule, tunes) = ("each player starts with a different tune", sample_tunes())
+  expect broken_by(gathering(), "ann", game => game.stage = :playing) == rule
+  for deal in [
+    Deal(["ann", "bo", "cy"], [tunes[0], tunes[1], tunes[0]]),
+    Deal(["ann", "cy", "bo"], tunes),
+    Deal(["ann", "bo"], tunes),
+  ] {
+    expect broken(gathering(), "ann", db => start_with(edit db, deal)) == rule
+  }
 }
 
 test "a game that has started keeps its track and its players" {
