@@ -48,7 +48,9 @@ pub fn Tune.covers(self, melody: [Note], index: Size) -> Bool {
 }
 
 pub fn all_tunes() -> List<Tune> {
-  claim every j in 0..result.size { every i in 0..j { result[i] != result[j] } }
+  claim every j in 0..result.size {
+    every i in 0..j { result[i] != result[j] }
+  }
 
   var tunes = List<Tune>()
   for first in Note.all {

@@ -45,7 +45,9 @@ pub proof fn a_fork_alternates(left: Size, right: Size) {
 pub fn Track.branches(self) -> List<Branch> {
   // Every fork starts by pointing left, and leads downhill to two different branches.
   claim every i, branch in result {
-    if branch.exit is :fork(left, right, points) { points == :left and i < left < right < result.size }
+    if branch.exit is :fork(left, right, points) {
+      points == :left and i < left < right < result.size
+    }
   }
 
   match self {

@@ -1,6 +1,7 @@
 // Who may see and do what. Queries and mutations get their rows from these functions, and don't
 // test the user themselves.
 import calls
+import server/backend { User }
 import ../share/music { Tune }
 import ../share/position { Seat }
 import ./game { Game }
@@ -61,10 +62,19 @@ pub fn open_rematch(db: State, user_id: Str, code: Str) -> (Text, Game)? {
   copy try db.games.all_with_key(it => it.open_rematch, code).to_list().first()
 }
 
-pub fn own_tune(db: State, user_id: Str, code: Str) -> Tune? {
+// This takes a User and not an id, since only signing in can make one.
+pub fn own_tune(db: State, user: User, code: Str) -> Tune? {
   game = try db.games.get(code)
   deal = try db.deals.get(code)
-  deal.own_tune(try game.players.find(user_id), user_id)
+  deal.own_tune(try game.players.find(user.id), user.id)
+}
+
+// Returns none unless it's an animal's turn.
+pub fn tune_of_animal_to_move(db: State, code: Str) -> Tune? {
+  game = try db.games.get(code)
+  deal = try db.deals.get(code)
+  seat = try game.position().turn()
+  deal.own_tune(seat, (try game.animal_in(seat)).id())
 }
 
 pub fn unfinished_games(db: State, user_id: Str) -> List<(Text, Game)> {

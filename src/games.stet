@@ -44,7 +44,7 @@ export query one(user: User, db: State, code: Text) -> GameView {
     stage: game.stage,
     moves: game.moves,
     deadline: game.deadline(),
-    my_tune: access.own_tune(db, user.id, code),
+    my_tune: access.own_tune(db, user, code),
     rematch_host: rematch.map(((_, offered)) => Player(db, offered.players[0])),
   }
 }

@@ -12,14 +12,42 @@ import server/earlier_pages
 import server/http
 import server/private_rows
 import server/saved_state
+import ./access
+import ./games
 import ./people
+import ./playing
 import ./routes
 import ./secrecy
 import ./state { database }
 import ./tunes
 
 // Only these can look inside a saved tune.
-claim never uses private_rows.read_as except [tunes.Deal.own_tune, tunes.Deal.stage_at, tunes.Deal.is_fair_to]
+claim never uses private_rows.read_as except [
+  tunes.Deal.own_tune,
+  tunes.Deal.stage_at,
+  tunes.Deal.is_fair_to,
+]
+
+claim never uses private_rows.Private.read_for_index
+
+// They're used only by the calls that secrecy.stet has proofs for, and by the rules, which send
+// nothing. So any other route, even a new one, can't read a tune at all.
+claim never uses tunes.Deal.own_tune except [access.own_tune, access.tune_of_animal_to_move]
+claim never uses access.own_tune except [games.one]
+claim never uses access.tune_of_animal_to_move except [playing.animal_action]
+claim never uses playing.animal_action except [playing.take_overdue_turn]
+claim never uses tunes.Deal.is_fair_to except [state.State.rules]
+
+claim never uses tunes.Deal.stage_at except [
+  playing.lay,
+  playing.release,
+  playing.resign,
+  playing.take_overdue_turn,
+  state.State.rules,
+]
+
+// Saved tunes can be compared, so code that could make one could test a guess.
+claim never uses private_rows.Private.new except [playing.Start.save]
 
 fn main() {
   system.private_file_modes()  // so that this machine's other users can't read what it saves

@@ -69,7 +69,7 @@ pub fn take_overdue_turn(edit db: State, edit tx: Tx, code: Str) {
 fn animal_action(db: State, code: Str, game: Game, animal: Animal) -> Action {
   claim result is :lay(_, _) | :release
 
-  tune = access.own_tune(db, animal.id(), code) else panic("tunes are dealt as a game starts")
+  tune = access.tune_of_animal_to_move(db, code) else panic("tunes are dealt as a game starts")
   var rng = random.new(game.since.ms())
   instinct.choose(animal, game.position().board, tune, edit rng)
 }

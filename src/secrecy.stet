@@ -1,33 +1,36 @@
 // A proof that no query about games gives away a tune. Nothing calls this, but main.stet imports it
 // so that it's proved.
 import server/backend { User }
-import server/private_rows { Private }
-import ../share/music { Tune }
-import ../share/position { Seat }
 import ./games
 import ./overview
 import ./state { State }
+import ./tunes { Deal }
 
-// Swapping someone else's tune for any other makes no difference to what a user is shown or
-// refused. Once a game is over, its players see the copy that's in its `Ending`.
-pub fn tunes_stay_hidden(
+// Dealing everyone else other tunes makes no difference to what a user is shown or refused. Once a
+// game is over, its players see the copy that's in its `Ending`.
+pub fn queries_hide_tunes(
   edit db: State,
   user: User,
   asked_code: Text,
   code: Text,
-  seat: Seat,
-  other_tune: Tune,
+  other_deal: Deal,
 ) -> ProofOnly<Bool> fails nothing {
   claim result
 
-  var deal = db.deals.get(code) else return proof_only(true)
-  if seat >= deal.tunes.size or deal.tunes[seat].owner == user.id { return proof_only(true) }
+  deal = db.deals.get(code) else return proof_only(true)
+  seat = db.games.get(code)?.players.find(user.id)
+  spec keeps_own_tune = if seat is some(own) { agree_on(deal, other_deal, own, user.id) }
 
   before = (reply(() => games.one(user, db, asked_code)), reply(() => overview.mine(user, db)))
-  deal.tunes[seat] = Private(deal.tunes[seat].owner, other_tune)
-  db.deals.put(code, deal)
+  db.deals.put(code, other_deal)
   after = (reply(() => games.one(user, db, asked_code)), reply(() => overview.mine(user, db)))
-  proof_only(identical(before, after))
+  proof_only(if keeps_own_tune { identical(before, after) })
+}
+
+// Whether two deals give this player the same tune in this seat. They may differ in any other way.
+spec fn agree_on(deal: Deal, other: Deal, seat: Size, player_id: Str) -> Bool {
+  identical(deal.tunes.get(seat), other.tunes.get(seat))
+    or (deal.tunes.get(seat)?.owner != player_id and other.tunes.get(seat)?.owner != player_id)
 }
 
 type Reply<T, E> = shown(T) | refused(E)
