@@ -16,10 +16,10 @@ export mutation start(_user: User, code: Text) -> After<Start, ()> {
   After(Start { code, tunes: tunes.draw(max_players) })
 }
 
-type Start { code: Text, tunes: List<Tune> }
+pub type Start { pub readonly code: Text, tunes: List<Tune> }
   claim are_distinct(@tunes)
 
-Start is backend.Change {
+pub Start is backend.Change {
   fn save(self, _user: User, edit db: State, edit tx: Tx) {
     var game = access.hosted_game(db, tx.user_id, @code)
     if game.players.size < min_players { fail calls.invalid("A game needs at least two players.") }
