@@ -32,6 +32,20 @@ pub data GameView {
 }
 
 export query one(user: User, db: State, code: Text) -> GameView {
+  claim succeeds
+    == (db.games.row(code) is some(saved)
+      and (saved.stage is :gathering or saved.players.has(user.id)))
+  claim if succeeds and db.games.row(code) is some(saved) {
+    result.track == saved.track and result.moves == saved.moves and result.stage == saved.stage
+  }
+
+  // The tune that a player is shown is the one that the referee listens for.
+  claim if succeeds
+      and db.games.row(code)?.players.find(user.id) is some(seat)
+      and db.deals.row(code) is some(deal) {
+    result.my_seat == seat and result.my_tune == deal.own_tune(seat, user.id)
+  }
+
   game = access.visible_game(db, user.id, code)
   rematch = access.open_rematch(db, user.id, code)
   GameView {

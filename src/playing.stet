@@ -13,6 +13,9 @@ import ./state { State }
 import ./tunes { Deal }
 
 export mutation start(_user: User, code: Text) -> After<Start, ()> {
+  claim succeeds and result.value.code == code
+  claim succeeds and any tunes.draw(_) returned drawn { result.value.tunes == drawn }
+
   After(Start { code, tunes: tunes.draw(max_players) })
 }
 
@@ -39,16 +42,50 @@ export mutation lay(
   step: Int,
   note: Note,
 ) {
+  claim succeeds
+    == (is_up_to_date(old db, code, moves_seen)
+      and may_move(old db, old tx.user_id, code, :lay(step, note)))
+  claim if succeeds {
+    has_moved(old db, db, old tx.user_id, code, :lay(step, note))
+  }
+
   take_turn(edit db, tx, code, moves_seen, :lay(step, note))
 }
 
 export mutation release(edit db: State, edit tx: Tx, code: Text, moves_seen: Int) {
+  claim succeeds
+    == (is_up_to_date(old db, code, moves_seen)
+      and may_move(old db, old tx.user_id, code, :release))
+  claim if succeeds { has_moved(old db, db, old tx.user_id, code, :release) }
+
   take_turn(edit db, tx, code, moves_seen, :release)
 }
 
 export mutation resign(edit db: State, edit tx: Tx, code: Text) {
+  claim succeeds == may_move(old db, old tx.user_id, code, :resign)
+  claim if succeeds { has_moved(old db, db, old tx.user_id, code, :resign) }
+
   (game, seat) = access.game_in_play(db, tx.user_id, code)
   save_move(edit db, code, game, Move { seat, action: :resign }, tx.now)
+}
+
+spec fn is_up_to_date(db: State, code: Text, moves_seen: Int) -> Bool {
+  db.games.row(code) is some(game) and game.moves.size == moves_seen
+}
+
+fn may_move(db: State, user_id: Str, code: Str, action: Action) -> Bool {
+  game = db.games.get(code) else return false
+  seat = game.players.find(user_id) else return false
+  game.stage is :playing and game.position().refusal(Move { seat, action }) is none
+}
+
+// Whether the game has gained just that move of the user's, and no other game has changed.
+spec fn has_moved(before: State, after: State, user_id: Text, code: Text, action: Action) -> Bool {
+  before.games.row(code) is some(earlier)
+    and after.games.row(code) is some(game)
+    and earlier.players.find(user_id) is some(seat)
+    and game.moves == earlier.moves + [Move { seat, action }]
+    and after.games.differs_only_at(before.games, code)
 }
 
 // The server calls this when a turn's deadline comes (see routes.stet).
