@@ -21,7 +21,11 @@ pub data Game {
 } where 1 <= players.size <= max_players
 
 // The host has the first seat.
-pub fn Game.is_hosted_by(self, player_id: Str) -> Bool { @players.first() == player_id }
+pub fn Game.is_hosted_by(self, player_id: Str) -> Bool {
+  claim result == (@players[0] == player_id)
+
+  @players.first() == player_id
+}
 
 pub fn Game.position(self) -> Position {
   // `State.rules` and the moves both go by this, so a slip here wouldn't set them at odds.
@@ -35,7 +39,11 @@ pub fn Game.remaining_players(self) -> List<Text> {
   if @stage is :over(_) { [] } else { @position().playing.map(seat => @players[seat]) }
 }
 
-pub fn Game.animal_in(self, seat: Seat) -> Animal? { Animal.with_id(try @players.get(seat)) }
+pub fn Game.animal_in(self, seat: Seat) -> Animal? {
+  claim every animal: Animal { (result == animal) == (@players.get(seat) == animal.id()) }
+
+  Animal.with_id(try @players.get(seat))
+}
 
 // When the server will take this turn itself.
 pub fn Game.deadline(self) -> Moment? {

@@ -2,6 +2,7 @@
 // `before` is none for a new game, and `after` is none for one that's being removed.
 import ../share/animal { Animal }
 import ../share/position { Move }
+import ./distinct { are_distinct }
 import ./game { Game }
 import ./tunes { Deal }
 
@@ -12,6 +13,12 @@ pub fn players_seat_themselves(before: Game?, after: Game?, user_id: Str) -> Boo
       or (before is some(earlier) and earlier.players.has(id))
       or (Animal.with_id(id) is not none and game.is_hosted_by(user_id))
   })
+}
+
+// A second seat would come with a second tune and a second turn.
+pub fn nobody_takes_two_seats(before: Game?, after: Game?) -> Bool {
+  game = after else return true
+  are_distinct(game.players) or (before is some(earlier) and not are_distinct(earlier.players))
 }
 
 pub fn only_host_unseats_others(before: Game?, after: Game?, user_id: Str) -> Bool {
@@ -63,6 +70,13 @@ fn may_make(game: Game, move: Move, user_id: Str, now: Moment) -> Bool {
   // A change that the server makes by itself has no user.
   if user_id.is_empty() and game.animal_in(move.seat) is not none { return true }
   game.players.get(move.seat) == user_id
+}
+
+pub fn turn_starts_its_clock(before: Game?, after: Game?, now: Moment) -> Bool {
+  (some(earlier), some(game)) = (before, after) else return true
+  if game.stage is not :playing or game.since == now { return true }
+  earlier.stage is :playing
+    and (game.moves == earlier.moves or game.moves.last()?.seat != earlier.position().turn())
 }
 
 pub fn referee_decides(before: Game?, after: Game?, deal: Deal?) -> Bool {

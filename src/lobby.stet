@@ -7,6 +7,7 @@ import ../share/pace { Pace }
 import ../share/position { max_players }
 import ../share/track { Track }
 import ./access
+import ./distinct { are_distinct }
 import ./game { Game }
 import ./state { State }
 
@@ -57,6 +58,7 @@ Rematch is backend.Change {
       rematch_of: @code,
     }
 
+    if not are_distinct(game.players) { panic("they each had one seat, and no user is an animal") }
     add_game(edit db, tx.user_id, @new_code, game)
     @new_code
   }

@@ -82,6 +82,13 @@ pub State is saved_state.Stored {
     kept_joins_freely = tx.keeps_rule("nobody is put in a game by someone else", joins_freely)
     proved require kept_joins_freely
 
+    has_one_seat = games.all_changes(before.games, (_, old_game, game) => {
+      game_rules.nobody_takes_two_seats(old_game, game)
+    })
+
+    kept_has_one_seat = tx.keeps_rule("nobody takes two seats in a game", has_one_seat)
+    proved require kept_has_one_seat
+
     seats_are_safe = games.all_changes(before.games, (_, old_game, game) => {
       game_rules.only_host_unseats_others(old_game, game, tx.user_id)
     })
@@ -131,6 +138,13 @@ pub State is saved_state.Stored {
     is_on_time = games.all_new_values(before.games, game => game.since, since => since == tx.now)
     kept_is_on_time = tx.keeps_rule("a turn's clock is never backdated", is_on_time)
     proved require kept_is_on_time
+
+    has_whole_turn = games.all_changes(before.games, (_, old_game, game) => {
+      game_rules.turn_starts_its_clock(old_game, game, tx.now)
+    })
+
+    kept_has_whole_turn = tx.keeps_rule("each turn gets its whole time", has_whole_turn)
+    proved require kept_has_whole_turn
 
     is_refereed = games.all_changes(before.games, (code, old_game, game) => {
       game_rules.referee_decides(old_game, game, deals.get(code))

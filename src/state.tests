@@ -49,6 +49,11 @@ test "nobody is put in a game by someone else" {
   expect broken_by(gathering(), each("ann", "bo", ""), game => game.players.push("di")) == rule
 }
 
+test "nobody takes two seats in a game" {
+  expect broken_by(gathering(), "bo", game => game.players.push("bo"))
+    == "nobody takes two seats in a game"
+}
+
 test "only the host can take someone else out of a game" {
   rule = "only the host can take someone else out of a game"
   expect broken_by(gathering(), each("ann", "cy"), game => game.players.truncate(2)) is none
@@ -131,13 +136,30 @@ test "each move is legal, its player's own, and never taken back" {
   expect broken_by(gathering(), "ann", game => add_move(edit game, 0, :lay(1, :c))) == rule
 }
 
+fn time_out(edit game: Game) {
+  add_move(edit game, 0, :time_out)
+  game.since = Moment.epoch()
+}
+
 test "a turn can be taken from a player only once their time is up" {
+  rule = "each move is legal, its player's own, and never taken back"
   var db = under_way()
   _ = db.games.update("code", game => game.since = Moment.epoch() - 119s)
-  expect broken_by(db, each("", "bo"), game => add_move(edit game, 0, :time_out)) is not none
+  expect broken_by(db, each("", "bo"), game => time_out(edit game)) == rule
   _ = db.games.update("code", game => game.since = Moment.epoch() - 120s)
-  expect broken_by(db, "", game => add_move(edit game, 0, :time_out)) is none
-  expect broken_by(db, "", game => add_move(edit game, 0, each(:resign, :lay(1, :c)))) is not none
+  expect broken_by(db, "", game => time_out(edit game)) is none
+  expect broken_by(db, "", game => add_move(edit game, 0, each(:resign, :lay(1, :c)))) == rule
+}
+
+test "each turn gets its whole time" {
+  rule = "each turn gets its whole time"
+  var db = gathering()
+  _ = db.games.update("code", game => game.since = Moment.epoch() - 1m)
+  expect broken(db, "ann", after => start_with(edit after, sample_deal())) == rule
+  start_with(edit db, sample_deal())
+  expect broken_by(db, "ann", game => add_move(edit game, 0, each(:lay(1, :c), :release, :resign)))
+    == rule
+  expect broken_by(db, "bo", game => add_move(edit game, 1, :resign)) is none
 }
 
 test "a turn's clock is never backdated" {
