@@ -47,3 +47,16 @@ test "only the last 20 finished games are listed, but all are counted" {
     expect (anns.finished.size, anns.played, anns.won) == (20, 21, 21)
   })
 }
+
+test "a game that's resigned out of turn is listed by when it ended" {
+  play(() => {
+    (ann, bo, cy) = (joined("ann"), joined("bo"), joined("cy"))
+    slow = started([ann, bo])
+    wait(1s)
+    ann.send(Server.playing.resign(started([ann, cy])))
+    wait(1s)
+    bo.send(Server.playing.resign(slow))
+    expect ann.send(Server.overview.mine()).finished.map(it => it.standing)
+      == [:won, :lost_to("cy")]
+  })
+}

@@ -124,10 +124,11 @@ fn save_move(edit db: State, code: Str, take game: Game, move: Move, now: Moment
   position = game.position()
   if position.refusal(move) is some(refusal) { fail calls.invalid(refusal.message) }
 
-  // Someone who resigns out of turn doesn't restart the clock.
-  if position.turn() == move.seat { game.since = now }
   game.moves.push(move)
   deal = db.deals.get(code) else panic("tunes are dealt as a game starts")
   game.stage = deal.stage_at(game.position())
+
+  // Someone who resigns out of turn doesn't restart the clock, unless that ends the game.
+  if position.turn() == move.seat or game.stage is :over(_) { game.since = now }
   db.games.put(code, game)
 }

@@ -115,7 +115,7 @@ fn animal_to_move(db: State, code: Str) -> (Size, Animal)? {
   (seat, try game.animal_in(seat))
 }
 
-// Whether two states differ only in their deals, and in whether and how one game has ended.
+// Whether two states differ only in their deals, and in whether, when and how one game has ended.
 spec fn look_alike(db: State, other: State, code: Text) -> Bool {
   // A new table won't compile until it's listed here.
   State { names, games: saved_games, deals: _ } = db
@@ -129,7 +129,7 @@ spec fn differ_in_ending(row: Game?, other_row: Game?) -> Bool {
   row is some(game)
     and other_row is some(other)
     and (game.stage is :over(_) or other.stage is :over(_))
-    and identical(Game { ..game, stage: other.stage }, other)
+    and identical(Game { ..game, stage: other.stage, since: other.since }, other)
 }
 
 // Whether two deals give this player the same tune in this seat. They may differ in any other way.
