@@ -1,0 +1,169 @@
+// Plays random games on the real server, beside a plain model that's written from SPEC.md and
+// NOTES.md. The model shares no logic with the program, so keep it that way.
+import random { Rng }
+import server/scenarios { TestClient, wait }
+import ../share/ending { Ending, Verdict }
+import ../share/music { Note, Tune }
+import ../share/position { Action, replay, Seat }
+import ../share/track { Track }
+import ./account { joined }
+import ./games
+import ./main { play }
+import ./playing { lays, releases, started, tune_dealt }
+
+// The ball goes on to the step with the next number, unless there's a fork or a pond below it.
+data Fork { below: Int, next: Int, other: Int }
+data Layout { forks: List<Fork>, ponds_below: List<Int> }
+
+fn layout_of(track: Track) -> Layout {
+  match track {
+    :sapling => layout([(3, 4, 10)], [9, 15])
+    :oak => layout([(3, 4, 7), (6, 10, 13), (9, 16, 19)], [12, 15, 18, 21])
+    :brook => layout([(2, 3, 6), (5, 9, 13), (8, 13, 17)], [12, 16, 20])
+  }
+}
+
+fn layout(forks: [(Int, Int, Int)], ponds_below: [Int]) -> Layout {
+  Layout { forks: forks.map(((below, next, other)) => Fork { below, next, other }), ponds_below }
+}
+
+data Player { tune: Tune, times_heard: Int = 0, has_resigned: Bool = false }
+
+data Model {
+  layout: Layout,
+  players: List<Player>,
+  notes: Map<Int, Note> = Map(),
+  melodies: List<List<Note>> = [],
+  turn: Seat = 0,
+  quiet_runs: Int = 0,
+  verdict: Verdict? = none,
+}
+
+// Returns false if the move isn't allowed.
+fn Model.make(edit self, seat: Seat, action: Action) -> Bool {
+  if @verdict is not none or @players[seat].has_resigned { return false }
+  if seat != @turn and action is not :resign { return false }
+  match action {
+    :lay(step, note) => {
+      if step < 1 or @layout.ponds_below.all(last => step > last) or @notes.has(step) {
+        return false
+      }
+
+      @notes[step] = note
+      @quiet_runs = 0
+    }
+    :release | :time_out => @roll()
+    :resign => @players[seat].has_resigned = true
+  }
+
+  while @turn == seat or @players[@turn].has_resigned { @turn = (@turn + 1) % @players.size }
+  if @players.count(player => not player.has_resigned) == 1 { @verdict = :last_left(@turn) }
+  if @verdict is none and @quiet_runs == 8 { @verdict = :draw }
+  true
+}
+
+fn Model.roll(edit self) {
+  var melody = List<Note>(), step = 1
+  loop {
+    if @notes.get(step) is some(note) {
+      melody.push(note)
+      @listen(melody)
+    }
+
+    if @layout.ponds_below.has(step) { break }
+    if @layout.forks.find_where(fork => fork.below == step) is some(index) {
+      edit fork = @layout.forks[index]
+      step = fork.next
+      (fork.next, fork.other) = (fork.other, fork.next)
+    } else {
+      step += 1
+    }
+  }
+
+  @melodies.push(melody)
+  @quiet_runs += 1
+}
+
+fn Model.listen(edit self, so_far: [Note]) {
+  if so_far.size < 3 { return }
+  for seat, edit player in @players {
+    if so_far[so_far.size - 3..] == [player.tune.first, player.tune.second, player.tune.third] {
+      player.times_heard += 1
+      if player.times_heard == 2 and not player.has_resigned and @verdict is none {
+        @verdict = :sounded_twice(seat)
+      }
+    }
+  }
+}
+
+// Most moves are legal, and half of the notes carry on some tune, so that games get won.
+fn Model.random_move(self, edit rng: Rng) -> (Seat, Action) {
+  anyone: Seat = rng.below(@players.size)
+  step = rng.below(23)
+  match rng.below(40) {
+    0 => (anyone, :resign)
+    1 => (@turn, :time_out)
+    2..=3 => (anyone, :release)
+    4..=9 => (anyone, :lay(step, Note.all[rng.below(5)]))
+    10..=29 => (@turn, :lay(step, @players[step / 7 % @players.size].tune.notes()[step % 3]))
+    else => (@turn, :release)
+  }
+}
+
+fn is_accepted(person: TestClient, code: Str, action: Action) -> Bool {
+  {
+    match action {
+      :lay(step, note) => lays(person, code, step, note)
+      :release => releases(person, code)
+      :resign => person.send(Server.playing.resign(code))
+      :time_out => wait(125s)
+    }
+  } catch refusal {
+    expect refusal.kind is :invalid
+    return false
+  }
+
+  true
+}
+
+// Returns how the game ended.
+fn play_beside_model(people: [TestClient], track: Track, edit rng: Rng) -> Verdict {
+  code = started(people, track, :brisk)
+  tunes = people.map(person => tune_dealt(person, code))
+  expect Set.of(tunes).size == people.size
+  var model = Model { layout: layout_of(track), players: tunes.map(tune => Player { tune }) }
+  loop {
+    (seat, action) = model.random_move(edit rng)
+    expect is_accepted(people[seat], code, action) == model.make(seat, action)
+
+    watcher = rng.below(people.size)
+    shown = people[watcher].send(Server.games.one(code))
+    position = replay(shown.track, shown.players.size, shown.moves)
+    expect position.melodies() == model.melodies and position.board.notes == model.notes
+    expect position.turn() == model.turn and shown.my_tune == tunes[watcher]
+    if model.verdict is some(verdict) {
+      expect shown.stage == :over(Ending { verdict, tunes })
+      return verdict
+    }
+
+    expect shown.stage is :playing
+  }
+}
+
+test "games of every size go as a plain model says, on every track" with scenarios {
+  set_time_limit(5m)
+  play(() => {
+    people = ["ann", "bo", "cy", "di", "ed", "flo"].map(name => joined(name))
+    var rng = random.new(1), verdicts = List<Verdict>()
+    for track in Track.all.repeat(4) {
+      for count in 2..=6 {
+        verdicts.push(play_beside_model(people[..count], track, edit rng))
+      }
+    }
+
+    // The games have to reach each kind of ending, or they'd show little.
+    expect verdicts.any(verdict => verdict is :sounded_twice(seat) and seat >= 2)
+    expect verdicts.any(verdict => verdict is :last_left(_))
+    expect verdicts.has(:draw)
+  })
+}
