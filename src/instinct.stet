@@ -9,6 +9,9 @@ import ../share/position { Action }
 const worth = [1, 8, 60, 5_000]
 
 pub fn choose(animal: Animal, board: Board, tune: Tune, edit rng: Rng) -> Action {
+  // An illegal move would leave the game stuck on the animal's turn.
+  claim if result is :lay(chosen, _) { board.has_step(chosen) and not board.notes.has(chosen) }
+
   if board.coming_runs().any(run => tune.times_in(run.melody) > 0) { return :release }
 
   var options = board.bare_steps().flat_map(step => Note.all.map(note => (step, note)))
