@@ -24,6 +24,12 @@ pub type Start { pub readonly code: Text, tunes: List<Tune> }
 
 pub Start is backend.Change {
   fn save(self, _user: User, edit db: State, edit tx: Tx) {
+    // The tunes that are dealt are those just drawn, and not any that a rival could know.
+    claim if succeeds {
+      db.games.row(@code) is some(saved)
+        and identical(db.deals.row(@code), some(Deal(saved.players, @tunes)))
+    }
+
     var game = access.hosted_game(db, tx.user_id, @code)
     if game.players.size < min_players { fail calls.invalid("A game needs at least two players.") }
     db.deals.put(@code, Deal(game.players, @tunes))
@@ -90,6 +96,17 @@ spec fn has_moved(before: State, after: State, user_id: Text, code: Text, action
 
 // The server calls this when a turn's deadline comes (see routes.stet).
 pub fn take_overdue_turn(edit db: State, edit tx: Tx, code: Str) {
+  // It saves only the move, so an animal's tune can't be copied anywhere else.
+  claim identical(db.names, old db.names) and db.games.differs_only_at(old db.games, code)
+  claim (old db).games.row(code) is some(earlier)
+    and db.games.row(code) is some(saved)
+    and identical(saved, Game {
+      ..earlier,
+      moves: saved.moves,
+      stage: saved.stage,
+      since: saved.since,
+    })
+
   game = db.games.get(code) else panic("a game that's due is there")
   if not (game.deadline() is some(deadline) and deadline <= tx.now) { return }
   seat = game.position().turn() else panic("a game that's under way has players")
