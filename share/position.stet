@@ -150,10 +150,7 @@ pub fn Position.make(edit self, move: Move) {
     :resign => {}
   }
 
-  prove if @turn() == move.seat { @playing.filter(seat => seat != move.seat) == @playing[1..] } by {
-    filter_join(@playing[..1], @playing[1..], seat => seat != move.seat)
-    filter_all(@playing[1..], seat => seat != move.seat)
-  }
+  prove if @turn() == move.seat { @playing.filter(seat => seat != move.seat) == @playing[1..] }
 
   @playing.retain(seat => seat != move.seat)
   if move.action is not :resign { @playing.push(move.seat) }
