@@ -15,12 +15,12 @@ The brief leaves these open. Each says what the app does today.
 - A visitor can read how to play, create an account and sign in.
 - Anyone who is signed in can host a game. Anyone who has its code can see who is gathering for it, and join until it starts.
 - Only a game's players can see it. Staff and admins look after accounts, and have no special view of games.
-- Only the host can start a game, call it off, or take someone else out of it, and only before it has started. Nobody is put in a game by someone else.
+- Only the host can start a game, call it off, or take someone else out of it, and only before it has started. Nobody is put in a game by someone else, and nobody has two seats.
 - Nobody sees my tune, or how often it has sounded, until the game ends. That holds even if I resign.
 
 ### The game
 - A game starts with an empty track, and each player gets a different tune of three notes, which never changes.
-- Only I can take my turn, unless my time has run out. On it, I lay one note on a bare step or release the ball.
+- Only I can take my turn, unless my time has run out, counted from when the turn began. On it, I lay one note on a bare step or release the ball.
 - A move is never taken back, so a note stays where it was laid.
 - The ball sounds each note that it crosses, in order, and no others.
 - The ball leaves a fork the way that it was pointing, and only then does the fork flip. No other fork moves.
@@ -38,4 +38,4 @@ The brief leaves these open. Each says what the app does today.
 - A player may resign at any time. Their notes stay, their turns are skipped, and their tune can't win. The last player left wins.
 - The host may give seats to forest animals, which the server plays. An animal knows only the track and its own tune.
 - After a game, any of its players can offer a rematch, which they host. The others choose whether to join.
-- Nobody can be in more than 20 unfinished games. The home screen lists those, and the 20 that ended last. A game that I've resigned from counts as finished for me.
+- Nobody can be in more than 20 unfinished games. The home screen lists those, and the 20 that ended last. A game that I've resigned from counts as finished for me, and is dated by its latest turn until it ends.

@@ -14,29 +14,47 @@ It's written in Stet, and needs no settings or data to start. Its tests and `ste
 A built server also starts with no settings, but nobody can join until it can send mail. To try one out, set SMTP=log, and it prints each mail.
 
 ## What's proved
-These hold for every change that the server can save (`State.rules`, in src/state.stet):
-- Nobody is put in a game by someone else. Only the host can start it, or take someone else out, and once it has started its players are fixed.
-- A note is laid or the ball released only on that player's turn, and a note only on a bare step. A move is its player's own, unless they're an animal or their time has run out. No move is taken back.
-- A tune never changes once it's dealt.
-- A game ends just when and how the referee says, and never changes after that.
+The proofs are about calls that return, so they don't rule out a panic. They trust Stet's store and its sign-in.
 
-These hold for the functions that decide:
+**Every change that the server can save** (`State.rules`, in src/state.stet). These don't cover rows that another build saved.
+- Nobody is put in a game by someone else, or takes a second seat. Only the host can start it, or take someone else out, and once it has started its players are fixed.
+- Each player starts with a different tune, which never changes.
+- A note is laid or the ball released only on that player's turn, and a note only on a bare step. A move is its player's own, unless they're an animal or their whole time has run out. No move is taken back.
+- A game ends just when and how the referee says, going by the tunes that were dealt, and never changes after that.
+
+**The game** (share/ and src/referee.stet). The tracks' layouts are only tested, beyond that each fork leads downhill.
+- A game starts with no notes, and every fork pointing left. Its position comes from making each saved move once, in order.
+- Laying puts that one note on that step. A release is exactly one run, which is listed after the earlier ones. Either way, the turn passes to the next in line. Resigning only takes the player out of the line.
 - The ball leaves each fork the way that it pointed before the run. The forks on its route then flip, and no others.
-- No move disturbs a note that has been laid.
-- A tune counts only where its three notes come one after another in a single run's melody.
-- If a remaining player's tune has sounded twice, the referee names such a player, and nobody wins by a tune that hasn't.
-- What the server sends for a game's screen or the home screen doesn't depend on anyone else's dealt tune. The exception is the copy that's saved with a game's ending.
-- A game that has started is refused to everyone but its players, by the function that the routes get it from.
+- A run's melody is the notes on its route, in order, and nothing else.
+- A tune counts just where its three notes come one after another in a single run's melody, however many bare steps lie between them.
+- The referee ends a game just when a remaining player's tune has sounded twice, one player is left, or the ball has run eight times with no new note, in that order of precedence. Of two tunes that get there in one run, the one that the ball finishes first wins, and different tunes can't tie.
+
+**Moves and screens** (src/playing.stet and src/games.stet).
+- A move is accepted just when it's legal and, unless it's a resignation, made from a screen that's up to date. It's then saved as it was asked for.
+- A game's screen is refused to everyone but its players once it has started. It has the saved moves and ending, and the tune that the referee listens for in that player's seat.
+
+**Secret tunes** (src/secrecy.stet).
+- What the server sends for a game's screen or the home screen doesn't depend on anyone else's tune. The exception is the copy that's saved with a game's ending.
+- No tune affects the reply or the refusal that a start or a move gets. Nor does one affect what they save, apart from the deal itself and that game's ending.
+- An animal's move doesn't depend on any tune but its own, and a time-out depends on none.
+- The compiler keeps all other code from reading a saved tune, or making one to compare with it, apart from `State.rules` (see src/main.stet).
+
+These stop at what's sent and saved. They don't cover how long a reply takes, the log, code that compares two saved tunes, or a new rule that refuses a change because of a tune. And rivals can always learn from a player's moves, and from a run that doesn't end the game.
+
+## What's checked as it runs
+- Only staff can set someone else's name.
+- A tune has three different notes, and a game has at most six players.
+- A rematch doesn't begin with someone in two seats. The proof about second seats rests on this check.
 
 ## What's only tested
-- The tracks' layouts, and that a run's melody is the notes on its route.
-- The order of turns, replaying a game from its moves, and when a game is drawn.
-- That the referee is given each player's own tune, and which of two tunes got there first in one run.
-- That the players get different tunes.
-- That each route turns strangers away, and the replies and refusals that moves get.
-- The animals' play, time limits, rematches, and the lists and totals on the home screen.
-- Races, lost replies, crashes and restarts.
-- All of the page. One test runs the code for sound, but none listens to it.
+- The tracks' layouts, and that eight runs take each route twice.
+- That any tune can come up, and that one player's tune doesn't predict another's.
+- That the parts fit together. src/whole_game.tests plays 60 games of two to six on the server, beside a plain model.
+- That the lobby accepts what it should, that it and the home screen show a stranger nothing of a game that has started, and the wording of refusals.
+- How well the animals play, that the server takes an overdue turn, rematches, the limit of 20 games, and the lists and totals on the home screen.
+- Accounts, races, lost replies, crashes and restarts.
+- All of the page, including that it shows a run as it's scored. One test runs the code for sound, but none listens to it.
 
 ## Where things are
 - share/ has the game itself, which both sides use: music, track, board and position.stet. Only a game's moves are saved, and the rest is replayed from them.

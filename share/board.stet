@@ -93,6 +93,7 @@ pub proof fn bare_steps_are_ignored(
 
   claim tune.times_in(board.melody_on(route)) >= 1
 
+  // The steps that have notes are some above, then these three side by side, and then some below.
   spec above = steps[..i].filter(step => board.notes.has(step))
   spec below = steps[k + 1..].filter(step => board.notes.has(step))
   filter_none(steps[i + 1..j], step => board.notes.has(step))
