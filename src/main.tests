@@ -1,16 +1,27 @@
 // Scenes run the real main on a simulated network, disk and clock.
+import clock { FakeClock }
 import server/scenarios
 import ./account { joined }  // so that stet eval has it
 
-// Starts the server and runs a scene. Put any settings that the server needs here, as in "LIMIT=5".
-pub fn play(scene: fn()) {
-  settings: [Str] = [
+// Starts the server and runs a scene.
+pub fn play(scene: fn()) { scenarios.run(main, settings: scene_settings(), scene) }
+
+// The same, but the server's clock is ahead of every device's. `move_clock` would move them all.
+pub fn play_with_server_ahead(by: Duration, scene: fn()) {
+  scenarios.run(() => main_ahead(by), settings: scene_settings(), scene)
+}
+
+fn main_ahead(by: Duration) -> u8 {
+  with Clock = FakeClock { ms: (Clock.now() + by).ms() } { main() }
+}
+
+// Put any settings that the server needs here, as in "LIMIT=5".
+fn scene_settings() -> List<Text> {
+  [
     "ADMIN_EMAIL=admin@example.com",
     "ADMIN_PASSWORD=a-password",
     "SMTP={scenarios.mail_relay_address("smtp")}",
     "MAIL_FROM=app@example.com",
     "SITE_URL=https://app.example",
   ]
-
-  scenarios.run(main, settings: settings, scene)
 }

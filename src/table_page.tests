@@ -4,7 +4,7 @@ import server/scenarios { becomes_true, TestClient, wait }
 import ../share/music { Note, spell }
 import ./account { joined }
 import ./lobby { gathered }
-import ./main { play }
+import ./main { play, play_with_server_ahead }
 import ./playing { lays, moves_in, releases, started, tune_dealt }
 
 with scenarios, test_tabs
@@ -93,6 +93,15 @@ test "a brisk turn counts down" {
     wait(75s)
     expect tab.is_visible("You ran out of time, so the ball rolled.")
       and tab.is_visible("bo's turn")
+  })
+}
+
+test "a turn counts down truly on a device whose clock is slow" {
+  play_with_server_ahead(90s, () => {
+    (ann, bo) = (joined("ann"), joined("bo"))
+    tab = open_game(ann, started([ann, bo], pace: :brisk))
+    wait(114s)
+    expect tab.texts(role(:timer)) == ["0:05 left"]
   })
 }
 
