@@ -105,6 +105,20 @@ test "a turn counts down truly on a device whose clock is slow" {
   })
 }
 
+test "the time that's left doesn't depend on the device's clock" (error_seconds: i16, spent: u8) {
+  set_time_limit(2m)
+  play_with_server_ahead(1s * error_seconds, () => {
+    (ann, bo) = (joined("ann"), joined("bo"))
+    code = started([ann, bo], pace: :brisk)
+    wait(1s * (spent % 100))
+    tab = open_game(bo, code)
+    wait(100s - 1s * (spent % 100))
+    expect tab.texts(role(:timer)) == ["0:19 left"]
+    lays(ann, code, 1, :c)
+    expect becomes_true(2s, () => tab.texts(role(:timer)) == ["1:59 left"])
+  })
+}
+
 // Each row of notes that matches, written as in "CDE".
 pub fn melodies(tab: BrowserTab, within: Str) -> List<Text> {
   tab.texts(css("{within} .melody")).map(text => text.replace(" ", ""))
