@@ -1,5 +1,5 @@
 // What people are shown of their games.
-import server/backend { User }
+import server/backend { Now, User }
 import ../share/animal { Animal }
 import ../share/music { Tune }
 import ../share/pace { Pace }
@@ -62,3 +62,6 @@ export query one(user: User, db: State, code: Text) -> GameView {
     rematch_host: rematch.map(((_, offered)) => Player(db, offered.players[0])),
   }
 }
+
+// A deadline goes by this clock, which a device's may not agree with.
+export query server_time(_user: User, now: Now) -> Moment { now }

@@ -119,6 +119,16 @@ test "the time that's left doesn't depend on the device's clock" (error_seconds:
   })
 }
 
+test "the countdown carries on through an outage" {
+  play_with_server_ahead(90s, () => {
+    (ann, bo) = (joined("ann"), joined("bo"))
+    tab = open_game(ann, started([ann, bo], pace: :brisk))
+    tab.set_network(:lost_request(1000), only: "/_calls/")
+    wait(100s)
+    expect tab.texts(role(:timer)) == ["0:19 left"]
+  })
+}
+
 // Each row of notes that matches, written as in "CDE".
 pub fn melodies(tab: BrowserTab, within: Str) -> List<Text> {
   tab.texts(css("{within} .melody")).map(text => text.replace(" ", ""))

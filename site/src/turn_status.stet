@@ -1,4 +1,5 @@
 // Whose turn it is, what has just happened, and how much time is left.
+import tab
 import ../../share/position { Move, Seat }
 import ../../src/games { GameView }
 import ./melody { Melody }
@@ -37,8 +38,22 @@ fn describe(game: GameView, move: Move) -> Text {
   }
 }
 
+// How far the server's clock is ahead of this device's.
+var server_lead = 0s
+
 view Countdown(deadline: Moment) {
   var now = Clock.now()
+
+  task compare_clocks {
+    run while tab.visible
+
+    loop {
+      // In an outage the last comparison stands, and the page already says that it's out of date.
+      answer: Moment? = await Server.games.server_time() catch _ { none }
+      if answer is some(server_time) { @server_lead = server_time - Clock.now() }
+      await sleep(30s)
+    }
+  }
 
   task tick {
     restart on deadline
@@ -49,7 +64,7 @@ view Countdown(deadline: Moment) {
     }
   }
 
-  <time role="timer">"{time_left(deadline - @now)} left"</time>
+  <time role="timer">"{time_left(deadline - (@now + @server_lead))} left"</time>
 }
 
 fn time_left(left: Duration) -> Text {
