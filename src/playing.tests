@@ -1,6 +1,7 @@
 import calls { ExportCall }
 import tasks
 import server/scenarios { kill, TestClient, wait }
+import ../share/board { Board }
 import ../share/ending { Ending }
 import ../share/pace { Pace }
 import ../share/track { Track }
@@ -223,5 +224,30 @@ test "an animal takes its own turns, and wins if it's left alone" {
 
     expect ann.send(Server.games.one(code)).stage
       is :over(Ending { verdict: :sounded_twice(1), .. })
+  })
+}
+
+test "a player can't work out an animal's bluffs from the deadline that they're sent" {
+  play(() => {
+    ann = joined("ann")
+    var foreseen = 0
+    for _ in 0..12 {
+      code = gathered([ann], :sapling)
+      ann.send(Server.lobby.seat_animal(code, :hedgehog))
+      ann.send(Server.playing.start(code))
+      releases(ann, code)
+      deadline = ann.send(Server.games.one(code)).deadline else panic("it has no deadline")
+      wait(3s)
+      ann.send(Server.playing.resign(code))
+      :over(ending) = ann.send(Server.games.one(code)).stage else panic("it isn't over")
+
+      var rng = random.new((deadline - 2s).ms()), board = Board(:sapling)
+      _ = board.release()
+      guess = instinct.choose(:hedgehog, board, ending.tunes[1], edit rng)
+      if moves_in(ann, code)[1].action == guess { foreseen += 1 }
+    }
+
+    // A guess is right by chance up to one time in four.
+    expect foreseen <= 10
   })
 }
