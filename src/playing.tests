@@ -1,8 +1,10 @@
 import calls { ExportCall }
 import tasks
+import server/saved_state
 import server/scenarios { kill, TestClient, wait }
 import ../share/board { Board }
 import ../share/ending { Ending }
+import ../share/music { all_tunes }
 import ../share/pace { Pace }
 import ../share/track { Track }
 import ./account { joined, signed_in }
@@ -250,4 +252,31 @@ test "a player can't work out an animal's bluffs from the deadline that they're 
     // A guess is right by chance up to one time in four.
     expect foreseen <= 10
   })
+}
+
+// Nearly all of that reaches the players, so none of it may decide when an animal bluffs.
+test "the saved data and the time don't settle a bluff" (track: Track, seed: u32, began_ms: u32) {
+  set_time_limit(2m)
+  var rng = random.new(seed), db = State {}
+  players: List<Text> = ["ann", each(Animal.hedgehog, Animal.fox).id()]
+  since = Moment.epoch() + Duration.from_ms(began_ms)
+  moves: List<Move> = [Move { seat: 0, action: :lay(1 + rng.below(15), :c) }]
+  db.games.insert("code", Game { track, pace: :brisk, players, stage: :playing, moves, since })
+  db.deals.insert("code", Deal(players, rng.sample(all_tunes(), 2)))
+
+  // Every new fake Tx has the same luck, so these share one.
+  var tx = saved_state.fake_tx("", since + 2s)
+  first = overdue_move(db, edit tx)
+  for _ in 0..100 {
+    if overdue_move(db, edit tx) != first { return }
+  }
+
+  panic("the animal made the same move every time")
+}
+
+// allow(lost-edit): this only tries the turn out
+fn overdue_move(db: State, edit tx: Tx) -> Move? {
+  var tried = copy db
+  take_overdue_turn(edit tried, edit tx, "code")
+  copy try (try tried.games.get("code")).moves.last()
 }
