@@ -1,6 +1,6 @@
 // Starting a game, and making its moves.
 import calls
-import random
+import random { Rng }
 import server/backend { After, Tx, User }
 import ../share/animal { Animal }
 import ../share/music { Note, Tune }
@@ -110,8 +110,9 @@ pub fn take_overdue_turn(edit db: State, edit tx: Tx, code: Str) {
   game = db.games.get(code) else panic("a game that's due is there")
   if not (game.deadline() is some(deadline) and deadline <= tx.now) { return }
   seat = game.position().turn() else panic("a game that's under way has players")
+  var rng = unguessable_rng(edit tx)
   action: Action = match game.animal_in(seat) {
-    some(animal) => animal_action(db, code, game, animal)
+    some(animal) => animal_action(db, code, game, animal, edit rng)
     none => :time_out
   }
 
@@ -120,12 +121,18 @@ pub fn take_overdue_turn(edit db: State, edit tx: Tx, code: Str) {
   }
 }
 
-fn animal_action(db: State, code: Str, game: Game, animal: Animal) -> Action {
+fn animal_action(db: State, code: Str, game: Game, animal: Animal, edit rng: Rng) -> Action {
   claim result is :lay(_, _) | :release
 
   tune = access.tune_of_animal_to_move(db, code) else panic("tunes are dealt as a game starts")
-  var rng = random.new(game.since.ms())
   instinct.choose(animal, game.position().board, tune, edit rng)
+}
+
+// A player who knew the seed could tell an animal's bluffs from its real notes. A change can't use
+// `Random`, but the end of a new id is random.
+fn unguessable_rng(edit tx: Tx) -> Rng {
+  id = tx.new_id()
+  random.new(id.bytes[id.size - 15..].parse_digits(16) else panic("an id is in hex"))
 }
 
 fn take_turn(edit db: State, tx: Tx, code: Str, moves_seen: Int, action: Action) {
