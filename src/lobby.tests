@@ -1,5 +1,5 @@
 import tasks
-import server/scenarios { anonymous, TestClient }
+import server/scenarios { anonymous, TestClient, wait }
 import ./account { joined }
 import ./games
 import ./main { play }
@@ -89,6 +89,29 @@ test "nobody is in more than 20 unfinished games" {
     expect gathered([bo, ann]) fails e and e.message.contains("You're in 20 games.")
     ann.send(Server.lobby.call_off(codes[0]))
     _ = gathered([bo, ann])
+  })
+}
+
+// Starts a game with two animals, and resigns, which leaves the server to play it out.
+fn leave_to_animals(host: TestClient) {
+  code = gathered([host], :sapling)
+  for animal in [Animal.fox, :owl] { host.send(Server.lobby.seat_animal(code, animal)) }
+  host.send(Server.playing.start(code))
+  host.send(Server.playing.resign(code))
+}
+
+test "someone who has left 20 games to the animals waits for one to end" {
+  set_time_limit(2m)
+  play(() => {
+    ann = joined("ann")
+    for _ in 0..19 { _ = gathered([ann]) }
+
+    // Each resignation makes room for the next game at once.
+    for _ in 0..20 { leave_to_animals(ann) }
+    expect gathered([ann]) fails e and e.message.contains("The animals are still finishing")
+    _ = gathered([joined("bo")])
+    wait(1m)
+    _ = gathered([ann])
   })
 }
 
