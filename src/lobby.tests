@@ -1,3 +1,4 @@
+import random { Rng }
 import tasks
 import server/scenarios { anonymous, TestClient, wait }
 import ./account { joined }
@@ -112,6 +113,44 @@ test "someone who has left 20 games to the animals waits for one to end" {
     _ = gathered([joined("bo")])
     wait(1m)
     _ = gathered([ann])
+  })
+}
+
+// Sets a game going in any of the ways that there are, and usually walks away from it.
+fn set_going(people: [TestClient], ended: Str, edit rng: Rng) {
+  seated = rng.sample(people, 1 + rng.below(people.size))
+  host = seated[0]
+  code = if rng.chance(0.2) { host.send(Server.lobby.rematch(ended)) } else { gathered([host]) }
+  for friend in seated[1..] { _ = friend.post_call(Server.lobby.join(code)) }
+  for animal in rng.sample(Animal.all, 2 + rng.below(2)) {
+    host.send(Server.lobby.seat_animal(code, animal))
+  }
+
+  host.send(Server.playing.start(code))
+  for person in rng.sample(seated, seated.size) {
+    if rng.chance(0.9) { _ = person.post_call(Server.playing.resign(code)) }
+  }
+}
+
+test "whatever people do, the server runs at most 40 games for each of them" (seed: u32) {
+  set_time_limit(2m)
+  play(() => {
+    people = [joined("ann"), joined("bo")]
+    ended = started(people)
+    people[0].send(Server.playing.resign(ended))
+
+    // This is all over before any animal could finish a game.
+    var rng = random.new(seed), running = 0
+    for _ in 0..100 {
+      set_going(people, ended, edit rng) catch refusal {
+        expect refusal.kind is :invalid
+        continue
+      }
+
+      running += 1
+    }
+
+    expect 20 <= running <= 40 * people.size
   })
 }
 
