@@ -37,5 +37,6 @@ The brief leaves these open. Each says what the app does today.
 - A move from a screen that has missed another move is refused.
 - A player may resign at any time. Their notes stay, their turns are skipped, and their tune can't win. The last player left wins.
 - The host may give seats to forest animals, which the server plays. An animal knows only the track and its own tune.
+- If only animals are left in a game, they play it out. Someone who has left 20 games to them can't host or join another until one of those ends.
 - After a game, any of its players can offer a rematch, which they host. The others choose whether to join.
 - Nobody can be in more than 20 unfinished games. The home screen lists those, and the 20 that ended last. A game that I've resigned from counts as finished for me, and is dated by its latest turn until it ends.

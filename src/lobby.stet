@@ -13,6 +13,9 @@ import ./state { State }
 
 const max_unfinished_games = 20
 
+// Resigning frees a place at once, but the server still has to play such a game out.
+const max_games_left_to_animals = 20
+
 // Returns the new game's code.
 export mutation host(_user: User, track: Track, pace: Pace) -> After<NewGame, Text> {
   After(NewGame { code: random_code(), track, pace })
@@ -113,6 +116,10 @@ fn check_has_free_seat(game: Game) {
 fn check_has_room_for_a_game(db: State, user_id: Str) {
   if db.games.count_by(it => it.unfinished, user_id) >= max_unfinished_games {
     fail calls.invalid("You're in {max_unfinished_games} games. Finish or leave one first.")
+  }
+
+  if db.games.count_by(it => it.left_to_animals, user_id) >= max_games_left_to_animals {
+    fail calls.invalid("The animals are still finishing the games that you left. Try again soon.")
   }
 }
 

@@ -3,6 +3,7 @@
 import server/members
 import server/saved_state
 import server/store
+import ../share/animal { Animal }
 import ./game { Game }
 import ./game_rules
 import ./roles { Role }
@@ -15,6 +16,7 @@ pub type UserName = Text
 pub data GameIndexes {
   unfinished: store.Index<Text>,          // by player
   finished: store.Index<(Text, Moment)>,  // by player, and then oldest first
+  left_to_animals: store.Index<Text>,     // by player
   winner: store.Index<Text>,
   open_rematch: store.Index<Text>,  // by the code of the game that it follows
   deadline: store.Due,
@@ -25,6 +27,10 @@ pub GameIndexes is store.Indexes<Text, Game> {
     remaining = game.remaining_players()
     for id in game.players {
       if remaining.has(id) { @unfinished.add(id) } else { @finished.add((id, game.since)) }
+    }
+
+    if game.stage is :playing and remaining.all(id => Animal.with_id(id) is not none) {
+      for id in game.players { @left_to_animals.add(id) }
     }
 
     if game.stage is :over(ending) and ending.verdict.winner() is some(seat) {
