@@ -2,8 +2,10 @@
 import test_tabs { css, open_tab }
 import server/scenarios { becomes_true, wait }
 import ./account { join_by_form, joined }
-import ./lobby { gathered }
+import ./games
+import ./lobby { gathered, names_in }
 import ./main { play }
+import ./table_page { open_game }
 
 with scenarios, test_tabs
 
@@ -45,5 +47,25 @@ test "the host seats and removes animals, and calls the game off" {
     host.click("Yes, call it off")
     expect host.address() == "/"
     expect becomes_true(2s, () => friend.has_text(css("main"), "No game is open with that code."))
+  })
+}
+
+test "someone who was removed can't slip back in as the host presses Start" {
+  play(() => {
+    (ann, bo, cy) = (joined("ann"), joined("bo"), joined("cy"))
+    code = gathered([ann, bo, cy])
+    host = open_game(ann, code)
+    host.click("Remove cy")
+    host.set_network(:late_request(1s))
+    host.click("Start the game")
+    cy.send(Server.lobby.join(code))
+    wait(3s)
+    expect ann.send(Server.games.one(code)).stage is :gathering
+    expect host.has_text(css("body"), "The players changed before that arrived.")
+
+    host.set_network(:ok)
+    host.click("Remove cy")
+    host.click("Start the game")
+    expect host.is_visible("Your turn") and names_in(ann, code) == ["ann", "bo"]
   })
 }
