@@ -69,3 +69,30 @@ test "someone who was removed can't slip back in as the host presses Start" {
     expect host.is_visible("Your turn") and names_in(ann, code) == ["ann", "bo"]
   })
 }
+
+type SeatChange = bo_leaves | bo_joins | cy_leaves | di_joins | di_leaves | owl_is_seated
+
+test "a game starts just when its players are those that the host saw" (changes: List<SeatChange>) {
+  set_time_limit(3m)
+  play(() => {
+    (ann, bo, cy, di) = (joined("ann"), joined("bo"), joined("cy"), joined("di"))
+    code = gathered([ann, bo, cy])
+    host = open_game(ann, code)
+    host.set_network(:late_request(2s))
+    host.click("Start the game")
+    for change in changes[..min(changes.size, 3)] {
+      _ = match change {
+        :bo_leaves => bo.post_call(Server.lobby.leave(code))
+        :bo_joins => bo.post_call(Server.lobby.join(code))
+        :cy_leaves => cy.post_call(Server.lobby.leave(code))
+        :di_joins => di.post_call(Server.lobby.join(code))
+        :di_leaves => di.post_call(Server.lobby.leave(code))
+        :owl_is_seated => ann.post_call(Server.lobby.seat_animal(code, :owl))
+      }
+    }
+
+    is_as_seen = names_in(ann, code) == ["ann", "bo", "cy"]
+    wait(4s)
+    expect (ann.send(Server.games.one(code)).stage is :playing) == is_as_seen
+  })
+}
