@@ -4,7 +4,7 @@ import server/scenarios { anonymous, TestClient, wait }
 import ./account { joined }
 import ./games
 import ./main { play }
-import ./playing { started }
+import ./playing { started, starts }
 
 with scenarios
 
@@ -97,7 +97,7 @@ test "nobody is in more than 20 unfinished games" {
 fn leave_to_animals(host: TestClient) {
   code = gathered([host], :sapling)
   for animal in [Animal.fox, :owl] { host.send(Server.lobby.seat_animal(code, animal)) }
-  host.send(Server.playing.start(code))
+  starts(host, code)
   host.send(Server.playing.resign(code))
 }
 
@@ -126,7 +126,7 @@ fn set_going(people: [TestClient], ended: Str, edit rng: Rng) {
     host.send(Server.lobby.seat_animal(code, animal))
   }
 
-  host.send(Server.playing.start(code))
+  starts(host, code)
   for person in rng.sample(seated, seated.size) {
     if rng.chance(0.9) { _ = person.post_call(Server.playing.resign(code)) }
   }
@@ -159,7 +159,7 @@ test "only a player can ask for a rematch, once the game is over, and the animal
     ann = joined("ann")
     code = gathered([ann])
     ann.send(Server.lobby.seat_animal(code, :fox))
-    ann.send(Server.playing.start(code))
+    starts(ann, code)
     expect ann.send(Server.lobby.rematch(code)) fails e and e.message == "This game isn't over yet."
     ann.send(Server.playing.resign(code))
     expect joined("bo").send(Server.lobby.rematch(code)) fails e and e.kind is :not_found

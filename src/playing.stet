@@ -1,5 +1,5 @@
 // Starting a game, and making its moves.
-import calls
+import calls { Seen }
 import random { Rng }
 import server/backend { After, Tx, User }
 import ../share/animal { Animal }
@@ -12,14 +12,15 @@ import ./instinct
 import ./state { State }
 import ./tunes { Deal }
 
-export mutation start(_user: User, code: Text) -> After<Start, ()> {
-  claim succeeds and result.value.code == code
+// `seated` has the ids of the players that the host's screen showed.
+export mutation start(_user: User, code: Text, seated: Seen<List<Text>>) -> After<Start, ()> {
+  claim succeeds and result.value.code == code and identical(result.value.seated, seated)
   claim succeeds and any tunes.draw(_) returned drawn { result.value.tunes == drawn }
 
-  After(Start { code, tunes: tunes.draw(max_players) })
+  After(Start { code, seated, tunes: tunes.draw(max_players) })
 }
 
-pub type Start { pub readonly code: Text, tunes: List<Tune> }
+pub type Start { pub readonly code: Text, pub readonly seated: Seen<List<Text>>, tunes: List<Tune> }
   claim are_distinct(@tunes)
 
 pub Start is backend.Change {
@@ -31,6 +32,11 @@ pub Start is backend.Change {
     }
 
     var game = access.hosted_game(db, tx.user_id, @code)
+    @seated.check_unchanged(
+      game.players,
+      message: "The players changed before that arrived. Have another look.",
+    )
+
     if game.players.size < min_players { fail calls.invalid("A game needs at least two players.") }
     db.deals.put(@code, Deal(game.players, @tunes))
     game.stage = :playing

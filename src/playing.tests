@@ -1,4 +1,4 @@
-import calls { ExportCall }
+import calls { ExportCall, Seen }
 import tasks
 import server/saved_state
 import server/scenarios { kill, TestClient, wait }
@@ -16,8 +16,15 @@ with scenarios
 
 pub fn started(people: [TestClient], track: Track = :oak, pace: Pace = :leisurely) -> Text {
   code = gathered(people, track, pace)
-  people[0].send(Server.playing.start(code))
+  starts(people[0], code)
   code
+}
+
+pub fn starts(person: TestClient, code: Str) { person.send(start_call(person, code)) }
+
+fn start_call(person: TestClient, code: Str) -> ExportCall<()> {
+  seated = person.send(Server.games.one(code)).players.map(player => player.id)
+  Server.playing.start(code, Seen.of(seated))
 }
 
 pub fn tune_dealt(person: TestClient, code: Str) -> Tune {
@@ -40,11 +47,11 @@ test "the host starts a game once there are two players, and each gets a tune" {
   play(() => {
     (ann, bo) = (joined("ann"), joined("bo"))
     code = gathered([ann])
-    expect ann.send(Server.playing.start(code)) fails e and e.message.contains("two players")
+    expect starts(ann, code) fails e and e.message.contains("two players")
     bo.send(Server.lobby.join(code))
-    expect bo.send(Server.playing.start(code)) fails e and e.message.contains("Only the host")
+    expect starts(bo, code) fails e and e.message.contains("Only the host")
     expect bo.send(Server.games.one(code)).my_tune is none
-    ann.send(Server.playing.start(code))
+    starts(ann, code)
     expect tune_dealt(ann, code) != tune_dealt(bo, code)
   })
 }
@@ -55,7 +62,7 @@ test "a game that has started keeps its players and its tunes" {
     code = started([ann, bo])
     bo_id = ann.send(Server.games.one(code)).players[1].id
     for call in [
-      Server.playing.start(code),
+      start_call(ann, code),
       Server.lobby.call_off(code),
       Server.lobby.remove_player(code, bo_id),
     ] {
@@ -114,7 +121,7 @@ test "each mistake in a move is explained, and changes nothing" {
     (ann, bo) = (joined("ann"), joined("bo"))
     code = gathered([ann, bo])
     expect refusal_of(ann, Server.playing.lay(code, 0, 1, :c)) == "This game hasn't started yet."
-    ann.send(Server.playing.start(code))
+    starts(ann, code)
     lays(ann, code, 1, :c)
     expect refusal_of(ann, Server.playing.release(code, 1)) == "It isn't your turn yet."
     expect refusal_of(bo, Server.playing.lay(code, 1, 1, :d)).contains("already has a note")
@@ -217,7 +224,7 @@ test "an animal takes its own turns, and wins if it's left alone" {
     ann = joined("ann")
     code = gathered([ann])
     ann.send(Server.lobby.seat_animal(code, :owl))
-    ann.send(Server.playing.start(code))
+    starts(ann, code)
     for _ in 0..4 {
       releases(ann, code)
       expect releases(ann, code) fails e and e.message == "It isn't your turn yet."
@@ -236,7 +243,7 @@ test "a player can't work out an animal's bluffs from the deadline that they're 
     for _ in 0..12 {
       code = gathered([ann], :sapling)
       ann.send(Server.lobby.seat_animal(code, :hedgehog))
-      ann.send(Server.playing.start(code))
+      starts(ann, code)
       releases(ann, code)
       deadline = ann.send(Server.games.one(code)).deadline else panic("it has no deadline")
       wait(3s)

@@ -43,12 +43,15 @@ pub fn starting_hides_tunes(
 ) -> ProofOnly<Bool> fails nothing {
   claim result
 
-  if start.code != other_start.code { return proof_only(true) }
+  spec is_same_call = start.code == other_start.code and identical(start.seated, other_start.seated)
+
   var other_db = copy db, other_tx = copy tx
   first = reply(() => start.save(user, edit db, edit tx))
   second = reply(() => other_start.save(user, edit other_db, edit other_tx))
   proof_only(
-    identical(first, second) and identical(tx, other_tx) and look_alike(db, other_db, start.code)
+    if is_same_call {
+      identical(first, second) and identical(tx, other_tx) and look_alike(db, other_db, start.code)
+    }
   )
 }
 

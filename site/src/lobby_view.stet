@@ -1,5 +1,6 @@
 // Where players gather before a game.
 import browser
+import calls { Seen }
 import icons { Icon }
 import router
 import widgets/dialog
@@ -117,10 +118,13 @@ view AnimalButtons(game: GameView) {
 view HostButtons(game: GameView) {
   live needs_players = game.players.size < min_players
 
+  // allow(unchecked-edit): the host is watching the seats fill, and needn't confirm each arrival
+  live seated = Seen.of(game.players.map(player => player.id))
+
   <button
     class="primary large"
     disabled={@needs_players}
-    on.click={await Server.playing.start(game.code)}
+    on.click={await Server.playing.start(game.code, @seated)}
   >
     "Start the game"
   </button>
