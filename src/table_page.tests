@@ -181,6 +181,16 @@ test "only its owner is told that a tune has sounded, and they can cover that up
   })
 }
 
+test "a tune that's covered stays covered through a reload" {
+  play(() => {
+    (ann, bo) = (joined("ann"), joined("bo"))
+    tab = open_game(ann, started([ann, bo]))
+    tab.click("Cover my tune")
+    tab.reload()
+    expect tab.count(css(".secret .tone")) == 0 and tab.is_visible("Covered up")
+  })
+}
+
 test "players are warned that a draw is near" {
   play(() => {
     people = [joined("ann"), joined("bo")]
