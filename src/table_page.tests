@@ -191,6 +191,39 @@ test "a tune that's covered stays covered through a reload" {
   })
 }
 
+type Browsing = press_cover | reload | go_home_and_back | open_new_tab
+
+test "only its button covers or uncovers a tune" (steps: [Browsing; 5]) {
+  set_time_limit(3m)
+  play(() => {
+    (ann, bo) = (joined("ann"), joined("bo"))
+    code = started([ann, bo])
+    for i, note in tune_dealt(ann, code).notes() { lays([ann, bo][i % 2], code, i + 1, note) }
+    releases(bo, code)
+
+    var tab = open_game(ann, code), is_covered = true
+    tab.click("Cover my tune")
+    for step in steps {
+      match step {
+        :press_cover => {
+          tab.click("Cover my tune")
+          is_covered = not is_covered
+        }
+        :reload => tab.reload()
+        :go_home_and_back => {
+          tab.click("Forest Xylophone")
+          tab.back()
+        }
+        :open_new_tab => tab = ann.open_tab("/games/{code}")
+      }
+
+      expect tab.count(css(".secret .tone")) == if is_covered { 0 } else { 3 }
+      expect (tab.count(css(".in-tune")) == 0) == is_covered
+      expect tab.is_visible("Sounded once") != is_covered
+    }
+  })
+}
+
 test "players are warned that a draw is near" {
   play(() => {
     people = [joined("ann"), joined("bo")]
