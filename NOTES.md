@@ -35,6 +35,7 @@ The brief leaves these open. Each says what the app does today.
 - Every fork starts by pointing left.
 - The host chooses how long a turn may take: two minutes or three days. When that runs out, the ball is released for the player.
 - A move from a screen that has missed another move is refused. So is a start from one that has missed a change of players.
+- A player can cover their tune on the screen. Tunes then stay covered on that device, in every game, until they uncover one.
 - A player may resign at any time. Their notes stay, their turns are skipped, and their tune can't win. The last player left wins.
 - The host may give seats to forest animals, which the server plays. An animal knows only the track and its own tune.
 - If only animals are left in a game, they play it out. Someone who has left 20 games to them can't host or join another until one of those ends.

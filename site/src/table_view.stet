@@ -12,9 +12,9 @@ import ./turn_status { RollStatus, TurnStatus }
 import ./xylophone
 
 pub view GameTable(game: GameView) {
-  var is_covered = false
   live shown = playback(game)
   live mine = hand(game, @shown)
+  live uncovered_tune = if tune_card.is_covered { none } else { game.my_tune }
 
   fn replay(move_index: Size) {
     Window.scroll_into_view("track")
@@ -40,7 +40,7 @@ pub view GameTable(game: GameView) {
           <RevealedTunes game={game} ending={ending} position={@shown.position}/>
         </section>
       } else {
-        <TurnCards game={game} shown={@shown} mine={@mine} is_covered={edit @is_covered}/>
+        <TurnCards game={game} shown={@shown} mine={@mine}/>
       }
     </div>
     <div class="forest" id="track">
@@ -64,7 +64,7 @@ pub view GameTable(game: GameView) {
         <PlayedRuns
           game={game}
           position={@shown.position}
-          tune={if winning_tune is none and not @is_covered { game.my_tune } else { winning_tune }}
+          tune={if winning_tune is none { @uncovered_tune } else { winning_tune }}
           tune_label={if winning_tune is none { "Your tune!" } else { "Winning tune" }}
           on.replay={replay(value)}
         />
@@ -73,7 +73,7 @@ pub view GameTable(game: GameView) {
   </main>
 }
 
-view TurnCards(game: GameView, shown: playback, mine: hand, edit is_covered: Bool) {
+view TurnCards(game: GameView, shown: playback, mine: hand) {
   <section class="card headline" class.my-turn={mine.is_my_turn}>
     if shown.roll is some(roll) {
       <RollStatus roll={roll}/>
@@ -84,7 +84,7 @@ view TurnCards(game: GameView, shown: playback, mine: hand, edit is_covered: Boo
   if game.my_tune is some(tune) {
     times_heard = tune.times_heard(shown.position.melodies())
     <section class="card">
-      <TuneCard tune={tune} times_heard={times_heard} is_covered={edit @is_covered}/>
+      <TuneCard tune={tune} times_heard={times_heard}/>
     </section>
   }
   if mine.is_playing {
@@ -96,7 +96,7 @@ view TurnCards(game: GameView, shown: playback, mine: hand, edit is_covered: Boo
       <ComingRuns
         board={shown.position.board}
         choice={mine.choice}
-        tune={if @is_covered { none } else { game.my_tune }}
+        tune={if tune_card.is_covered { none } else { game.my_tune }}
       />
     </section>
   }

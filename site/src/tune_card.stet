@@ -1,16 +1,20 @@
 // A player's own tune, which they can cover if a rival is sitting beside them.
 import icons { Icon }
+import storage
 import ../../share/music { Tune }
 import ./melody { Melody }
 
-pub view TuneCard(tune: Tune, times_heard: Int, edit is_covered: Bool) {
+live cover = storage.slot("covered", false, area: :device)
+pub live is_covered = @cover.value
+
+pub view TuneCard(tune: Tune, times_heard: Int) {
   <div class="secret">
     <h2>"Your secret tune"</h2>
     <button
       class="ghost icon"
       aria-label="Cover my tune"
       aria-pressed={@is_covered}
-      on.click={@is_covered = not @is_covered}
+      on.click={@cover.set(not @is_covered)}
     >
       <Icon name={if @is_covered { icons.eye_off } else { icons.eye }}/>
     </button>
