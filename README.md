@@ -38,9 +38,9 @@ The proofs are about calls that return, so they don't rule out a panic. They tru
 - What the server sends for a game's screen or the home screen doesn't depend on anyone else's tune. The exception is the copy that's saved with a game's ending.
 - No tune affects the reply or the refusal that a start or a move gets. Nor does one affect what they save, apart from the deal itself and that game's ending.
 - An animal's move doesn't depend on any tune but its own, and a time-out depends on none.
-- The compiler keeps all other code from reading a saved tune, or making one to compare with it, apart from `State.rules` (see src/main.stet).
+- The compiler keeps the routes in every other file from reading a saved tune, making one to compare with it, or calling the routes that do (see src/main.stet and package.stet). `State.rules` can read them.
 
-These stop at what's sent and saved. They don't cover how long a reply takes, the log, code that compares two saved tunes, or a new rule that refuses a change because of a tune. And rivals can always learn from a player's moves, and from a run that doesn't end the game.
+These stop at what's sent and saved. They don't cover how long a reply takes, the log, code that compares two saved tunes, a new rule that refuses a change because of a tune, or a new route in src/playing.stet or src/games.stet that calls another there. And rivals can always learn from a player's moves, and from a run that doesn't end the game.
 
 ## What's checked as it runs
 - Only staff can set someone else's name.

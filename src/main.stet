@@ -30,8 +30,8 @@ claim never uses private_rows.read_as except [
 
 claim never uses private_rows.Private.read_for_index
 
-// They're used only by the calls that secrecy.stet has proofs for, and by the rules. So any
-// other route, even a new one, can't read a tune at all.
+// They're used only by the calls that secrecy.stet has proofs for, and by the rules. A listed
+// function's callers are let off too, so package.stet says which files may call those.
 claim never uses tunes.Deal.own_tune except [access.own_tune, access.tune_of_animal_to_move]
 claim never uses access.own_tune except [games.one]
 claim never uses access.tune_of_animal_to_move except [playing.animal_action]
