@@ -8,6 +8,11 @@ The brief leaves these open. Each says what the app does today.
 - **Who wins if two tunes sound for the second time in one run?** Whichever the ball finishes first. No two players have the same tune, so there's never a tie.
 - **What if nobody can win?** After eight runs in a row with no new note, the game is a draw. By then the ball has taken every route twice.
 - **Does the host play?** Yes, and goes first. The host knows no more than anyone else.
+- **Should someone whom the host has removed be kept out?** They can join again with the code, until the game starts. A host can only be rid of them for good by calling it off and hosting another. Keeping them out would also make a mistaken removal final.
+- **Should a game that I've resigned from be dated and described by my resignation?** It counts as finished for me, but is dated by its latest turn, so it keeps rising to the top of my finished games. Once it ends it shows the others' result, even "Draw". Dating it by my resignation would mean saving that time.
+- **Should a turn's clock stop while the server is down?** It doesn't, so an outage can cost a player one turn that they had no way to take. It also runs while the page is showing the runs before it.
+- **May a game have two rematches on offer?** No. While one is gathering, the others can only join it, even if it's full or its host has gone. Someone whose Join arrives just after it has started hosts a new one.
+- **Should one account's use of the server be capped?** Finished games are kept in memory for good, and one account can make about 20,000 a day. Its calls have no rate limit.
 
 ## Rules that always hold
 
@@ -30,14 +35,13 @@ The brief leaves these open. Each says what the app does today.
 
 ## Other rules that a player would notice
 - A game has two to six players, who take turns in the order that they joined.
-- Someone whom the host has removed can join again with the code, until the game starts.
 - There are five notes, C, D, E, G and A, and they never run out. A tune has three different ones, so no tune is easier than another.
 - Every fork starts by pointing left.
-- The host chooses how long a turn may take: two minutes or three days. When that runs out, the ball is released for the player.
+- The host chooses how long a turn may take: two minutes or three days. When that runs out, the ball is released for the player. The countdown goes by the server's clock.
 - A move from a screen that has missed another move is refused. So is a start from one that has missed a change of players.
 - A player can cover their tune on the screen. Tunes then stay covered on that device, in every game, until they uncover one.
 - A player may resign at any time. Their notes stay, their turns are skipped, and their tune can't win. The last player left wins.
-- The host may give seats to forest animals, which the server plays. An animal knows only the track and its own tune.
+- The host may give seats to forest animals, which the server plays. An animal knows only the track and its own tune, and bluffs by chance.
 - If only animals are left in a game, they play it out. Someone who has left 20 games to them can't host or join another until one of those ends.
 - After a game, any of its players can offer a rematch, which they host. The others choose whether to join.
-- Nobody can be in more than 20 unfinished games. The home screen lists those, and the 20 that ended last. A game that I've resigned from counts as finished for me, and is dated by its latest turn until it ends.
+- Nobody can be in more than 20 unfinished games. The home screen lists those, and the 20 that ended last.

@@ -50,9 +50,10 @@ These stop at what's sent and saved. They don't cover how long a reply takes, th
 ## What's only tested
 - The tracks' layouts, and that eight runs take each route twice.
 - That any tune can come up, and that one player's tune doesn't predict another's.
+- That the saved data and the time don't say when an animal bluffs.
 - That the parts fit together. src/whole_game.tests plays 60 games of two to six on the server, beside a plain model.
-- That the lobby accepts what it should, that it and the home screen show a stranger nothing of a game that has started, and the wording of refusals.
-- How well the animals play, that the server takes an overdue turn, rematches, the limit of 20 games, and the lists and totals on the home screen.
+- That the lobby accepts what it should, that a game starts with the players that its host saw, that the lobby and the home screen show a stranger nothing of a game that has started, and the wording of refusals.
+- How well the animals play, that the server takes an overdue turn, rematches, the two limits of 20 games, and the lists and totals on the home screen.
 - Accounts, races, lost replies, crashes and restarts.
 - All of the page, including that it shows a run as it's scored. One test runs the code for sound, but none listens to it.
 
