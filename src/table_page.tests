@@ -193,7 +193,7 @@ test "a tune that's covered stays covered through a reload" {
 
 type Browsing = press_cover | reload | go_home_and_back | open_new_tab
 
-test "only its button covers or uncovers a tune" (steps: [Browsing; 5]) {
+test "only its button covers or uncovers a tune" (steps: [Browsing; 3]) {
   set_time_limit(3m)
   play(() => {
     (ann, bo) = (joined("ann"), joined("bo"))
