@@ -3,16 +3,8 @@
 ## Open questions
 The brief leaves these open. Each says what the app does today.
 
-- **May rivals see how often my tune has sounded?** No. After a run of three notes, that would give the whole tune away.
-- **Does a tune that sounds twice in one run win?** Yes. Each sounding counts.
-- **Who wins if two tunes sound for the second time in one run?** Whichever the ball finishes first. No two players have the same tune, so there's never a tie.
-- **What if nobody can win?** After eight runs in a row with no new note, the game is a draw. By then the ball has taken every route twice.
-- **Does the host play?** Yes, and goes first. The host knows no more than anyone else.
 - **Should someone whom the host has removed be kept out?** They can join again with the code, until the game starts. A host can only be rid of them for good by calling it off and hosting another. Keeping them out would also make a mistaken removal final.
 - **Should a game that I've resigned from be dated and described by my resignation?** It counts as finished for me, but is dated by its latest turn, so it keeps rising to the top of my finished games. Once it ends it shows the others' result, even "Draw". Dating it by my resignation would mean saving that time.
-- **Should a turn's clock stop while the server is down?** It doesn't, so an outage can cost a player one turn that they had no way to take. It also runs while the page is showing the runs before it.
-- **May a game have two rematches on offer?** No. While one is gathering, the others can only join it, even if it's full or its host has gone. Someone whose Join arrives just after it has started hosts a new one.
-- **Should one account's use of the server be capped?** Finished games are kept in memory for good, and one account can make about 20,000 a day. Its calls have no rate limit.
 
 ## Rules that always hold
 
@@ -29,19 +21,23 @@ The brief leaves these open. Each says what the app does today.
 - A move is never taken back, so a note stays where it was laid.
 - The ball sounds each note that it crosses, in order, and no others.
 - The ball leaves a fork the way that it was pointing, and only then does the fork flip. No other fork moves.
-- My tune counts only when its notes sound one after another in a single run. Bare steps don't break it.
-- The first player whose tune sounds twice wins, and the game ends with that run.
+- My tune counts only when its notes sound one after another in a single run. Bare steps don't break it. Each sounding counts, so a tune that sounds twice in one run wins.
+- The first player whose tune sounds twice wins, and the game ends with that run. Of two tunes that get there in one run, the one that the ball finishes first wins, so there's never a tie.
+- After eight runs in a row with no new note and no winner, the game is a draw.
 - A game that has ended never changes.
 
 ## Other rules that a player would notice
-- A game has two to six players, who take turns in the order that they joined.
+- A game has two to six players, who take turns in the order that they joined. The host plays, goes first, and knows no more of the tunes than anyone else.
 - There are five notes, C, D, E, G and A, and they never run out. A tune has three different ones, so no tune is easier than another.
 - Every fork starts by pointing left.
 - The host chooses how long a turn may take: two minutes or three days. When that runs out, the ball is released for the player. The countdown goes by the server's clock.
+- A turn's clock runs on while the server is down, so an outage can cost a player one turn. It also runs while the page is showing the runs before it.
 - A move from a screen that has missed another move is refused. So is a start from one that has missed a change of players.
 - A player can cover their tune on the screen. Tunes then stay covered on that device, in every game, until they uncover one.
 - A player may resign at any time. Their notes stay, their turns are skipped, and their tune can't win. The last player left wins.
 - The host may give seats to forest animals, which the server plays. An animal knows only the track and its own tune, and bluffs by chance.
 - If only animals are left in a game, they play it out. Someone who has left 20 games to them can't host or join another until one of those ends.
 - After a game, any of its players can offer a rematch, which they host. The others choose whether to join.
+- A game has one rematch on offer at a time. While that's gathering, the others can't offer another, even if it's full or its host has gone. Someone whose Join arrives just after it has started hosts a new one.
 - Nobody can be in more than 20 unfinished games. The home screen lists those, and the 20 that ended last.
+- An account's use of the server has no other cap. Its finished games are kept for good, and its calls have no rate limit.
