@@ -1,6 +1,6 @@
 import random { Rng }
 import tasks
-import server/scenarios { anonymous, TestClient, wait }
+import server/scenarios { anonymous, kill, TestClient, wait }
 import ./account { joined }
 import ./games
 import ./main { play }
@@ -17,6 +17,10 @@ pub fn gathered(people: [TestClient], track: Track = :oak, pace: Pace = :leisure
 
 pub fn names_in(person: TestClient, code: Str) -> List<Text> {
   person.send(Server.games.one(code)).players.map(player => player.name)
+}
+
+pub fn ids_in(person: TestClient, code: Str) -> List<Text> {
+  person.send(Server.games.one(code)).players.map(player => player.id)
 }
 
 test "friends are seated in the order that they join, once each, and can leave" {
@@ -54,6 +58,24 @@ test "only the host can remove a player or call the game off" {
     expect names_in(ann, code) == ["ann", "bo"]
     ann.send(Server.lobby.call_off(code))
     expect bo.send(Server.games.one(code)) fails e and e.kind is :not_found
+  })
+}
+
+pub const removed = "The host has removed you from this game."
+
+test "someone whom the host has removed can't join that game again, even after a restart" {
+  play(() => {
+    (ann, bo, cy) = (joined("ann"), joined("bo"), joined("cy"))
+    code = gathered([ann, bo, cy])
+    ann.send(Server.lobby.remove_player(code, ids_in(ann, code)[2]))
+    expect cy.send(Server.lobby.join(code)) fails e and e.message == removed
+
+    kill()
+    scenarios.start([])
+    expect cy.send(Server.lobby.join(code)) fails e and e.message == removed
+    starts(ann, code)
+    expect names_in(ann, code) == ["ann", "bo"]
+    expect names_in(ann, gathered([ann, cy])) == ["ann", "cy"]
   })
 }
 
