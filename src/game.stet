@@ -18,6 +18,7 @@ pub data Game {
   moves: List<Move> = [],
   since: Moment,             // when this stage, or this turn, began
   rematch_of: Text? = none,  // the code of the game that this one follows
+  kept_out: List<Text> = [],  // the ids of the people whom the host has removed
 } where 1 <= players.size <= max_players
 
 // The host has the first seat.

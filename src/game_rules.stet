@@ -29,6 +29,31 @@ pub fn only_host_unseats_others(before: Game?, after: Game?, user_id: Str) -> Bo
     and earlier.players.all(id => id == user_id or game.players.has(id))
 }
 
+// A person who loses their seat to someone else's change has been removed.
+pub fn removal_keeps_out(before: Game?, after: Game?, user_id: Str) -> Bool {
+  (some(earlier), some(game)) = (before, after) else return true
+  earlier.players.all(id => {
+    game.players.has(id) or id == user_id or Animal.with_id(id) is not none or game.kept_out.has(id)
+  })
+}
+
+// The exceptions are for rows that no route saves, which a proof still has to allow for.
+pub fn kept_out_have_no_seat(before: Game?, after: Game?) -> Bool {
+  game = after else return true
+  game.players.all(id => {
+    not game.kept_out.has(id)
+      or Animal.with_id(id) is not none
+      or (before is some(earlier) and earlier.players.has(id) and earlier.kept_out.has(id))
+  })
+}
+
+pub fn only_host_lets_back_in(before: Game?, after: Game?, user_id: Str) -> Bool {
+  (some(earlier), some(game)) = (before, after) else return true
+  if game.kept_out == earlier.kept_out { return true }
+  earlier.is_hosted_by(user_id)
+    and (game.players == earlier.players or earlier.kept_out.all(id => game.kept_out.has(id)))
+}
+
 pub fn only_host_starts(before: Game?, after: Game?, user_id: Str) -> Bool {
   game = after else return true
   if game.stage is :gathering { return true }

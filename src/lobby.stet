@@ -59,6 +59,7 @@ Rematch is backend.Change {
       players: [tx.user_id] + animals,
       since: tx.now,
       rematch_of: @code,
+      kept_out: [],  // A removal applies to one game.
     }
 
     if not are_distinct(game.players) { panic("they each had one seat, and no user is an animal") }

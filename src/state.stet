@@ -118,6 +118,28 @@ pub State is saved_state.Stored {
       tx.keeps_rule("a game that has started keeps its track and its players", is_settled)
     proved require kept_is_settled
 
+    is_remembered = games.all_changes(before.games, (_, old_game, game) => {
+      game_rules.removal_keeps_out(old_game, game, tx.user_id)
+    })
+
+    kept_is_remembered = tx.keeps_rule("a person who is removed is kept out", is_remembered)
+    proved require kept_is_remembered
+
+    stays_out = games.all_changes(before.games, (_, old_game, game) => {
+      game_rules.kept_out_have_no_seat(old_game, game)
+    })
+
+    kept_stays_out = tx.keeps_rule("nobody who is kept out has a seat", stays_out)
+    proved require kept_stays_out
+
+    is_up_to_host = games.all_changes(before.games, (_, old_game, game) => {
+      game_rules.only_host_lets_back_in(old_game, game, tx.user_id)
+    })
+
+    kept_is_up_to_host =
+      tx.keeps_rule("only the host lets someone back in, and that changes no seat", is_up_to_host)
+    proved require kept_is_up_to_host
+
     dealt_once = deals.all_changes(before.deals, (code, _, _) => {
       before.games.get(code)?.stage == :gathering and games.get(code)?.stage == :playing
     })

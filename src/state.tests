@@ -54,13 +54,46 @@ test "nobody takes two seats in a game" {
     == "nobody takes two seats in a game"
 }
 
+fn remove_cy(edit game: Game) {
+  game.players.truncate(2)
+  game.kept_out.push("cy")
+}
+
 test "only the host can take someone else out of a game" {
   rule = "only the host can take someone else out of a game"
-  expect broken_by(gathering(), each("ann", "cy"), game => game.players.truncate(2)) is none
+  expect broken_by(gathering(), "ann", game => remove_cy(edit game)) is none
+  expect broken_by(gathering(), "cy", game => game.players.truncate(2)) is none
   expect broken_by(gathering(), "bo", game => game.players.truncate(2)) == rule
   expect broken_by(gathering(), "bo", game => game.players.swap(0, 1)) == rule
   expect broken(gathering(), "ann", db => db.games.remove("code")) is none
   expect broken(gathering(), "bo", db => db.games.remove("code")) == rule
+}
+
+test "a person who is removed is kept out" {
+  expect broken_by(gathering(), "ann", game => game.players.truncate(2))
+    == "a person who is removed is kept out"
+}
+
+fn cy_removed() -> State {
+  var db = gathering()
+  _ = db.games.update("code", game => remove_cy(edit game))
+  db
+}
+
+test "nobody who is kept out has a seat" {
+  rule = "nobody who is kept out has a seat"
+  expect broken_by(cy_removed(), "cy", game => game.players.push("cy")) == rule
+  expect broken_by(cy_removed(), "ann", game => game.kept_out.push("bo")) == rule
+}
+
+test "only the host lets someone back in, and that changes no seat" {
+  (rule, db) = ("only the host lets someone back in, and that changes no seat", cy_removed())
+  expect broken_by(db, "ann", game => game.kept_out.clear()) is none
+  expect broken_by(db, each("bo", "cy", ""), game => game.kept_out.clear()) == rule
+  expect broken_by(db, "ann", game => {
+    game.kept_out.clear()
+    game.players.push("animal:owl")
+  }) == rule
 }
 
 fn start_with(edit db: State, deal: Deal) {
