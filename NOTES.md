@@ -3,7 +3,6 @@
 ## Open questions
 The brief leaves these open. Each says what the app does today.
 
-- **Should someone whom the host has removed be kept out?** They can join again with the code, until the game starts. A host can only be rid of them for good by calling it off and hosting another. Keeping them out would also make a mistaken removal final.
 - **Should a game that I've resigned from be dated and described by my resignation?** It counts as finished for me, but is dated by its latest turn, so it keeps rising to the top of my finished games. Once it ends it shows the others' result, even "Draw". Dating it by my resignation would mean saving that time.
 
 ## Rules that always hold
@@ -13,6 +12,7 @@ The brief leaves these open. Each says what the app does today.
 - Anyone who is signed in can host a game. Anyone who has its code can see who is gathering for it, and join until it starts.
 - Only a game's players can see it. Staff and admins look after accounts, and have no special view of games.
 - Only the host can start a game, call it off, or take someone else out of it, and only before it has started. Nobody is put in a game by someone else, and nobody has two seats.
+- A person whom the host has removed has no seat in that game again, by its code, its link or the rematch button. That holds even if they left just before the removal arrived.
 - Nobody sees my tune, or how often it has sounded, until the game ends. That holds even if I resign.
 
 ### The game
@@ -28,6 +28,8 @@ The brief leaves these open. Each says what the app does today.
 
 ## Other rules that a player would notice
 - A game has two to six players, who take turns in the order that they joined. The host plays, goes first, and knows no more of the tunes than anyone else.
+- A removal applies to that one game. Leaving by choice keeps nobody out, and a removed animal can be added again.
+- Someone who is kept out is told so, even if the game is full. Once it starts, it's hidden from them as from any stranger.
 - There are five notes, C, D, E, G and A, and they never run out. A tune has three different ones, so no tune is easier than another.
 - Every fork starts by pointing left.
 - The host chooses how long a turn may take: two minutes or three days. When that runs out, the ball is released for the player. The countdown goes by the server's clock.

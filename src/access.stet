@@ -27,6 +27,12 @@ pub fn open_game(db: State, user_id: Str, code: Str) -> Game {
   game
 }
 
+pub fn joinable_game(db: State, user_id: Str, code: Str) -> Game {
+  game = open_game(db, user_id, code)
+  if game.kept_out.has(user_id) { fail calls.forbidden("The host has removed you from this game.") }
+  game
+}
+
 pub fn joined_game(db: State, user_id: Str, code: Str) -> Game {
   game = open_game(db, user_id, code)
   if not game.players.has(user_id) { fail calls.forbidden("You aren't in this game.") }

@@ -24,6 +24,7 @@ pub data GameView {
   players: List<Player>,  // by seat
   my_seat: Seat?,         // This is none for someone who has only been invited.
   is_host: Bool,
+  is_kept_out: Bool,
   stage: Stage,
   moves: List<Move>,
   deadline: Moment?,
@@ -55,6 +56,7 @@ export query one(user: User, db: State, code: Text) -> GameView {
     players: game.players.map(id => Player(db, id)),
     my_seat: game.players.find(user.id),
     is_host: game.is_hosted_by(user.id),
+    is_kept_out: game.kept_out.has(user.id),
     stage: game.stage,
     moves: game.moves,
     deadline: game.deadline(),

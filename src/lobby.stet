@@ -73,7 +73,7 @@ export mutation join(edit db: State, edit tx: Tx, code: Text) {
 }
 
 fn take_seat(edit db: State, user_id: Str, code: Str) {
-  var game = access.open_game(db, user_id, code)
+  var game = access.joinable_game(db, user_id, code)
   if game.players.has(user_id) { return }
   check_has_free_seat(game)
   check_has_room_for_a_game(db, user_id)
@@ -94,7 +94,14 @@ export mutation leave(edit db: State, edit tx: Tx, code: Text) {
 }
 
 export mutation remove_player(edit db: State, edit tx: Tx, code: Text, player_id: Text) {
-  db.games.put(code, without(access.hosted_game(db, tx.user_id, code), player_id))
+  game = access.hosted_game(db, tx.user_id, code)
+  var rest = without(game, player_id)
+
+  // They may have just left, so they needn't have a seat. But an id that's nobody's isn't saved.
+  is_person =
+    Animal.with_id(player_id) is none and (game.players.has(player_id) or db.names.has(player_id))
+  if is_person and not game.kept_out.has(player_id) { rest.kept_out.push(player_id) }
+  db.games.put(code, rest)
 }
 
 export mutation call_off(edit db: State, edit tx: Tx, code: Text) {

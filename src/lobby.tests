@@ -79,6 +79,25 @@ test "someone whom the host has removed can't join that game again, even after a
   })
 }
 
+test "a removal keeps out someone whose own Leave, or Join, gets there first" {
+  set_time_limit(2m)
+  play(() => {
+    (ann, cy) = (joined("ann"), joined("cy"))
+    code = gathered([ann, cy])
+    remove_cy = Server.lobby.remove_player(code, ids_in(ann, code)[1])
+    simulate(only: [], () => {
+      _ = tasks.map_index(3, i => match i {
+        0 => cy.post_call(Server.lobby.leave(code))
+        1 => ann.post_call(remove_cy)
+        else => cy.post_call(Server.lobby.join(code))
+      })
+
+      expect cy.send(Server.lobby.join(code)) fails e and e.message == removed
+      expect names_in(ann, code) == ["ann"]
+    })
+  })
+}
+
 test "only the host can seat an animal, and only in a free seat" {
   play(() => {
     people = ["ann", "bo", "cy", "di"].map(name => joined(name))

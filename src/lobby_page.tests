@@ -1,9 +1,10 @@
 // The lobby, as its players use it.
 import test_tabs { css, open_tab }
 import server/scenarios { becomes_true, wait }
+import ../share/animal { Animal }
 import ./account { join_by_form, joined }
 import ./games
-import ./lobby { gathered, names_in }
+import ./lobby { gathered, names_in, removed }
 import ./main { play }
 import ./table_page { open_game }
 
@@ -58,6 +59,19 @@ test "someone who was removed can't slip back in as the host presses Start" {
     host.click("Remove cy")
     host.set_network(:late_request(1s))
     host.click("Start the game")
+    expect cy.send(Server.lobby.join(code)) fails e and e.message == removed
+    wait(3s)
+    expect host.is_visible("Your turn") and names_in(ann, code) == ["ann", "bo"]
+  })
+}
+
+test "a newcomer can't slip in as the host presses Start" {
+  play(() => {
+    (ann, bo, cy) = (joined("ann"), joined("bo"), joined("cy"))
+    code = gathered([ann, bo])
+    host = open_game(ann, code)
+    host.set_network(:late_request(1s))
+    host.click("Start the game")
     cy.send(Server.lobby.join(code))
     wait(3s)
     expect ann.send(Server.games.one(code)).stage is :gathering
@@ -67,6 +81,18 @@ test "someone who was removed can't slip back in as the host presses Start" {
     host.click("Remove cy")
     host.click("Start the game")
     expect host.is_visible("Your turn") and names_in(ann, code) == ["ann", "bo"]
+  })
+}
+
+test "someone who is removed is told so, even if the game then fills up" {
+  play(() => {
+    people = ["ann", "bo", "cy", "di"].map(name => joined(name))
+    code = gathered(people)
+    (host, cys) = (open_game(people[0], code), open_game(people[2], code))
+    host.click("Remove cy")
+    expect becomes_true(2s, () => cys.is_visible(removed)) and not cys.is_visible("Take a seat")
+    for animal in Animal.all { host.click("Add {animal.title}") }
+    expect becomes_true(2s, () => cys.is_visible("6 of 6 seats taken")) and cys.is_visible(removed)
   })
 }
 

@@ -50,6 +50,8 @@ pub view Lobby(game: GameView) {
           >
             "Leave"
           </button>
+        } else if game.is_kept_out {
+          <p class="alert" role="status">"The host has removed you from this game."</p>
         } else if @is_full {
           <p class="alert">"Every seat in this game is taken."</p>
         } else {
