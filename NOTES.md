@@ -12,7 +12,8 @@ The brief leaves these open. Each says what the app does today.
 - Anyone who is signed in can host a game. Anyone who has its code can see who is gathering for it, and join until it starts.
 - Only a game's players can see it. Staff and admins look after accounts, and have no special view of games.
 - Only the host can start a game, call it off, or take someone else out of it, and only before it has started. Nobody is put in a game by someone else, and nobody has two seats.
-- A person whom the host has removed has no seat in that game again, by its code, its link or the rematch button. That holds even if they left just before the removal arrived.
+- A person whom the host has removed has no seat in that game, by its code, its link or the rematch button, until the host lets them back in and they choose to join. That holds even if they left just before the removal arrived.
+- Only the host sees who is being kept out, or can let them back in, and only until the game starts.
 - Nobody sees my tune, or how often it has sounded, until the game ends. That holds even if I resign.
 
 ### The game

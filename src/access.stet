@@ -29,7 +29,10 @@ pub fn open_game(db: State, user_id: Str, code: Str) -> Game {
 
 pub fn joinable_game(db: State, user_id: Str, code: Str) -> Game {
   game = open_game(db, user_id, code)
-  if game.kept_out.has(user_id) { fail calls.forbidden("The host has removed you from this game.") }
+  if game.kept_out.has(user_id) {
+    fail calls.forbidden("The host has removed you from this game.")
+  }
+
   game
 }
 
@@ -43,6 +46,11 @@ pub fn hosted_game(db: State, user_id: Str, code: Str) -> Game {
   game = open_game(db, user_id, code)
   if not game.is_hosted_by(user_id) { fail calls.forbidden("Only the host can do that.") }
   game
+}
+
+// Only the host is told who is being kept out, and only until the game starts.
+pub fn kept_out_ids(game: Game, user_id: Str) -> List<Text> {
+  if game.stage is :gathering and game.is_hosted_by(user_id) { game.kept_out } else { [] }
 }
 
 // A game that's under way, and the user's seat in it.

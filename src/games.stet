@@ -25,6 +25,7 @@ pub data GameView {
   my_seat: Seat?,         // This is none for someone who has only been invited.
   is_host: Bool,
   is_kept_out: Bool,
+  kept_out: List<Player>,  // This is empty for all but the host.
   stage: Stage,
   moves: List<Move>,
   deadline: Moment?,
@@ -38,6 +39,10 @@ export query one(user: User, db: State, code: Text) -> GameView {
       and (saved.stage is :gathering or saved.players.has(user.id)))
   claim if succeeds and db.games.row(code) is some(saved) {
     result.track == saved.track and result.moves == saved.moves and result.stage == saved.stage
+  }
+
+  claim if succeeds and not result.kept_out.is_empty() {
+    db.games.row(code) is some(saved) and saved.stage is :gathering and saved.players[0] == user.id
   }
 
   // The tune that a player is shown is the one that the referee listens for.
@@ -57,6 +62,7 @@ export query one(user: User, db: State, code: Text) -> GameView {
     my_seat: game.players.find(user.id),
     is_host: game.is_hosted_by(user.id),
     is_kept_out: game.kept_out.has(user.id),
+    kept_out: access.kept_out_ids(game, user.id).map(id => Player(db, id)),
     stage: game.stage,
     moves: game.moves,
     deadline: game.deadline(),

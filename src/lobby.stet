@@ -104,6 +104,12 @@ export mutation remove_player(edit db: State, edit tx: Tx, code: Text, player_id
   db.games.put(code, rest)
 }
 
+export mutation let_back_in(edit db: State, edit tx: Tx, code: Text, player_id: Text) {
+  var game = access.hosted_game(db, tx.user_id, code)
+  game.kept_out.retain(id => id != player_id)
+  db.games.put(code, game)
+}
+
 export mutation call_off(edit db: State, edit tx: Tx, code: Text) {
   _ = access.hosted_game(db, tx.user_id, code)
   db.games.remove(code)

@@ -23,6 +23,10 @@ pub fn ids_in(person: TestClient, code: Str) -> List<Text> {
   person.send(Server.games.one(code)).players.map(player => player.id)
 }
 
+fn kept_out_of(person: TestClient, code: Str) -> List<Text> {
+  person.send(Server.games.one(code)).kept_out.map(player => player.name)
+}
+
 test "friends are seated in the order that they join, once each, and can leave" {
   play(() => {
     (ann, bo, cy) = (joined("ann"), joined("bo"), joined("cy"))
@@ -93,8 +97,79 @@ test "a removal keeps out someone whose own Leave, or Join, gets there first" {
       })
 
       expect cy.send(Server.lobby.join(code)) fails e and e.message == removed
-      expect names_in(ann, code) == ["ann"]
+      expect names_in(ann, code) == ["ann"] and kept_out_of(ann, code) == ["cy"]
     })
+  })
+}
+
+test "only the host sees who is kept out and can let them back in, until the game starts" {
+  play(() => {
+    (ann, bo, cy) = (joined("ann"), joined("bo"), joined("cy"))
+    code = gathered([ann, bo, cy])
+    cy_id = ids_in(ann, code)[2]
+    cy.send(Server.lobby.leave(code))
+    ann.send(Server.lobby.remove_player(code, cy_id))
+    for other in [bo, cy] {
+      expect not other.post_call(Server.games.one(code)).contains(cy_id)
+      expect other.send(Server.lobby.let_back_in(code, cy_id)) fails e
+        and e.message == "Only the host can do that."
+    }
+
+    expect cy.send(Server.lobby.join(code)) fails e and e.message == removed
+    expect kept_out_of(ann, code) == ["cy"]
+    starts(ann, code)
+    expect kept_out_of(ann, code) == []
+    expect ann.send(Server.lobby.let_back_in(code, cy_id)) fails e
+      and e.message == "This game has already started."
+    expect cy.send(Server.lobby.join(code)) fails e and e.kind is :not_found
+  })
+}
+
+test "removing an id that's nobody's, or the host's own, keeps nobody out" {
+  play(() => {
+    ann = joined("ann")
+    code = gathered([ann])
+    for id in ["", "nobody", "animal:owl"] { ann.send(Server.lobby.remove_player(code, id)) }
+    expect ann.send(Server.lobby.remove_player(code, ids_in(ann, code)[0])) fails e
+      and e.message.contains("host can't leave")
+    expect kept_out_of(ann, code) == []
+  })
+}
+
+type LobbyStep = join | join_by_rematch | leave | remove | let_back_in
+
+test "the seats, and who is kept out, go as two plain lists say" (seed: u32) {
+  set_time_limit(3m)
+  play(() => {
+    names = ["ann", "bo", "cy"]
+    people = names.map(name => joined(name))
+    (ann, ended) = (people[0], started(people))
+    for friend in people[1..] { friend.send(Server.playing.resign(ended)) }
+    (ids, code) = (ids_in(ann, ended), ann.send(Server.lobby.rematch(ended)))
+
+    var rng = random.new(seed), seated: List<Text> = ["ann"], kept_out = List<Text>()
+    for _ in 0..20 {
+      (who, step) = (1 + rng.below(2), LobbyStep.all[rng.below(LobbyStep.all.size)])
+      (name, friend) = (names[who], people[who])
+      reply = match step {
+        :join => friend.post_call(Server.lobby.join(code))
+        :join_by_rematch => friend.post_call(Server.lobby.rematch(ended))
+        :leave => friend.post_call(Server.lobby.leave(code))
+        :remove => ann.post_call(Server.lobby.remove_player(code, ids[who]))
+        :let_back_in => ann.post_call(Server.lobby.let_back_in(code, ids[who]))
+      }
+
+      if step is :join | :join_by_rematch {
+        expect reply.contains(removed) == kept_out.has(name)
+        if not kept_out.has(name) and not seated.has(name) { seated.push(name) }
+      }
+
+      if step is :leave | :remove { seated.retain(other => other != name) }
+      if step is :remove and not kept_out.has(name) { kept_out.push(name) }
+      if step is :let_back_in { kept_out.retain(other => other != name) }
+      expect names_in(ann, code) == seated and kept_out_of(ann, code) == kept_out
+      expect friend.send(Server.games.one(code)).is_kept_out == kept_out.has(name)
+    }
   })
 }
 

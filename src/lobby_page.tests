@@ -96,6 +96,34 @@ test "someone who is removed is told so, even if the game then fills up" {
   })
 }
 
+test "the host lets someone back in, who then joins like anyone else" {
+  play(() => {
+    (ann, bo, cy) = (joined("ann"), joined("bo"), joined("cy"))
+    code = gathered([ann, cy, bo])
+    (host, bos, cys) = (open_game(ann, code), open_game(bo, code), open_game(cy, code))
+    host.click("Remove cy")
+    wait(2s)
+    expect host.texts(css(".kept-out strong")) == ["cy"] and cys.is_visible(removed)
+    expect not bos.is_visible("Kept out") and not cys.is_visible("Kept out")
+
+    host.click("Let back in")
+    wait(2s)
+    expect host.texts(css(".seats strong")) == ["ann", "bo"]
+    cys.click("Take a seat")
+    expect names_in(ann, code) == ["ann", "bo", "cy"]
+
+    bo.send(Server.lobby.leave(code))
+    bo.send(Server.lobby.join(code))
+    for button in ["Add Fox", "Remove Fox", "Add Fox"] {
+      wait(1s)
+      host.click(button)
+    }
+
+    expect host.texts(css(".seats strong")) == ["ann", "cy", "bo", "Fox"]
+    expect not host.is_visible("Kept out")
+  })
+}
+
 type SeatChange = bo_leaves | bo_joins | cy_leaves | di_joins | di_leaves | owl_is_seated
 
 test "a game starts just when its players are those that the host saw" (changes: List<SeatChange>) {

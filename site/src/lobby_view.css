@@ -9,9 +9,10 @@
 h1 { overflow-wrap: anywhere }
 .code { font: 700 clamp(1.2rem, 5vw, 1.6rem) ui-monospace, monospace; letter-spacing: .08em; user-select: all }
 
-.seats { display: grid; grid-template-columns: minmax(0, 1fr); gap: .375rem; margin: 0; padding: 0; list-style: none }
-.seats li { display: flex; align-items: center; gap: .75rem; min-height: 2.25rem }
-.seats strong { overflow: hidden; text-overflow: ellipsis; white-space: nowrap }
+.seats, .kept-out { display: grid; grid-template-columns: minmax(0, 1fr); gap: .375rem; margin: 0; padding: 0; list-style: none }
+.seats li, .kept-out li { display: flex; align-items: center; gap: .75rem; min-height: 2.25rem }
+.seats strong, .kept-out strong { overflow: hidden; text-overflow: ellipsis; white-space: nowrap }
+.kept-out button { flex: none }
 
 .animals { display: grid; grid-template-columns: repeat(3, minmax(0, 1fr)); gap: .5rem }
 .animals button { display: grid; grid-template-columns: 1fr; align-content: start; gap: .125rem; height: auto; padding: .625rem .25rem; white-space: normal }

@@ -36,6 +36,7 @@ pub view Lobby(game: GameView) {
         </ol>
         if game.is_host and not @is_full { <AnimalButtons game={game}/> }
       </section>
+      if not game.kept_out.is_empty() { <KeptOut game={game}/> }
       <div class="row">
         if game.is_host {
           <HostButtons game={game}/>
@@ -115,6 +116,23 @@ view AnimalButtons(game: GameView) {
       </button>
     }
   </div>
+}
+
+view KeptOut(game: GameView) {
+  <section class="card stack">
+    <h2>"Kept out"</h2>
+    <ul class="kept-out" tabindex="-1">
+      for player in game.kept_out {
+        <li>
+          <Face player={player}/>
+          <strong>{player.name}</strong>
+          <button class="end" aria-description={player.name} on.click={await Server.lobby.let_back_in(game.code, player.id)}>
+            "Let back in"
+          </button>
+        </li>
+      }
+    </ul>
+  </section>
 }
 
 view HostButtons(game: GameView) {
