@@ -1,5 +1,6 @@
 // Scenes run the real main on a simulated network, disk and clock.
 import clock { FakeClock }
+import time
 import server/scenarios
 import ./account { joined }  // so that stet eval has it
 
@@ -14,6 +15,13 @@ pub fn play_with_server_ahead(by: Duration, scene: fn()) {
 fn main_ahead(by: Duration) -> u8 {
   with Clock = FakeClock { ms: (Clock.now() + by).ms() } { main() }
 }
+
+// A time such as "10:00:00", on the day that each scene starts, just after 09:00.
+pub fn today_at(time_of_day: Str) -> Moment {
+  time.parse("2027-03-01T{time_of_day}Z") else panic("that isn't a time of day")
+}
+
+pub fn wait_until(time_of_day: Str) { scenarios.wait(today_at(time_of_day) - Clock.now()) }
 
 // Put any settings that the server needs here, as in "LIMIT=5".
 fn scene_settings() -> List<Text> {

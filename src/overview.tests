@@ -1,7 +1,7 @@
-import server/scenarios { wait }
+import server/scenarios { TestClient, wait }
 import ./account { joined }
 import ./lobby { gathered }
-import ./main { play }
+import ./main { play, wait_until }
 import ./overview
 import ./playing { releases, started }
 
@@ -58,5 +58,36 @@ test "a game that's resigned out of turn is listed by when it ended" {
     bo.send(Server.playing.resign(slow))
     expect ann.send(Server.overview.mine()).finished.map(it => it.standing)
       == [:won, :lost_to("cy")]
+  })
+}
+
+// Each finished game's standing, and its time to the minute.
+fn finished_list(person: TestClient) -> List<(Standing, Text)> {
+  person.send(Server.overview.mine()).finished.map(it => (it.standing, Text("{it.since}"[11..16])))
+}
+
+fn won_of_played(person: TestClient) -> (Int, Int) {
+  listed = person.send(Server.overview.mine())
+  (listed.won, listed.played)
+}
+
+test "a game that I resigned from is listed by my resignation, though the others draw it" {
+  play(() => {
+    (ann, bo, cy) = (joined("ann"), joined("bo"), joined("cy"))
+    (first, second) = (started([ann, bo, cy]), started([ann, cy]))
+    deadline = ann.send(Server.games.one(first)).deadline
+    wait_until("10:00:00")
+    cy.send(Server.playing.resign(first))
+    expect ann.send(Server.games.one(first)).deadline == deadline
+    wait_until("10:05:00")
+    ann.send(Server.playing.resign(second))
+    for turn in 0..8 {
+      wait_until("10:1{turn}:00")
+      releases([ann, bo][turn % 2], first)
+    }
+
+    expect finished_list(cy) == [(:won, "10:05"), (:resigned, "10:00")]
+    expect finished_list(ann) == [(:drawn, "10:17"), (:resigned, "10:05")]
+    expect won_of_played(cy) == (1, 2) and won_of_played(ann) == (0, 2)
   })
 }
