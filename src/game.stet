@@ -19,6 +19,9 @@ pub data Game {
   since: Moment,             // when this stage, or this turn, began
   rematch_of: Text? = none,  // the code of the game that this one follows
   kept_out: List<Text> = [],  // the ids of the people whom the host has removed
+
+  // By seat. Earlier releases didn't save these times, so a resignation may have none.
+  resigned_at: Map<Seat, Moment> = Map(),
 } where 1 <= players.size <= max_players
 
 // The host has the first seat.

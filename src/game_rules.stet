@@ -104,6 +104,17 @@ pub fn turn_starts_its_clock(before: Game?, after: Game?, now: Moment) -> Bool {
     and (game.moves == earlier.moves or game.moves.last()?.seat != earlier.position().turn())
 }
 
+pub fn resignations_keep_their_time(before: Game?, after: Game?, now: Moment) -> Bool {
+  game = after else return true
+  earlier = before else return game.resigned_at.is_empty()
+  var expected = copy earlier.resigned_at
+  if game.moves != earlier.moves and game.moves.last() is some(Move { seat, action: :resign }) {
+    expected[seat] = now
+  }
+
+  game.resigned_at == expected
+}
+
 pub fn referee_decides(before: Game?, after: Game?, deal: Deal?) -> Bool {
   (some(earlier), some(game)) = (before, after) else return true
   if game.moves == earlier.moves {

@@ -1,5 +1,6 @@
 // The list of a user's games, for their home screen.
 import server/backend { User }
+import ../share/position { Move }
 import ../share/track { Track }
 import ./access
 import ./game { Game }
@@ -40,6 +41,16 @@ export query mine(user: User, db: State) -> Overview {
 }
 
 fn summarize(db: State, user_id: Str, rows: [(Text, Game)]) -> List<Summary> {
+  // Once I've resigned, how the game is listed for me depends only on what can no longer change.
+  claim result.size == rows.size
+  claim every i, row in rows {
+    game = row.1
+    if game.players.find(user_id) is some(seat) and game.moves.has(Move { seat, action: :resign }) {
+      result[i].standing is :resigned
+        and if game.resigned_at.get(seat) is some(time) { result[i].since == time }
+    }
+  }
+
   rows.map(((code, game)) => Summary {
     code,
     track: game.track,

@@ -1,9 +1,10 @@
+import random
 import server/scenarios { TestClient, wait }
 import ./account { joined }
 import ./lobby { gathered }
 import ./main { play, wait_until }
 import ./overview
-import ./playing { releases, started }
+import ./playing { moves_in, releases, started }
 
 with scenarios
 
@@ -89,5 +90,34 @@ test "a game that I resigned from is listed by my resignation, though the others
     expect finished_list(cy) == [(:won, "10:05"), (:resigned, "10:00")]
     expect finished_list(ann) == [(:drawn, "10:17"), (:resigned, "10:05")]
     expect won_of_played(cy) == (1, 2) and won_of_played(ann) == (0, 2)
+  })
+}
+
+test "once I've resigned, nothing that the others do changes my list" (seed: u32) {
+  set_time_limit(3m)
+  play(() => {
+    var rng = random.new(seed), people = ["ann", "bo", "cy", "di"].map(name => joined(name))
+    code = started(people, :sapling, :brisk)
+    me = people.remove(rng.below(4))
+    me.send(Server.playing.resign(code))
+    wait(1s)
+    people[0].send(Server.playing.resign(started([me, people[0]])))
+    listed = me.send(Server.overview.mine())
+
+    // Many of these are out of turn, and so are refused.
+    for _ in 0..20 {
+      (other, seen) = (people[rng.below(3)], moves_in(me, code).size)
+      match rng.below(10) {
+        0 => _ = other.post_call(Server.playing.resign(code))
+        1 => {
+          scenarios.move_clock(2m)
+          wait(3s)
+        }
+        2 => _ = other.post_call(Server.playing.lay(code, seen, 1 + rng.below(15), :c))
+        else => _ = other.post_call(Server.playing.release(code, seen))
+      }
+
+      expect me.send(Server.overview.mine()) == listed
+    }
   })
 }

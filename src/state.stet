@@ -174,6 +174,14 @@ pub State is saved_state.Stored {
     kept_has_whole_turn = tx.keeps_rule("each turn gets its whole time", has_whole_turn)
     proved require kept_has_whole_turn
 
+    is_dated = games.all_changes(before.games, (_, old_game, game) => {
+      game_rules.resignations_keep_their_time(old_game, game, tx.now)
+    })
+
+    kept_is_dated =
+      tx.keeps_rule("a resignation is saved with its time, which never changes", is_dated)
+    proved require kept_is_dated
+
     is_refereed = games.all_changes(before.games, (code, old_game, game) => {
       game_rules.referee_decides(old_game, game, deals.get(code))
     })

@@ -184,6 +184,25 @@ test "a turn can be taken from a player only once their time is up" {
   expect broken_by(db, "", game => add_move(edit game, 0, each(:resign, :lay(1, :c)))) == rule
 }
 
+fn resign(edit game: Game, seat: Seat, at: Moment = Moment.epoch()) {
+  add_move(edit game, seat, :resign)
+  game.resigned_at[seat] = at
+}
+
+test "a resignation is saved with its time, which never changes" {
+  (rule, earlier) =
+    ("a resignation is saved with its time, which never changes", Moment.epoch() - 1m)
+  var db = under_way()
+  expect broken_by(db, "cy", game => resign(edit game, 2)) is none
+  expect broken_by(db, "cy", game => add_move(edit game, 2, :resign)) == rule
+  expect broken_by(db, "cy", game => resign(edit game, 2, at: earlier)) == rule
+
+  _ = db.games.update("code", game => resign(edit game, 2, at: earlier))
+  expect broken_by(db, "ann", game => add_move(edit game, 0, :release)) is none
+  expect broken_by(db, "ann", game => game.resigned_at[each(1, 2)] = Moment.epoch()) == rule
+  expect broken_by(db, "ann", game => game.resigned_at.clear()) == rule
+}
+
 test "each turn gets its whole time" {
   rule = "each turn gets its whole time"
   var db = gathering()
@@ -192,7 +211,7 @@ test "each turn gets its whole time" {
   start_with(edit db, sample_deal())
   expect broken_by(db, "ann", game => add_move(edit game, 0, each(:lay(1, :c), :release, :resign)))
     == rule
-  expect broken_by(db, "bo", game => add_move(edit game, 1, :resign)) is none
+  expect broken_by(db, "bo", game => resign(edit game, 1)) is none
 }
 
 test "a turn's clock is never backdated" {
