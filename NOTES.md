@@ -1,9 +1,7 @@
 # Notes
 
 ## Open questions
-The brief leaves these open. Each says what the app does today.
-
-- **Should a game that I've resigned from be dated and described by my resignation?** It counts as finished for me, but is dated by its latest turn, so it keeps rising to the top of my finished games. Once it ends it shows the others' result, even "Draw". Dating it by my resignation would mean saving that time.
+There are none.
 
 ## Rules that always hold
 
@@ -26,6 +24,7 @@ The brief leaves these open. Each says what the app does today.
 - The first player whose tune sounds twice wins, and the game ends with that run. Of two tunes that get there in one run, the one that the ball finishes first wins, so there's never a tie.
 - After eight runs in a row with no new note and no winner, the game is a draw.
 - A game that has ended never changes.
+- Once I've resigned, nothing that the others do changes that game's date or standing in my list. It says "You resigned", even if that ended it, and is dated and ordered by when I resigned. The exception is a resignation that an earlier release saved without its time, which is dated by the game's latest turn, or its end.
 
 ## Other rules that a player would notice
 - A game has two to six players, who take turns in the order that they joined. The host plays, goes first, and knows no more of the tunes than anyone else.
@@ -42,5 +41,5 @@ The brief leaves these open. Each says what the app does today.
 - If only animals are left in a game, they play it out. Someone who has left 20 games to them can't host or join another until one of those ends.
 - After a game, any of its players can offer a rematch, which they host. The others choose whether to join.
 - A game has one rematch on offer at a time. While that's gathering, the others can't offer another, even if it's full or its host has gone. Someone whose Join arrives just after it has started hosts a new one.
-- Nobody can be in more than 20 unfinished games. The home screen lists those, and the 20 that ended last.
+- Nobody can be in more than 20 unfinished games. The home screen lists those, and the 20 that I finished last. A game counts as finished for me once I've resigned from it.
 - An account's use of the server has no other cap. Its finished games are kept for good, and its calls have no rate limit.

@@ -43,6 +43,16 @@ pub fn Game.remaining_players(self) -> List<Text> {
   if @stage is :over(_) { [] } else { @position().playing.map(seat => @players[seat]) }
 }
 
+pub fn Game.has_resigned(self, player_id: Str) -> Bool {
+  @players.find(player_id) is some(seat) and @moves.has(Move { seat, action: :resign })
+}
+
+// The time by which this game is dated and ordered in a player's list.
+pub fn Game.date_for(self, player_id: Str) -> Moment {
+  if @players.find(player_id) is some(seat) and @resigned_at.get(seat) is some(time) { return time }
+  @since
+}
+
 pub fn Game.animal_in(self, seat: Seat) -> Animal? {
   claim every animal: Animal { (result == animal) == (@players.get(seat) == animal.id()) }
 

@@ -5,7 +5,7 @@ import ./account { joined }
 import ./games
 import ./lobby { gathered }
 import ./main { play }
-import ./playing { started }
+import ./playing { lays, releases, started, tune_dealt }
 
 with scenarios, test_tabs
 
@@ -42,12 +42,16 @@ test "each game is listed with its rivals and how it stands" {
     bo.send(Server.playing.resign(started([ann, bo])))
     wait(1s)
     ann.send(Server.playing.resign(started([ann, cy])))
+    wait(1s)
+    lost = started([ann, cy])
+    for i, note in tune_dealt(cy, lost).notes() { lays([ann, cy][i % 2], lost, i + 1, note) }
+    for person in [cy, ann] { releases(person, lost) }
 
     tab = ann.open_tab("/")
     expect tab.texts(css(".unfinished strong")) == ["With bo", "With cy, bo"]
     expect tab.texts(css(".unfinished .badge")) == ["Your turn", "cy's turn"]
-    expect tab.texts(css(".finished .badge")) == ["cy won", "You won"]
-    expect tab.is_visible("You've won 1 of 2")
+    expect tab.texts(css(".finished .badge")) == ["cy won", "You resigned", "You won"]
+    expect tab.is_visible("You've won 1 of 3")
   })
 }
 

@@ -56,15 +56,15 @@ fn summarize(db: State, user_id: Str, rows: [(Text, Game)]) -> List<Summary> {
     track: game.track,
     rivals: game.players.filter(id => id != user_id).map(id => Player(db, id).name),
     standing: standing(game, user_id, game.players.map(id => Player(db, id).name)),
-    since: game.since,
+    since: game.date_for(user_id),
   })
 }
 
 fn standing(game: Game, user_id: Str, names: [Text]) -> Standing {
+  if game.has_resigned(user_id) { return :resigned }
   match game.stage {
     :gathering => :gathering
     :playing => {
-      if not game.remaining_players().has(user_id) { return :resigned }
       seat = game.position().turn() else panic("a game that's under way has players")
       if game.players[seat] == user_id { :my_turn } else { :waiting_for(names[seat]) }
     }

@@ -1,8 +1,10 @@
 import random
 import server/scenarios { TestClient, wait }
+import ../share/ending { Ending }
+import ../share/music { tune_of }
 import ./account { joined }
 import ./lobby { gathered }
-import ./main { play, wait_until }
+import ./main { play, today_at, wait_until }
 import ./overview
 import ./playing { moves_in, releases, started }
 
@@ -35,7 +37,7 @@ test "my record counts the games that have ended, and those that I've resigned f
     ann.send(Server.playing.resign(started([ann, bo, cy])))
 
     anns = ann.send(Server.overview.mine())
-    expect anns.finished.map(it => it.standing) == [:resigned, :drawn, :lost_to("cy"), :won]
+    expect anns.finished.map(it => it.standing) == [:resigned, :drawn, :resigned, :won]
     expect (anns.played, anns.won, anns.unfinished.size) == (4, 1, 0)
   })
 }
@@ -57,8 +59,7 @@ test "a game that's resigned out of turn is listed by when it ended" {
     ann.send(Server.playing.resign(started([ann, cy])))
     wait(1s)
     bo.send(Server.playing.resign(slow))
-    expect ann.send(Server.overview.mine()).finished.map(it => it.standing)
-      == [:won, :lost_to("cy")]
+    expect ann.send(Server.overview.mine()).finished.map(it => it.standing) == [:won, :resigned]
   })
 }
 
@@ -91,6 +92,31 @@ test "a game that I resigned from is listed by my resignation, though the others
     expect finished_list(ann) == [(:drawn, "10:17"), (:resigned, "10:05")]
     expect won_of_played(cy) == (1, 2) and won_of_played(ann) == (0, 2)
   })
+}
+
+test "a resignation that was saved without its time is dated by the game's last turn" {
+  tunes = ["C D E", "A G E", "G A C"].map(notes => tune_of(notes))
+  var db = State {}
+  db.games.insert("code", Game {
+    track: :oak,
+    pace: :leisurely,
+    players: ["ann", "bo", "cy"],
+    stage: :over(Ending { verdict: :sounded_twice(0), tunes }),
+    moves: [
+      Move { seat: 2, action: :resign },
+      Move { seat: 0, action: :lay(1, :c) },
+      Move { seat: 1, action: :lay(2, :d) },
+      Move { seat: 0, action: :lay(3, :e) },
+      Move { seat: 1, action: :release },
+      Move { seat: 0, action: :release },
+    ],
+    since: today_at("10:17:00"),
+  })
+
+  for (id, expected) in [("cy", Standing.resigned), ("ann", Standing.won)] {
+    listed = summarize(db, id, access.finished_games(db, id, finished_games_shown))
+    expect listed.map(it => (it.standing, it.since)) == [(expected, today_at("10:17:00"))]
+  }
 }
 
 test "once I've resigned, nothing that the others do changes my list" (seed: u32) {

@@ -155,6 +155,7 @@ fn save_move(edit db: State, code: Str, take game: Game, move: Move, now: Moment
   if position.refusal(move) is some(refusal) { fail calls.invalid(refusal.message) }
 
   game.moves.push(move)
+  if move.action is :resign { game.resigned_at[move.seat] = now }
   deal = db.deals.get(code) else panic("tunes are dealt as a game starts")
   game.stage = deal.stage_at(game.position())
 

@@ -26,7 +26,7 @@ pub GameIndexes is store.Indexes<Text, Game> {
   fn add_keys(edit self, _code: Text, game: Game) {
     remaining = game.remaining_players()
     for id in game.players {
-      if remaining.has(id) { @unfinished.add(id) } else { @finished.add((id, game.since)) }
+      if remaining.has(id) { @unfinished.add(id) } else { @finished.add((id, game.date_for(id))) }
     }
 
     if game.stage is :playing and remaining.all(id => Animal.with_id(id) is not none) {
