@@ -35,6 +35,27 @@ test "a code is found however it's typed, and a bad one is explained" {
   })
 }
 
+test "a pasted link leads to its game, whatever follows the code" {
+  play(() => {
+    tab = joined("bo").open_tab("/")
+    for link in [
+      "https://a.example/games/MK7D-X2RW/",
+      "https://a.example/games/mk7d-x2rw?from=chat",
+      "https://a.example/games/MK7D-X2RW/?back=/games/AAAA-BBBB",
+      "https://a.example/games/MK7D-X2RW#top",
+    ] {
+      tab.type("Game code", link)
+      tab.click("Find the game")
+      expect tab.address() == "/games/MK7D-X2RW"
+      tab.visit("/")
+    }
+
+    tab.type("Game code", "https://a.example/games/?code=MK7D-X2RW")
+    tab.click("Find the game")
+    expect tab.is_visible("A code has eight letters and digits, like MK7D-X2RW.")
+  })
+}
+
 test "each game is listed with its rivals and how it stands" {
   play(() => {
     (ann, bo, cy) = (joined("ann"), joined("bo"), joined("cy"))
