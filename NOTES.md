@@ -28,6 +28,7 @@ There are none.
 
 ## Other rules that a player would notice
 - A game has two to six players, who take turns in the order that they joined. The host plays, goes first, and knows no more of the tunes than anyone else.
+- "Join a friend" takes a code or a game's link. It ignores everything from a `?` or `#` on, and then a final slash.
 - A removal applies to that one game. Leaving by choice keeps nobody out, and a removed animal can be added again.
 - Someone who is kept out is told so, even if the game is full. Once it starts, it's hidden from them as from any stranger.
 - There are five notes, C, D, E, G and A, and they never run out. A tune has three different ones, so no tune is easier than another.

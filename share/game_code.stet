@@ -4,9 +4,10 @@
 pub const alphabet = "ABCDEFGHJKMNPQRSTUVWXYZ23456789"
 pub const length = 8
 
-// Reads a code however it was typed, or from the end of a pasted link.
+// Reads a code however it was typed, or from the end of a pasted link's path.
 pub fn parse(typed: Str) -> Text? {
-  (whole, after_slash) = typed.cut_last('/')
+  path = typed.cut('#').0.cut('?').0.trim()
+  (whole, after_slash) = (path.strip_suffix("/") else path).cut_last('/')
   letters = (after_slash else whole).trim().upper_ascii().replace("-", "").replace(" ", "")
   if letters.size != length or not letters.bytes.all(letter => alphabet.bytes.has(letter)) {
     return none
@@ -16,4 +17,4 @@ pub fn parse(typed: Str) -> Text? {
 }
 
 expect parse(each("MK7D-X2RW", " mk7d x2rw ", "https://a.example/games/MK7D-X2RW")) == "MK7D-X2RW"
-expect parse(each("", "MK7D", "MK7D-X2RW9", "MK7D-X2R?", "MK7éX2R")) is none
+expect parse(each("", "MK7D", "MK7D-X2RW9", "MK7D-X2R?", "MK7D-X2R0", "MK7éX2R")) is none
