@@ -3,7 +3,9 @@ import test_tabs { css }
 import server/scenarios { becomes_true, wait }
 import ../share/music { spell }
 import ./account { joined }
+import ./lobby { removed }
 import ./main { play }
+import ./overview
 import ./playing { lays, releases, started, tune_dealt }
 import ./table_page { melodies, open_game }
 
@@ -71,5 +73,35 @@ test "one player offers a rematch, and the other joins it" {
     anns.click("Join bo's rematch")
     expect anns.texts(css(".seats strong")) == ["bo", "ann"]
     expect anns.is_visible("Braided Brook · 2 minutes a turn")
+  })
+}
+
+test "those in a rematch can go back to it, and someone who's removed from it is refused" {
+  play(() => {
+    (ann, bo, cy) = (joined("ann"), joined("bo"), joined("cy"))
+    code = started([ann, bo, cy])
+    for person in [bo, cy] { person.send(Server.playing.resign(code)) }
+    (anns, bos, cys) = (open_game(ann, code), open_game(bo, code), open_game(cy, code))
+    anns.click("Play again")
+    rematch_address = anns.address()
+    anns.back()
+    expect becomes_true(2s, () => anns.is_visible("Back to the rematch"))
+    wait(2s)
+    for tab in [bos, cys] {
+      tab.click("Join ann's rematch")
+      tab.back()
+    }
+
+    wait(2s)
+    for tab in [anns, bos] {
+      tab.click("Back to the rematch")
+      expect tab.address() == rematch_address
+    }
+
+    anns.click("Remove cy")
+    wait(2s)
+    cys.click("Join ann's rematch")
+    expect cys.has_text(css("body"), removed) and cys.address() == "/games/{code}"
+    expect cy.send(Server.overview.mine()).unfinished.is_empty()
   })
 }
