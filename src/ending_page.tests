@@ -3,7 +3,7 @@ import test_tabs { css }
 import server/scenarios { becomes_true, wait }
 import ../share/music { spell }
 import ./account { joined }
-import ./lobby { removed }
+import ./lobby { ids_in, names_in, removed }
 import ./main { play }
 import ./overview
 import ./playing { lays, releases, started, tune_dealt }
@@ -103,5 +103,33 @@ test "those in a rematch can go back to it, and someone who's removed from it is
     cys.click("Join ann's rematch")
     expect cys.has_text(css("body"), removed) and cys.address() == "/games/{code}"
     expect cy.send(Server.overview.mine()).unfinished.is_empty()
+  })
+}
+
+type RematchStep = asks | leaves | is_removed | is_let_back_in
+
+test "the rematch button leads back just for those who have a seat" (
+  is_host: Bool,
+  steps: List<RematchStep>,
+) {
+  set_time_limit(3m)
+  play(() => {
+    (ann, bo) = (joined("ann"), joined("bo"))
+    code = started([ann, bo])
+    bo.send(Server.playing.resign(code))
+    (host, bo_id) = (if is_host { bo } else { ann }, ids_in(ann, code)[1])
+    offered = host.send(Server.lobby.rematch(code))
+    for step in steps[..min(steps.size, 6)] {
+      _ = match step {
+        :asks => bo.post_call(Server.lobby.rematch(code))
+        :leaves => bo.post_call(Server.lobby.leave(offered))
+        :is_removed => host.post_call(Server.lobby.remove_player(offered, bo_id))
+        :is_let_back_in => host.post_call(Server.lobby.let_back_in(offered, bo_id))
+      }
+    }
+
+    (tab, has_seat) = (open_game(bo, code), names_in(host, offered).has("bo"))
+    expect tab.is_visible("Back to the rematch") == has_seat
+    expect tab.is_visible("Join ann's rematch") != has_seat
   })
 }
