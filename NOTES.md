@@ -40,7 +40,7 @@ There are none.
 - A player may resign at any time. Their notes stay, their turns are skipped, and their tune can't win. The last player left wins.
 - The host may give seats to forest animals, which the server plays. An animal knows only the track and its own tune, and bluffs by chance.
 - If only animals are left in a game, they play it out. Someone who has left 20 games to them can't host or join another until one of those ends.
-- After a game, any of its players can offer a rematch, which they host. The others choose whether to join.
+- After a game, any of its players can offer a rematch, which they host. The others choose whether to join. Anyone who has a seat in it sees "Back to the rematch" on the finished game, until it starts.
 - A game has one rematch on offer at a time. While that's gathering, the others can't offer another, even if it's full or its host has gone. Someone whose Join arrives just after it has started hosts a new one.
 - Nobody can be in more than 20 unfinished games. The home screen lists those, and the 20 that I finished last. A game counts as finished for me once I've resigned from it.
 - An account's use of the server has no other cap. Its finished games are kept for good, and its calls have no rate limit.

@@ -6,7 +6,7 @@ import ./account { joined }
 import ./lobby { ids_in, names_in, removed }
 import ./main { play }
 import ./overview
-import ./playing { lays, releases, started, tune_dealt }
+import ./playing { lays, releases, started, starts, tune_dealt }
 import ./table_page { melodies, open_game }
 
 with scenarios, test_tabs
@@ -103,6 +103,22 @@ test "those in a rematch can go back to it, and someone who's removed from it is
     cys.click("Join ann's rematch")
     expect cys.has_text(css("body"), removed) and cys.address() == "/games/{code}"
     expect cy.send(Server.overview.mine()).unfinished.is_empty()
+  })
+}
+
+test "going back to a rematch just after it has started hosts no other" {
+  play(() => {
+    (ann, bo) = (joined("ann"), joined("bo"))
+    code = started([ann, bo])
+    bo.send(Server.playing.resign(code))
+    offered = ann.send(Server.lobby.rematch(code))
+    bo.send(Server.lobby.join(offered))
+    tab = open_game(bo, code)
+    tab.set_network(:late_request(1s), only: "/_calls/")  // whether it sends a query or a mutation
+    tab.click("Back to the rematch")
+    starts(ann, offered)
+    expect becomes_true(5s, () => tab.is_visible("ann's turn"))
+    expect bo.send(Server.overview.mine()).unfinished.map(it => it.code) == [offered]
   })
 }
 

@@ -31,6 +31,7 @@ pub data GameView {
   deadline: Moment?,
   my_tune: Tune?,
   rematch_host: Player?,  // who has offered a rematch
+  my_rematch: Text?,  // its code, if I have a seat in it
 }
 
 export query one(user: User, db: State, code: Text) -> GameView {
@@ -68,6 +69,7 @@ export query one(user: User, db: State, code: Text) -> GameView {
     deadline: game.deadline(),
     my_tune: access.own_tune(db, user, code),
     rematch_host: rematch.map(((_, offered)) => Player(db, offered.players[0])),
+    my_rematch: if rematch is some((offered_code, offered)) and offered.players.has(user.id) { offered_code } else { none },
   }
 }
 

@@ -19,15 +19,20 @@ pub view Outcome(game: GameView, ending: Ending, position: Position) {
     <h1>{headline(game, ending.verdict.winner())}</h1>
     <p>{reason(ending, position)}</p>
   </div>
-  <button
-    class="primary large"
-    on.click={
-      code = await Server.lobby.rematch(game.code)
-      router.push("/games/{code}")
-    }
-  >
-    if game.rematch_host is some(host) { "Join {host.name}'s rematch" } else { "Play again" }
-  </button>
+  if game.my_rematch is some(rematch) {
+    // Asking for a rematch again would host a new one, if this one had just started.
+    <a class="button primary large" href="/games/{rematch}">"Back to the rematch"</a>
+  } else {
+    <button
+      class="primary large"
+      on.click={
+        code = await Server.lobby.rematch(game.code)
+        router.push("/games/{code}")
+      }
+    >
+      if game.rematch_host is some(host) { "Join {host.name}'s rematch" } else { "Play again" }
+    </button>
+  }
 }
 
 fn headline(game: GameView, winner: Seat?) -> Text {
