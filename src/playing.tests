@@ -10,7 +10,7 @@ import ../share/track { Track }
 import ./account { joined, signed_in }
 import ./games
 import ./lobby { gathered }
-import ./main { play }
+import ./main { play, today_at, wait_until }
 
 with scenarios
 
@@ -190,6 +190,26 @@ test "the ball is released for a player who runs out of time, and their late mov
     wait(10s)
     expect moves_in(ann, code)[1..] == [Move { seat: 0, action: :time_out }]
     expect refusal_of(ann, Server.playing.lay(code, 1, 1, :c)).contains("The game moved on")
+  })
+}
+
+test "asking to join a game that's under way doesn't put off the turn's deadline" {
+  play(() => {
+    (ann, bo) = (joined("ann"), joined("bo"))
+    code = gathered([ann, bo], pace: :brisk)
+    wait_until("10:00:00")
+    starts(ann, code)
+    deadline = ann.send(Server.games.one(code)).deadline else panic("it has no deadline")
+    expect today_at("10:02:00") <= deadline < today_at("10:02:01")
+
+    wait_until("10:01:30")
+    refusal = refusal_of(ann, Server.lobby.join(code))
+    expect ann.send(Server.games.one(code)).deadline == deadline
+    expect refusal == "This game has already started."
+    wait_until("10:01:59")
+    expect moves_in(ann, code) == []
+    wait_until("10:02:01")
+    expect moves_in(ann, code) == [Move { seat: 0, action: :time_out }]
   })
 }
 
