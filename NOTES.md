@@ -17,6 +17,7 @@ There are none.
 ### The game
 - A game starts with an empty track, and each player gets a different tune of three notes, which never changes.
 - Only I can take my turn, unless my time has run out, counted from when the turn began. On it, I lay one note on a bare step or release the ball.
+- A turn's deadline never moves while that turn lasts.
 - A move is never taken back, so a note stays where it was laid.
 - The ball sounds each note that it crosses, in order, and no others.
 - The ball leaves a fork the way that it was pointing, and only then does the fork flip. No other fork moves.

@@ -129,6 +129,7 @@ pub fn Position.make(edit self, move: Move) {
   }
 
   claim if move.action is :resign { @playing == (old @playing).filter(seat => seat != move.seat) }
+  claim if (old self).turn() is some(seat) and seat != move.seat { @turn() == seat }
 
   // Nothing but the ball flips a fork or makes a sound.
   claim if move.action is :lay(_, _) | :resign {

@@ -104,6 +104,14 @@ pub fn turn_starts_its_clock(before: Game?, after: Game?, now: Moment) -> Bool {
     and (game.moves == earlier.moves or game.moves.last()?.seat != earlier.position().turn())
 }
 
+// A turn lasts until its own player's move is saved, whoever else resigns meanwhile.
+pub fn turn_keeps_its_deadline(before: Game?, after: Game?) -> Bool {
+  (some(earlier), some(game)) = (before, after) else return true
+  if earlier.stage is not :playing or game.stage is not :playing { return true }
+  has_moved = game.moves != earlier.moves and game.moves.last()?.seat == earlier.position().turn()
+  has_moved or game.deadline() == earlier.deadline()
+}
+
 pub fn resignations_keep_their_time(before: Game?, after: Game?, now: Moment) -> Bool {
   game = after else return true
   earlier = before else return game.resigned_at.is_empty()

@@ -39,7 +39,7 @@ export query one(user: User, db: State, code: Text) -> GameView {
     == (db.games.row(code) is some(saved)
       and (saved.stage is :gathering or saved.players.has(user.id)))
   claim if succeeds and db.games.row(code) is some(saved) {
-    result.track == saved.track and result.moves == saved.moves and result.stage == saved.stage
+    result.track == saved.track and result.moves == saved.moves and result.stage == saved.stage and result.deadline == saved.deadline()
   }
 
   claim if succeeds and not result.kept_out.is_empty() {

@@ -174,6 +174,13 @@ pub State is saved_state.Stored {
     kept_has_whole_turn = tx.keeps_rule("each turn gets its whole time", has_whole_turn)
     proved require kept_has_whole_turn
 
+    has_one_deadline = games.all_changes(before.games, (_, old_game, game) => {
+      game_rules.turn_keeps_its_deadline(old_game, game)
+    })
+
+    kept_has_one_deadline = tx.keeps_rule("a turn's deadline never moves", has_one_deadline)
+    proved require kept_has_one_deadline
+
     is_dated = games.all_changes(before.games, (_, old_game, game) => {
       game_rules.resignations_keep_their_time(old_game, game, tx.now)
     })

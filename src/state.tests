@@ -219,6 +219,22 @@ test "a turn's clock is never backdated" {
     == "a turn's clock is never backdated"
 }
 
+test "a turn's deadline never moves" {
+  rule = "a turn's deadline never moves"
+  var db = under_way()
+  _ = db.games.update("code", game => game.since = Moment.epoch() - 90s)
+  expect broken_by(db, each("ann", "bo", "di", ""), game => game.since = Moment.epoch()) == rule
+  expect broken_by(db, "cy", game => {
+    resign(edit game, 2)
+    game.since = Moment.epoch()
+  }) == rule
+
+  expect broken_by(db, "ann", game => {
+    add_move(edit game, 0, :release)
+    game.since = Moment.epoch()
+  }) is none
+}
+
 test "only the host seats an animal, and only the server moves for it" {
   expect broken_by(gathering(), "ann", game => game.players.push("animal:owl")) is none
   expect broken_by(gathering(), "bo", game => game.players.push("animal:owl")) is not none
