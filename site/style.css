@@ -21,7 +21,7 @@
 
 h2 { font-family: var(--font-heading) }
 .brand { font-family: var(--font-heading); font-size: 1.1rem; white-space: nowrap }
-button.large { min-height: 2.75rem; padding-inline: 1.25rem; font-weight: 600 }
+button.large, .button.large { min-height: 2.75rem; padding-inline: 1.25rem; font-weight: 600 }
 .tools { --gap: .125rem; flex-wrap: nowrap }
 .my-name { max-width: 10rem; overflow: hidden; text-overflow: ellipsis }
 

@@ -2,7 +2,7 @@
 import test_tabs { css }
 import server/scenarios
 import ./account { joined }
-import ./lobby { gathered }
+import ./lobby { gathered, ids_in }
 import ./main { play }
 import ./playing { lays, releases, started }
 
@@ -17,11 +17,14 @@ test "each screen fits a small phone, even with a long name and a full melody" {
     releases(people[1], playing)
     releases(people[0], playing)
     people[0].send(Server.playing.resign(ended))
+    rematch = people[0].send(Server.lobby.rematch(ended))
+    people[1].send(Server.lobby.join(rematch))
+    people[0].send(Server.lobby.remove_player(rematch, ids_in(people[0], rematch)[1]))
 
     tab = people[0].open_tab("/")
     tab.resize(360, 700)
     expect not tab.overflows_horizontally(css("html"))
-    for code in [waiting, playing, ended] {
+    for code in [waiting, playing, ended, rematch] {
       tab.visit("/games/{code}")
       expect not tab.overflows_horizontally(css("html"))
     }
