@@ -16,8 +16,8 @@ pub data Game {
   players: List<Text>,  // their ids, by seat
   stage: Stage = :gathering,
   moves: List<Move> = [],
-  since: Moment,             // when this stage, or this turn, began
-  rematch_of: Text? = none,  // the code of the game that this one follows
+  since: Moment,              // when this stage, or this turn, began
+  rematch_of: Text? = none,   // the code of the game that this one follows
   kept_out: List<Text> = [],  // the ids of the people whom the host has removed
 
   // By seat. Earlier releases didn't save these times, so a resignation may have none.

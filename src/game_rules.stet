@@ -50,8 +50,9 @@ pub fn kept_out_have_no_seat(before: Game?, after: Game?) -> Bool {
 pub fn only_host_lets_back_in(before: Game?, after: Game?, user_id: Str) -> Bool {
   (some(earlier), some(game)) = (before, after) else return true
   if game.kept_out == earlier.kept_out { return true }
-  earlier.is_hosted_by(user_id)
-    and (game.players == earlier.players or earlier.kept_out.all(id => game.kept_out.has(id)))
+  count = earlier.kept_out.size
+  has_only_grown = game.kept_out.size > count and game.kept_out[..count] == earlier.kept_out
+  earlier.is_hosted_by(user_id) and (has_only_grown or game.players == earlier.players)
 }
 
 pub fn only_host_starts(before: Game?, after: Game?, user_id: Str) -> Bool {

@@ -31,7 +31,7 @@ pub data GameView {
   deadline: Moment?,
   my_tune: Tune?,
   rematch_host: Player?,  // who has offered a rematch
-  my_rematch: Text?,  // its code, if I have a seat in it
+  my_rematch: Text?,      // its code, if I have a seat in it
 }
 
 export query one(user: User, db: State, code: Text) -> GameView {
@@ -39,7 +39,10 @@ export query one(user: User, db: State, code: Text) -> GameView {
     == (db.games.row(code) is some(saved)
       and (saved.stage is :gathering or saved.players.has(user.id)))
   claim if succeeds and db.games.row(code) is some(saved) {
-    result.track == saved.track and result.moves == saved.moves and result.stage == saved.stage and result.deadline == saved.deadline()
+    result.track == saved.track
+      and result.moves == saved.moves
+      and result.stage == saved.stage
+      and result.deadline == saved.deadline()
   }
 
   claim if succeeds and not result.kept_out.is_empty() {
@@ -69,7 +72,11 @@ export query one(user: User, db: State, code: Text) -> GameView {
     deadline: game.deadline(),
     my_tune: access.own_tune(db, user, code),
     rematch_host: rematch.map(((_, offered)) => Player(db, offered.players[0])),
-    my_rematch: if rematch is some((offered_code, offered)) and offered.players.has(user.id) { offered_code } else { none },
+    my_rematch: if rematch is some((offered_code, offered)) and offered.players.has(user.id) {
+      offered_code
+    } else {
+      none
+    },
   }
 }
 

@@ -94,6 +94,12 @@ export mutation leave(edit db: State, edit tx: Tx, code: Text) {
 }
 
 export mutation remove_player(edit db: State, edit tx: Tx, code: Text, player_id: Text) {
+  claim if succeeds and db.names.row(player_id) is not none and Animal.with_id(player_id) is none {
+    db.games.row(code) is some(saved)
+      and saved.kept_out.has(player_id)
+      and not saved.players.has(player_id)
+  }
+
   game = access.hosted_game(db, tx.user_id, code)
   var rest = without(game, player_id)
 

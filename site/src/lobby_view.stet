@@ -126,7 +126,11 @@ view KeptOut(game: GameView) {
         <li>
           <Face player={player}/>
           <strong>{player.name}</strong>
-          <button class="end" aria-description={player.name} on.click={await Server.lobby.let_back_in(game.code, player.id)}>
+          <button
+            class="end"
+            aria-description={player.name}
+            on.click={await Server.lobby.let_back_in(game.code, player.id)}
+          >
             "Let back in"
           </button>
         </li>
