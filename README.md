@@ -18,8 +18,11 @@ The proofs are about calls that return, so they don't rule out a panic. They tru
 
 **Every change that the server can save** (`State.rules`, in src/state.stet). These don't cover rows that another build saved.
 - Nobody is put in a game by someone else, or takes a second seat. Only the host can start it, or take someone else out, and once it has started its players are fixed.
+- A person whom the host takes out is kept out, and nobody who is kept out gets a seat. Only the host can let them back in, which seats nobody.
 - Each player starts with a different tune, which never changes.
 - A note is laid or the ball released only on that player's turn, and a note only on a bare step. A move is its player's own, unless they're an animal or their whole time has run out. No move is taken back.
+- A turn's deadline doesn't move while that turn lasts, even if someone else resigns.
+- A resignation is saved with the time that it was made, which never changes.
 - A game ends just when and how the referee says, going by the tunes that were dealt, and never changes after that.
 
 **The game** (share/ and src/referee.stet). The tracks' layouts are only tested, beyond that each fork leads downhill.
@@ -30,9 +33,11 @@ The proofs are about calls that return, so they don't rule out a panic. They tru
 - A tune counts just where its three notes come one after another in a single run's melody, however many bare steps lie between them.
 - The referee ends a game just when a remaining player's tune has sounded twice, one player is left, or the ball has run eight times with no new note, in that order of precedence. Of two tunes that get there in one run, the one that the ball finishes first wins, and different tunes can't tie.
 
-**Moves and screens** (src/playing.stet and src/games.stet).
+**Moves and screens** (src/playing.stet, lobby.stet, games.stet and overview.stet).
 - A move is accepted just when it's legal and, unless it's a resignation, made from a screen that's up to date. It's then saved as it was asked for.
-- A game's screen is refused to everyone but its players once it has started. It has the saved moves and ending, and the tune that the referee listens for in that player's seat.
+- A game's screen is refused to everyone but its players once it has started. It has the saved moves and ending, the turn's deadline, and the tune that the referee listens for in that player's seat.
+- A removal that's accepted keeps that person out, even if they've just left. A game's screen lists those who are kept out for nobody but its host, and only before it starts.
+- When my list shows a game that I've resigned from, it's marked as resigned, and dated by my resignation if that time was saved. Which games are listed, and in what order, is only tested.
 
 **Secret tunes** (src/secrecy.stet).
 - What the server sends for a game's screen or the home screen doesn't depend on anyone else's tune. The exception is the copy that's saved with a game's ending.
@@ -52,8 +57,8 @@ These stop at what's sent and saved. They don't cover how long a reply takes, th
 - That any tune can come up, and that one player's tune doesn't predict another's.
 - That the saved data and the time don't say when an animal bluffs.
 - That the parts fit together. src/whole_game.tests plays 60 games of two to six on the server, beside a plain model.
-- That the lobby accepts what it should, that a game starts with the players that its host saw, that the lobby and the home screen show a stranger nothing of a game that has started, and the wording of refusals.
-- How well the animals play, that the server takes an overdue turn, rematches, the two limits of 20 games, and the lists and totals on the home screen.
+- That the lobby accepts what it should, that only "Let back in" undoes a removal, that a game starts with the players that its host saw, that the lobby and the home screen show a stranger nothing of a game that has started, and the wording of refusals.
+- How well the animals play, that the server takes an overdue turn, rematches, pasted links, the two limits of 20 games, and the rest of the lists and totals on the home screen.
 - Accounts, races, lost replies, crashes and restarts.
 - All of the page, including that it shows a run as it's scored. One test runs the code for sound, but none listens to it.
 
@@ -80,3 +85,4 @@ Whoever runs a server should also know these.
 - Clocks run on through an outage. If a turn runs out meanwhile, the ball is released for that player once the server is back, and the next player gets their whole time.
 - Finished games stay in memory for good, and one account can make about 20,000 a day.
 - An account's calls have no rate limit.
+- An older release won't start on data that uses a field which it doesn't have, such as a removal or a resignation's time. Back up before an upgrade, and see `stet doc STORE-MIGRATIONS.back`.
