@@ -16,16 +16,23 @@ There are none.
 
 ### The game
 - A game starts with an empty track, and each player gets a different tune of three notes, which never changes.
-- Only I can take my turn, unless my time has run out, counted from when the turn began. On it, I lay one note on a bare step or release the ball.
+- Only I can take my turn, unless my time has run out, counted from when the turn began. On it, I lay one note on a bare step, release the ball, or peck.
 - A turn's deadline never moves while that turn lasts.
-- A move is never taken back, so a note stays where it was laid.
+- A move is never taken back, and a step that has a note is never bare again.
 - The ball sounds each note that it crosses, in order, and no others.
 - The ball leaves a fork the way that it was pointing, and only then does the fork flip. No other fork moves.
 - My tune counts only when its notes sound one after another in a single run. Bare steps don't break it. Each sounding counts, so a tune that sounds twice in one run wins.
 - The first player whose tune sounds twice wins, and the game ends with that run. Of two tunes that get there in one run, the one that the ball finishes first wins, so there's never a tie.
-- After eight runs in a row with no new note and no winner, the game is a draw.
+- After eight runs in a row with no new note and no winner, the game is a draw, even if pecks are left. A peck counts as a new note.
 - A game that has ended never changes.
 - Once I've resigned, nothing that the others do changes that game's date or standing in my list. It says "You resigned", even if that ended it, and is dated and ordered by when I resigned. The exception is a resignation that an earlier release saved without its time, which is dated by the game's latest turn, or its end.
+
+### The woodpecker
+- The host chooses whether a game has the woodpecker. That's fixed for the game, and its rematch keeps it.
+- A note changes only by a peck, made by the player whose turn it is, in a game with the woodpecker. Nobody makes more than three in a game.
+- A peck is a whole turn. It changes the note on one step into a different note, whoever laid it, and moves no fork.
+- A pecked note is fresh, and stays, until the ball next crosses its step and sounds it. Nobody can peck a fresh note. A laid note isn't fresh.
+- A peck never changes an earlier run, or how often any tune has sounded.
 
 ## Other rules that a player would notice
 - A game has two to six players, who take turns in the order that they joined. The host plays, goes first, and knows no more of the tunes than anyone else.
@@ -39,7 +46,15 @@ There are none.
 - A move from a screen that has missed another move is refused. So is a start from one that has missed a change of players.
 - A player can cover their tune on the screen. Tunes then stay covered on that device, in every game, until they uncover one.
 - A player may resign at any time. Their notes stay, their turns are skipped, and their tune can't win. The last player left wins.
-- The host may give seats to forest animals, which the server plays. An animal knows only the track and its own tune, and bluffs by chance.
+- The "Woodpecker" box is unticked at first. Everyone who can see such a game gathering sees "Woodpecker: 3 pecks each". Games from before the woodpecker don't have it, and a game without it shows nothing of pecks.
+- A peck is refused wherever a lay would be, apart from the step being taken. After that, it's refused for the first of these: the game has no woodpecker, I have no pecks left, the step is bare, its note is fresh, or it already has that note. A refused peck costs nothing, and a time-out spends no peck.
+- While I have a peck, I can pick a step whose note isn't fresh. A step that I've picked is let go once anyone lays on it or pecks it, so a planned lay never turns into a peck.
+- Everyone sees and hears a peck, and whoever made it reads "You pecked…". A fresh note has a mark, and a screen reader says "fresh".
+- "Players" shows everyone's pecks left, and "Pecked" beside "Laid". For someone who has resigned, "Resigned" replaces both lists of notes.
+- A replay shows and plays the notes that the track had then.
+- "The track is full…" is shown only when no remaining player has a peck. Until then, the ordinary warning of a draw applies.
+- The host may give seats to forest animals, which the server plays. An animal knows only what a person in its seat would, and bluffs by chance.
+- An animal pecks only when its tune is in no coming run, and a peck would put it in one but no lay would. The Owl then always does, and the others do unless they're bluffing.
 - If only animals are left in a game, they play it out. Someone who has left 20 games to them can't host or join another until one of those ends.
 - After a game, any of its players can offer a rematch, which they host. The others choose whether to join. Anyone who has a seat in it sees "Back to the rematch" on the finished game, until it starts.
 - A game has one rematch on offer at a time. While that's gathering, the others can't offer another, even if it's full or its host has gone. Someone whose Join arrives just after it has started hosts a new one.
