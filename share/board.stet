@@ -8,10 +8,12 @@ pub data Run { route: List<Size>, melody: List<Note> }
 pub type Board {
   pub readonly branches: List<Branch>,
   pub readonly notes: Map<Int, Note>,  // by step
+  pub readonly fresh: List<Int> = [],  // the steps that the ball hasn't crossed since their peck
 }
 
 pub fn Board.new(track: Track) -> Board {
   claim result.notes.size == 0 and result.branches == track.branches()
+  claim result.fresh.is_empty()
 
   Board { branches: track.branches(), notes: Map() }
 }
@@ -37,9 +39,25 @@ pub fn Board.lay(edit self, step: Int, note: Note) {
     other == step or @notes.get(other) == (old @notes).get(other)
   }
 
-  claim identical(@branches, old @branches)
+  claim identical(@branches, old @branches) and identical(@fresh, old @fresh)
 
   @notes[step] = note
+}
+
+// Whether the step has a note that isn't fresh.
+pub fn Board.is_peckable(self, step: Int) -> Bool { @notes.has(step) and not @fresh.has(step) }
+
+pub fn Board.peck(edit self, step: Int, note: Note) {
+  require @is_peckable(step)
+  claim @notes.get(step) == note
+  claim every other: Int {
+    other == step or @notes.get(other) == (old @notes).get(other)
+  }
+
+  claim identical(@branches, old @branches) and @fresh == old @fresh + [step]
+
+  @notes[step] = note
+  @fresh.push(step)
 }
 
 // The branches that the ball would roll down now.
@@ -115,12 +133,21 @@ pub fn Board.release(edit self) -> Run {
   claim result.route == (old self).route()
   claim result.melody == (old self).melody_on(result.route)
 
-  // The forks that it passed have flipped, and nothing else has changed.
+  // The forks that it passed have flipped, the notes that it sounded are no longer fresh, and
+  // nothing else has changed.
   claim @has_flipped(result.route, since: old self)
   claim identical(@notes, old @notes)
+  claim every step: Int {
+    @fresh.has(step) == ((old @fresh).has(step) and not (old self).steps_on(result.route).has(step))
+  }
 
   route = @route()
   melody = @melody_on(route)
+  if not @fresh.is_empty() {
+    crossed = @steps_on(route)
+    @fresh.retain(step => not crossed.has(step))
+  }
+
   for i in 0..@branches.size {
     if route.has(i) { @branches[i].exit = @branches[i].exit.flipped() }
   }

@@ -39,3 +39,15 @@ test "the ball sounds the notes on its route from the top, whenever they were la
   expect board.coming_runs().map(run => spell(run.melody)) == ["C E A", "C G", "C E", "C G"]
   expect board.bare_steps().size == 17
 }
+
+test "a pecked note is fresh until the ball crosses its step, and a laid one never is" {
+  var board = Board(:oak)
+  for step in [1, 13] { board.lay(step, :c) }
+  expect board.is_peckable(each(1, 13)) and not board.is_peckable(2)
+  board.peck(1, :e)
+  board.peck(13, :d)
+  expect not board.is_peckable(each(1, 13)) and board.branches == Track.oak.branches()
+  expect spell(board.release().melody) == "E" and board.fresh == [13]
+  expect spell(board.release().melody) == "E" and board.fresh == [13]
+  expect spell(board.release().melody) == "E D" and board.fresh == []
+}
