@@ -9,6 +9,9 @@ pub const max_players = 6
 // That many runs take every route of any track twice, so more of them couldn't make a winner.
 pub const runs_to_draw = 8
 
+// How many pecks each player starts with, in a game that has the woodpecker.
+pub const pecks_each = 3
+
 // A player's place in the order of turns, from 0.
 pub type Seat = Size
 

@@ -22,6 +22,7 @@ pub data Game {
 
   // By seat. Earlier releases didn't save these times, so a resignation may have none.
   resigned_at: Map<Seat, Moment> = Map(),
+  has_woodpecker: Bool = false,
 } where 1 <= players.size <= max_players
 
 // The host has the first seat.

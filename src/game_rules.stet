@@ -79,6 +79,11 @@ pub fn started_game_is_settled(before: Game?, after: Game?) -> Bool {
     and game.players == earlier.players
 }
 
+pub fn woodpecker_is_settled(before: Game?, after: Game?) -> Bool {
+  (some(earlier), some(game)) = (before, after) else return true
+  game.has_woodpecker == earlier.has_woodpecker
+}
+
 pub fn moves_are_fair(before: Game?, after: Game?, user_id: Str, now: Moment) -> Bool {
   game = after else return true
   earlier = before else return game.moves.is_empty()

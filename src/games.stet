@@ -21,6 +21,7 @@ pub data GameView {
   code: Text,
   track: Track,
   pace: Pace,
+  has_woodpecker: Bool,
   players: List<Player>,  // by seat
   my_seat: Seat?,         // This is none for someone who has only been invited.
   is_host: Bool,
@@ -40,6 +41,7 @@ export query one(user: User, db: State, code: Text) -> GameView {
       and (saved.stage is :gathering or saved.players.has(user.id)))
   claim if succeeds and db.games.row(code) is some(saved) {
     result.track == saved.track
+      and result.has_woodpecker == saved.has_woodpecker
       and result.moves == saved.moves
       and result.stage == saved.stage
       and result.deadline == saved.deadline()
@@ -62,6 +64,7 @@ export query one(user: User, db: State, code: Text) -> GameView {
     code,
     track: game.track,
     pace: game.pace,
+    has_woodpecker: game.has_woodpecker,
     players: game.players.map(id => Player(db, id)),
     my_seat: game.players.find(user.id),
     is_host: game.is_hosted_by(user.id),

@@ -16,16 +16,28 @@ const max_unfinished_games = 20
 // Resigning frees a place at once, but the server still has to play such a game out.
 const max_games_left_to_animals = 20
 
-// Returns the new game's code.
-export mutation host(_user: User, track: Track, pace: Pace) -> After<NewGame, Text> {
-  After(NewGame { code: random_code(), track, pace })
+// Returns the new game's code. A page from before the woodpecker leaves that choice out.
+export mutation host(
+  _user: User,
+  track: Track,
+  pace: Pace,
+  has_woodpecker: Bool = false,
+) -> After<NewGame, Text> {
+  After(NewGame { code: random_code(), track, pace, has_woodpecker })
 }
 
-data NewGame { code: Text, track: Track, pace: Pace }
+data NewGame { code: Text, track: Track, pace: Pace, has_woodpecker: Bool }
 
 NewGame is backend.Change {
   fn save(self, _user: User, edit db: State, edit tx: Tx) -> Text {
-    game = Game { track: @track, pace: @pace, players: [tx.user_id], since: tx.now }
+    game = Game {
+      track: @track,
+      pace: @pace,
+      has_woodpecker: @has_woodpecker,
+      players: [tx.user_id],
+      since: tx.now,
+    }
+
     add_game(edit db, tx.user_id, @code, game)
     @code
   }
@@ -56,6 +68,7 @@ Rematch is backend.Change {
     game = Game {
       track: ended.track,
       pace: ended.pace,
+      has_woodpecker: ended.has_woodpecker,
       players: [tx.user_id] + animals,
       since: tx.now,
       rematch_of: @code,

@@ -9,8 +9,13 @@ import ./playing { started, starts }
 with scenarios
 
 // Returns the code of a game that the first of these people hosts, and the rest have joined.
-pub fn gathered(people: [TestClient], track: Track = :oak, pace: Pace = :leisurely) -> Text {
-  code = people[0].send(Server.lobby.host(track, pace))
+pub fn gathered(
+  people: [TestClient],
+  track: Track = :oak,
+  pace: Pace = :leisurely,
+  has_woodpecker: Bool = false,
+) -> Text {
+  code = people[0].send(Server.lobby.host(track, pace, has_woodpecker))
   for friend in people[1..] { friend.send(Server.lobby.join(code)) }
   code
 }

@@ -14,8 +14,13 @@ import ./main { play, today_at, wait_until }
 
 with scenarios
 
-pub fn started(people: [TestClient], track: Track = :oak, pace: Pace = :leisurely) -> Text {
-  code = gathered(people, track, pace)
+pub fn started(
+  people: [TestClient],
+  track: Track = :oak,
+  pace: Pace = :leisurely,
+  has_woodpecker: Bool = false,
+) -> Text {
+  code = gathered(people, track, pace, has_woodpecker)
   starts(people[0], code)
   code
 }

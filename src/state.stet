@@ -118,6 +118,14 @@ pub State is saved_state.Stored {
       tx.keeps_rule("a game that has started keeps its track and its players", is_settled)
     proved require kept_is_settled
 
+    stays_as_hosted = games.all_changes(before.games, (_, old_game, game) => {
+      game_rules.woodpecker_is_settled(old_game, game)
+    })
+
+    kept_stays_as_hosted =
+      tx.keeps_rule("a game never gains or loses the woodpecker", stays_as_hosted)
+    proved require kept_stays_as_hosted
+
     is_remembered = games.all_changes(before.games, (_, old_game, game) => {
       game_rules.removal_keeps_out(old_game, game, tx.user_id)
     })

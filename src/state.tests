@@ -128,6 +128,17 @@ test "a game that has started keeps its track and its players" {
   expect broken(under_way(), "ann", db => db.games.remove("code")) == rule
 }
 
+fn with_woodpecker(take db: State) -> State {
+  _ = db.games.update("code", game => game.has_woodpecker = true)
+  db
+}
+
+test "a game never gains or loses the woodpecker" {
+  (rule, db) = ("a game never gains or loses the woodpecker", each(gathering(), under_way()))
+  expect broken_by(db, "ann", game => game.has_woodpecker = true) == rule
+  expect broken_by(with_woodpecker(db), "ann", game => game.has_woodpecker = false) == rule
+}
+
 test "tunes are dealt as a game starts, and never change" {
   rule = "tunes are dealt as a game starts, and never change"
   other_deal = Deal(["ann", "bo", "cy"], sample_tunes().reversed())

@@ -6,7 +6,7 @@ import router
 import widgets/dialog
 import widgets/toasts
 import ../../share/animal { Animal }
-import ../../share/position { max_players, min_players, Seat }
+import ../../share/position { max_players, min_players, pecks_each, Seat }
 import ../../src/games { GameView, Player }
 import ../../src/lobby
 import ../../src/playing
@@ -24,6 +24,7 @@ pub view Lobby(game: GameView) {
           if game.is_host { "Gather your friends" } else { "{game.players[0].name}'s game" }
         </h1>
         <p>"{game.track.title} · {game.pace.limit}"</p>
+        if game.has_woodpecker { <p>"Woodpecker: {pecks_each} pecks each"</p> }
       </hgroup>
       if game.my_seat is not none { <Invitation code={game.code}/> }
       <section class="card stack">

@@ -3,6 +3,7 @@ import calls
 import router
 import ../../share/game_code
 import ../../share/pace { Pace }
+import ../../share/position { pecks_each }
 import ../../share/track { Track }
 import ../../src/lobby
 import ./track_picture { Thumbnail }
@@ -10,11 +11,12 @@ import ./track_picture { Thumbnail }
 pub view HostForm() {
   var track = Track.oak
   var pace = Pace.leisurely
+  var has_woodpecker = false
 
   <form
     class="card"
     on.submit={
-      code = await Server.lobby.host(@track, @pace)
+      code = await Server.lobby.host(@track, @pace, @has_woodpecker)
       router.push("/games/{code}")
     }
   >
@@ -33,6 +35,15 @@ pub view HostForm() {
           <small class="muted">{choice.summary}</small>
         </button>
       }
+    </div>
+    <div>
+      <label>
+        <input type="checkbox" aria-describedby="woodpecker-hint" checked={edit @has_woodpecker}/>
+        "Woodpecker"
+      </label>
+      <small class="muted" id="woodpecker-hint">
+        "Each player may change {pecks_each} notes, so a blocked tune can come back."
+      </small>
     </div>
     <div class="last-row">
       <label>
