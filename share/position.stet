@@ -16,7 +16,7 @@ pub const pecks_each = 3
 pub type Seat = Size
 
 // `time_out` releases the ball for a player who has taken too long.
-pub type Action = lay(step: Int, note: Note) | release | time_out | resign
+pub type Action = lay(step: Int, note: Note) | release | time_out | resign | peck(step: Int, note: Note)
 pub data Move { seat: Seat, action: Action }
 
 pub table Refusal | message: Str {
@@ -24,34 +24,45 @@ pub table Refusal | message: Str {
   not_your_turn   | "It isn't your turn yet."
   no_such_step    | "This track has no such step."
   step_taken      | "That step already has a note. Choose a bare one."
+  no_woodpecker   | "This game has no woodpecker."
+  no_pecks_left   | "You have no pecks left."
+  step_bare       | "That step has no note to peck."
+  note_fresh      | "That note is fresh until the ball has sounded it."
+  same_note       | "That step already has that note."
 }
 
 pub type Position {
   pub readonly board: Board,
   pub readonly playing: List<Seat>,  // those who haven't resigned, in the order that they'll move
   pub readonly runs: List<Run> = [],
-  pub readonly runs_in_a_row: Int = 0,  // since the last note was laid
+  pub readonly runs_in_a_row: Int = 0,  // since the last note was laid or pecked
+  pub readonly has_woodpecker: Bool,
+  pub readonly pecked_by: List<Seat> = [],  // who made each peck
 }
   // Nobody has two places in the order of turns.
   claim every j in 0..@playing.size {
     every i in 0..j { @playing[i] != @playing[j] }
   }
 
-pub fn Position.new(track: Track, player_count: Size) -> Position {
+pub fn Position.new(track: Track, player_count: Size, has_woodpecker: Bool = false) -> Position {
   claim result.board.notes.size == 0 and result.board.branches == track.branches()
   claim result.runs.is_empty() and result.runs_in_a_row == 0
   claim result.playing.size == player_count and every i, seat in result.playing { seat == i }
+  claim result.has_woodpecker == has_woodpecker and result.board.fresh.is_empty()
+  claim every seat: Seat { result.pecks_left(seat) == if has_woodpecker { 3 } else { 0 } }
 
-  Position { board: Board(track), playing: List.filled_by(player_count, seat => seat) }
+  playing: List<Seat> = List.filled_by(player_count, seat => seat)
+  Position { board: Board(track), playing, has_woodpecker }
 }
 
 // Only moves are saved, so the notes, the forks and the melodies can't disagree with them.
-pub fn replay(track: Track, player_count: Size, moves: [Move]) -> Position {
-  claim identical(some(result), replayed(Position(track, player_count), moves))
+pub fn replay(track: Track, player_count: Size, has_woodpecker: Bool, moves: [Move]) -> Position {
+  spec start = Position(track, player_count, has_woodpecker)
+  claim identical(some(result), replayed(start, moves))
 
-  var position = Position(track, player_count)
+  var position = Position(track, player_count, has_woodpecker)
   for made, move in moves {
-    invariant identical(some(position), replayed(Position(track, player_count), moves[..made]))
+    invariant identical(some(position), replayed(start, moves[..made]))
 
     position.make(move)
   }
@@ -83,10 +94,22 @@ pub fn Position.melodies(self) -> List<List<Note>> {
   @runs.map(run => run.melody)
 }
 
+pub fn Position.pecks_left(self, seat: Seat) -> Int {
+  if @has_woodpecker { pecks_each - @pecked_by.count(it => it == seat) } else { 0 }
+}
+
 // Returns why a move can't be made, or none if it can.
 pub fn Position.refusal(self, move: Move) -> Refusal? {
   claim (result is none) == match move.action {
     :lay(step, _) => @turn() == move.seat and @board.has_step(step) and not @board.notes.has(step)
+    :peck(step, note) =>
+      @turn() == move.seat
+        and @board.has_step(step)
+        and @has_woodpecker
+        and @pecks_left(move.seat) > 0
+        and @board.notes.has(step)
+        and not @board.fresh.has(step)
+        and @board.notes.get(step) != note
     :release | :time_out => @turn() == move.seat
     :resign => @playing.has(move.seat)
   }
@@ -99,13 +122,22 @@ pub fn Position.refusal(self, move: Move) -> Refusal? {
     if @board.notes.has(step) { return :step_taken }
   }
 
+  if move.action is :peck(step, note) {
+    if not @board.has_step(step) { return :no_such_step }
+    if not @has_woodpecker { return :no_woodpecker }
+    if @pecks_left(move.seat) <= 0 { return :no_pecks_left }
+    if not @board.notes.has(step) { return :step_bare }
+    if @board.fresh.has(step) { return :note_fresh }
+    if @board.notes.get(step) == note { return :same_note }
+  }
+
   none
 }
 
 // Makes a move that `refusal` allows.
 pub fn Position.make(edit self, move: Move) {
-  // Laying puts that note on that step, and nothing else adds a note.
-  claim if move.action is :lay(step, note) { @board.notes.get(step) == note }
+  // Laying or pecking puts that note on that step, and only laying adds a note.
+  claim if move.action is :lay(step, note) | :peck(step, note) { @board.notes.get(step) == note }
   claim every step, note in @board.notes {
     (old @board.notes).has(step) or move.action == :lay(step, note)
   }
@@ -121,7 +153,7 @@ pub fn Position.make(edit self, move: Move) {
   }
 
   claim @runs_in_a_row == match move.action {
-    :lay(_, _) => 0
+    :lay(_, _) | :peck(_, _) => 0
     :release | :time_out => old @runs_in_a_row + 1
     :resign => old @runs_in_a_row
   }
@@ -135,16 +167,23 @@ pub fn Position.make(edit self, move: Move) {
   claim if (old self).turn() is some(seat) and seat != move.seat { @turn() == seat }
 
   // Nothing but the ball flips a fork or makes a sound.
-  claim if move.action is :lay(_, _) | :resign {
+  claim if move.action is :lay(_, _) | :peck(_, _) | :resign {
     @board.branches == old @board.branches and @runs == old @runs
   }
 
-  // No move disturbs a note that has been laid.
-  claim every step, note in old @board.notes { @board.notes.get(step) == note }
+  // No move disturbs a note, apart from a peck of that very step.
+  claim every step, note in old @board.notes {
+    @board.notes.get(step) == note or (move.action is :peck(pecked, _) and pecked == step)
+  }
 
   match move.action {
     :lay(step, note) => {
       @board.lay(step, note)
+      @runs_in_a_row = 0
+    }
+    :peck(step, note) => {
+      @board.peck(step, note)
+      @pecked_by.push(move.seat)
       @runs_in_a_row = 0
     }
     :release | :time_out => {

@@ -5,7 +5,7 @@ import ./account { joined, signed_in }
 import ./lobby { gathered }
 import ./main { play }
 import ./people { invited }
-import ./playing { lays, releases, started }
+import ./playing { lays, pecks, releases, started }
 
 // This fails if a user can see or change what's another's, or use what's only for staff. It finds
 // each export by itself, so keep it when you replace the example. If the app is meant to share
@@ -86,6 +86,11 @@ fn try_each_move(host: TestClient, friend: TestClient) {
   lays(friend, code, 2, :d)
   releases(host, code)
   releases(friend, code)
+  with_woodpecker = started([host, friend], has_woodpecker: true)
+  lays(host, with_woodpecker, 1, :c)
+  lays(friend, with_woodpecker, 2, :d)
+  pecks(host, with_woodpecker, 2, :e)
+  pecks(friend, with_woodpecker, 1, :g)
   ended = started([host, friend])
   host.send(Server.playing.resign(ended))
   _ = friend.send(Server.lobby.rematch(ended))

@@ -34,9 +34,9 @@ pub fn Game.is_hosted_by(self, player_id: Str) -> Bool {
 
 pub fn Game.position(self) -> Position {
   // `State.rules` and the moves both go by this, so a slip here wouldn't set them at odds.
-  claim identical(result, replay(@track, @players.size, @moves))
+  claim identical(result, replay(@track, @players.size, @has_woodpecker, @moves))
 
-  replay(@track, @players.size, @moves)
+  replay(@track, @players.size, @has_woodpecker, @moves)
 }
 
 // The ids of those who still have a part in the game.

@@ -40,6 +40,7 @@ claim never uses tunes.Deal.is_fair_to except [state.State.rules]
 
 claim never uses tunes.Deal.stage_at except [
   playing.lay,
+  playing.peck,
   playing.release,
   playing.resign,
   playing.take_overdue_turn,

@@ -64,6 +64,24 @@ export mutation lay(
   take_turn(edit db, tx, code, moves_seen, :lay(step, note))
 }
 
+export mutation peck(
+  edit db: State,
+  edit tx: Tx,
+  code: Text,
+  moves_seen: Int,
+  step: Int,
+  note: Note,
+) {
+  claim succeeds
+    == (is_up_to_date(old db, code, moves_seen)
+      and may_move(old db, old tx.user_id, code, :peck(step, note)))
+  claim if succeeds {
+    has_moved(old db, db, old tx.user_id, code, :peck(step, note))
+  }
+
+  take_turn(edit db, tx, code, moves_seen, :peck(step, note))
+}
+
 export mutation release(edit db: State, edit tx: Tx, code: Text, moves_seen: Int) {
   claim succeeds
     == (is_up_to_date(old db, code, moves_seen)

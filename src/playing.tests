@@ -44,6 +44,10 @@ pub fn lays(person: TestClient, code: Str, step: Int, note: Note) {
   person.send(Server.playing.lay(code, moves_in(person, code).size, step, note))
 }
 
+pub fn pecks(person: TestClient, code: Str, step: Int, note: Note) {
+  person.send(Server.playing.peck(code, moves_in(person, code).size, step, note))
+}
+
 pub fn releases(person: TestClient, code: Str) {
   person.send(Server.playing.release(code, moves_in(person, code).size))
 }
@@ -86,6 +90,7 @@ test "once a game has started, its code is of no use to a stranger or an admin" 
       for call in [
         Server.lobby.join(code),
         Server.playing.lay(code, 0, 1, :c),
+        Server.playing.peck(code, 0, 1, :c),
         Server.playing.release(code, 0),
         Server.playing.resign(code),
       ] {

@@ -55,11 +55,16 @@ pub fn starting_hides_tunes(
   )
 }
 
-pub type Request = lay(moves_seen: Int, step: Int, note: Note) | release(moves_seen: Int) | resign
+pub type Request =
+  | lay(moves_seen: Int, step: Int, note: Note)
+  | peck(moves_seen: Int, step: Int, note: Note)
+  | release(moves_seen: Int)
+  | resign
 
 fn send(edit db: State, edit tx: Tx, code: Text, request: Request) {
   match request {
     :lay(moves_seen, step, note) => playing.lay(edit db, edit tx, code, moves_seen, step, note)
+    :peck(moves_seen, step, note) => playing.peck(edit db, edit tx, code, moves_seen, step, note)
     :release(moves_seen) => playing.release(edit db, edit tx, code, moves_seen)
     :resign => playing.resign(edit db, edit tx, code)
   }

@@ -9,7 +9,7 @@ import ../share/track { Track }
 import ./account { joined }
 import ./games
 import ./main { play }
-import ./playing { lays, releases, started, tune_dealt }
+import ./playing { lays, pecks, releases, started, tune_dealt }
 
 // The ball goes on to the step with the next number, unless there's a fork or a pond below it.
 data Fork { below: Int, next: Int, other: Int }
@@ -27,12 +27,13 @@ fn layout(forks: [(Int, Int, Int)], ponds_below: [Int]) -> Layout {
   Layout { forks: forks.map(((below, next, other)) => Fork { below, next, other }), ponds_below }
 }
 
-data Player { tune: Tune, times_heard: Int = 0, has_resigned: Bool = false }
+data Player { tune: Tune, times_heard: Int = 0, has_resigned: Bool = false, pecks: Int }
 
 data Model {
   layout: Layout,
   players: List<Player>,
   notes: Map<Int, Note> = Map(),
+  fresh: Set<Int> = Set(),
   melodies: List<List<Note>> = [],
   turn: Seat = 0,
   quiet_runs: Int = 0,
@@ -52,6 +53,14 @@ fn Model.make(edit self, seat: Seat, action: Action) -> Bool {
       @notes[step] = note
       @quiet_runs = 0
     }
+    :peck(step, note) => {
+      present = @notes.get(step) else return false
+      if @players[seat].pecks == 0 or @fresh.has(step) or present == note { return false }
+      @players[seat].pecks -= 1
+      @notes[step] = note
+      @fresh.add(step)
+      @quiet_runs = 0
+    }
     :release | :time_out => @roll()
     :resign => @players[seat].has_resigned = true
   }
@@ -67,6 +76,7 @@ fn Model.roll(edit self) {
   loop {
     if @notes.get(step) is some(note) {
       melody.push(note)
+      @fresh.swap_remove(step)
       @listen(melody)
     }
 
@@ -100,12 +110,15 @@ fn Model.listen(edit self, so_far: [Note]) {
 fn Model.random_move(self, edit rng: Rng) -> (Seat, Action) {
   anyone: Seat = rng.below(@players.size)
   step = rng.below(23)
-  match rng.below(40) {
+  (laid, any_note) = (@notes.keys(), Note.all[rng.below(5)])
+  match rng.below(52) {
     0 => (anyone, :resign)
     1 => (@turn, :time_out)
     2..=3 => (anyone, :release)
-    4..=9 => (anyone, :lay(step, Note.all[rng.below(5)]))
+    4..=9 => (anyone, :lay(step, any_note))
     10..=29 => (@turn, :lay(step, @players[step / 7 % @players.size].tune.notes()[step % 3]))
+    30..=31 => (anyone, :peck(step, any_note))
+    32..=41 if not laid.is_empty() => (@turn, :peck(laid[rng.below(laid.size)], any_note))
     else => (@turn, :release)
   }
 }
@@ -114,6 +127,7 @@ fn is_accepted(person: TestClient, code: Str, action: Action) -> Bool {
   {
     match action {
       :lay(step, note) => lays(person, code, step, note)
+      :peck(step, note) => pecks(person, code, step, note)
       :release => releases(person, code)
       :resign => person.send(Server.playing.resign(code))
       :time_out => wait(125s)
@@ -127,20 +141,29 @@ fn is_accepted(person: TestClient, code: Str, action: Action) -> Bool {
 }
 
 // Returns how the game ended.
-fn play_beside_model(people: [TestClient], track: Track, edit rng: Rng) -> Verdict {
-  code = started(people, track, :brisk)
+fn play_beside_model(
+  people: [TestClient],
+  track: Track,
+  has_woodpecker: Bool,
+  edit rng: Rng,
+) -> Verdict {
+  code = started(people, track, :brisk, has_woodpecker)
   tunes = people.map(person => tune_dealt(person, code))
   expect Set.of(tunes).size == people.size
-  var model = Model { layout: layout_of(track), players: tunes.map(tune => Player { tune }) }
+  players = tunes.map(tune => Player { tune, pecks: if has_woodpecker { 3 } else { 0 } })
+  var model = Model { layout: layout_of(track), players }
   loop {
     (seat, action) = model.random_move(edit rng)
     expect is_accepted(people[seat], code, action) == model.make(seat, action)
 
     watcher = rng.below(people.size)
     shown = people[watcher].send(Server.games.one(code))
-    position = replay(shown.track, shown.players.size, shown.moves)
+    position = replay(shown.track, shown.players.size, shown.has_woodpecker, shown.moves)
     expect position.melodies() == model.melodies and position.board.notes == model.notes
     expect position.turn() == model.turn and shown.my_tune == tunes[watcher]
+    expect position.board.fresh.sorted()
+      == model.notes.keys().filter(it => model.fresh.has(it)).sorted()
+    for i, player in model.players { expect position.pecks_left(i) == player.pecks }
     if model.verdict is some(verdict) {
       expect shown.stage == :over(Ending { verdict, tunes })
       return verdict
@@ -152,12 +175,13 @@ fn play_beside_model(people: [TestClient], track: Track, edit rng: Rng) -> Verdi
 
 test "games of every size go as a plain model says, on every track" with scenarios {
   set_time_limit(5m)
+  has_woodpecker = each(false, true)
   play(() => {
     people = ["ann", "bo", "cy", "di", "ed", "flo"].map(name => joined(name))
     var rng = random.new(1), verdicts = List<Verdict>()
     for track in Track.all.repeat(4) {
       for count in 2..=6 {
-        verdicts.push(play_beside_model(people[..count], track, edit rng))
+        verdicts.push(play_beside_model(people[..count], track, has_woodpecker, edit rng))
       }
     }
 

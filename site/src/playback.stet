@@ -15,7 +15,7 @@ pub helper playback(game: GameView) {
 
   pub live roll = @marble.roll
   pub live moves = game.moves[..min(@shown, game.moves.size)].list()
-  pub live position = replay(game.track, game.players.size, @moves)
+  pub live position = replay(game.track, game.players.size, game.has_woodpecker, @moves)
   pub live is_caught_up = @shown >= game.moves.size
   pub live ending = if @is_caught_up and game.stage is :over(it) { some(copy it) } else { none }
 
@@ -39,6 +39,7 @@ pub helper playback(game: GameView) {
     if game.moves.size - @shown > longest_backlog { @shown = game.moves.size - 1 }
     match game.moves[@shown].action {
       :lay(_, note) => xylophone.strike(note)
+      :peck(_, note) => xylophone.peck(note)
       :release | :time_out => await show_run(@shown)
       :resign => {}
     }
@@ -47,7 +48,7 @@ pub helper playback(game: GameView) {
   }
 
   fn show_run(move_index: Size) {
-    before = replay(game.track, game.players.size, game.moves[..move_index])
+    before = replay(game.track, game.players.size, game.has_woodpecker, game.moves[..move_index])
     await @marble.run_down(before.board)
   }
 }

@@ -78,7 +78,7 @@ view TurnCards(game: GameView, shown: playback, mine: hand) {
     if shown.roll is some(roll) {
       <RollStatus roll={roll}/>
     } else if shown.position.turn() is some(turn) {
-      <TurnStatus game={game} turn={turn} last_move={shown.moves.last()}/>
+      <TurnStatus game={game} turn={turn} moves={shown.moves}/>
     }
   </section>
   if game.my_tune is some(tune) {

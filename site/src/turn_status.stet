@@ -1,19 +1,17 @@
 // Whose turn it is, what has just happened, and how much time is left.
 import tab
-import ../../share/position { Move, Seat }
+import ../../share/position { Move, replay, Seat }
 import ../../src/games { GameView }
 import ./melody { Melody }
 import ./roll { Roll }
 
-pub view TurnStatus(game: GameView, turn: Seat, last_move: Move?) {
+pub view TurnStatus(game: GameView, turn: Seat, moves: [Move]) {
   <div class="turn">
     <div role="status">
       <h1>
         if game.my_seat == turn { "Your turn" } else { "{game.players[turn].name}'s turn" }
       </h1>
-      <p>
-        if last_move is some(move) { {describe(game, move)} } else { "The track is empty." }
-      </p>
+      <p>{describe_last(game, moves)}</p>
     </div>
     if game.players[turn].animal is none and game.deadline is some(deadline) {
       <p class="clock"><Countdown deadline={deadline}/></p>
@@ -28,10 +26,16 @@ pub view RollStatus(roll: Roll) {
   </div>
 }
 
-fn describe(game: GameView, move: Move) -> Text {
+fn describe_last(game: GameView, moves: [Move]) -> Text {
+  move = moves.last() else return "The track is empty."
   who: Str = if game.my_seat == move.seat { "You" } else { game.players[move.seat].name }
   match move.action {
     :lay(step, note) => "{who} laid {note.letter} on step {step}."
+    :peck(step, note) => {
+      before = replay(game.track, game.players.size, game.has_woodpecker, moves[..moves.size - 1])
+      replaced = before.board.notes.get(step) else panic("only a note can be pecked")
+      "{who} pecked step {step} from {replaced.letter} to {note.letter}."
+    }
     :release => "{who} released the ball."
     :time_out => "{who} ran out of time, so the ball rolled."
     :resign => "{who} resigned."

@@ -38,8 +38,19 @@ pub fn strike(note: Note) {
   ring(context, note.hertz * 6.3, loudness: 0.04, seconds: 0.06)
 }
 
-fn ring(context: AudioContext, hertz: F64, loudness: F64, seconds: F64) {
-  now = context.current_time
+// The woodpecker drums on the bar, which rings with its new note.
+pub fn peck(note: Note) {
+  context = @audio else return
+  if @muted.value or context.state is not :running { return }
+  for delay in [0.0, 0.06, 0.12, 0.18] {
+    ring(context, 1400.0, loudness: 0.3, seconds: 0.04, delay: delay)
+  }
+
+  strike(note)
+}
+
+fn ring(context: AudioContext, hertz: F64, loudness: F64, seconds: F64, delay: F64 = 0.0) {
+  now = context.current_time + delay
   (tone, volume) = (OscillatorNode(context, frequency: hertz), GainNode(context))
   volume.gain.set_value_at_time(loudness, now)
   volume.gain.exponential_ramp_to_value_at_time(0.0005, now + seconds)
