@@ -2,6 +2,7 @@
 import clock { FakeClock }
 import time
 import server/scenarios
+import ../share/music { all_tunes, Tune, tune_of }
 import ./account { joined }  // so that stet eval has it
 
 // Starts the server and runs a scene.
@@ -14,6 +15,31 @@ pub fn play_with_server_ahead(by: Duration, scene: fn()) {
 
 fn main_ahead(by: Duration) -> u8 {
   with Clock = FakeClock { ms: (Clock.now() + by).ms() } { main() }
+}
+
+// The same, but each game deals these tunes, such as "C E G", to its first two seats.
+pub fn play_dealing(first: Str, second: Str, scene: fn()) {
+  deck = StackedDeck { first: tune_of(first), second: tune_of(second) }
+  scenarios.run(() => main_dealing(deck), settings: scene_settings(), scene)
+}
+
+fn main_dealing(deck: StackedDeck) -> u8 {
+  with Random = copy deck { main() }
+}
+
+data StackedDeck { first: Tune, second: Tune }
+
+// `tunes.draw` picks one of 60 tunes, and then one of the other 59.
+StackedDeck is Random {
+  forward bytes
+
+  fn below(self, n: Int) -> Int {
+    var deck = all_tunes()
+    first = deck.find(@first) else panic("every tune is in the deck")
+    if n == deck.size { return first }
+    _ = deck.swap_remove(first)
+    if n == deck.size { deck.find(@second) else panic("the tunes differ") } else { Random.below(n) }
+  }
 }
 
 // A time such as "10:00:00", on the day that each scene starts, just after 09:00.

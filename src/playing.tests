@@ -100,7 +100,7 @@ test "once a game has started, its code is of no use to a stranger or an admin" 
   })
 }
 
-fn refusal_of(person: TestClient, call: ExportCall<()>) -> Text {
+pub fn refusal_of(person: TestClient, call: ExportCall<()>) -> Text {
   person.send(call) catch refusal { return "{refusal.message}" }
   "It wasn't refused."
 }
