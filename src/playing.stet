@@ -146,10 +146,12 @@ pub fn take_overdue_turn(edit db: State, edit tx: Tx, code: Str) {
 }
 
 fn animal_action(db: State, code: Str, game: Game, animal: Animal, edit rng: Rng) -> Action {
-  claim result is :lay(_, _) | :release
+  claim result is :lay(_, _) | :peck(_, _) | :release
 
   tune = access.tune_of_animal_to_move(db, code) else panic("tunes are dealt as a game starts")
-  instinct.choose(animal, game.position().board, tune, edit rng)
+  position = game.position()
+  has_peck = position.turn() is some(seat) and position.pecks_left(seat) > 0
+  instinct.choose(animal, position.board, has_peck, tune, edit rng)
 }
 
 // A player who knew the seed could tell an animal's bluffs from its real notes. A change can't use

@@ -4,7 +4,7 @@ import server/saved_state
 import server/scenarios { kill, TestClient, wait }
 import ../share/board { Board }
 import ../share/ending { Ending }
-import ../share/music { all_tunes }
+import ../share/music { all_tunes, tune_of }
 import ../share/pace { Pace }
 import ../share/track { Track }
 import ./account { joined, signed_in }
@@ -282,7 +282,7 @@ test "a player can't work out an animal's bluffs from the deadline that they're 
 
       var rng = random.new((deadline - 2s).ms()), board = Board(:sapling)
       _ = board.release()
-      guess = instinct.choose(:hedgehog, board, ending.tunes[1], edit rng)
+      guess = instinct.choose(:hedgehog, board, false, ending.tunes[1], edit rng)
       if moves_in(ann, code)[1].action == guess { foreseen += 1 }
     }
 
@@ -316,4 +316,31 @@ fn overdue_move(db: State, edit tx: Tx) -> Move? {
   var tried = copy db
   take_overdue_turn(edit tried, edit tx, "code")
   copy try (try tried.games.get("code")).moves.last()
+}
+
+// The Owl's tune is C E G. Ann makes the first of these moves, and the Owl the second, in turn.
+fn owls_move_after(actions: [Action], has_woodpecker: Bool = true) -> Action? {
+  (since, owl) = (Moment.epoch(), Animal.owl.id())
+  var db = State {}, tx = saved_state.fake_tx("", since + 2s)
+  var game = Game { track: :sapling, pace: :brisk, players: ["ann", owl], since, has_woodpecker }
+  game.stage = :playing
+  for i, action in actions { game.moves.push(Move { seat: i % 2, action }) }
+  db.deals.insert("code", Deal(game.players, [tune_of("D A C"), tune_of("C E G")]))
+  db.games.insert("code", game)
+  overdue_move(db, edit tx)?.action
+}
+
+test "the server pecks for the Owl only when the Owl may" {
+  blocked: List<Action> = [:lay(1, :c), :lay(2, :a), :lay(3, :g)]
+  expect owls_move_after(blocked) == :peck(2, :e)
+  expect owls_move_after(blocked, has_woodpecker: false) is some(:lay(_, _))
+  expect owls_move_after([:lay(1, :c), :lay(2, :d), :lay(3, :g), :peck(2, :a), :release])
+    == :peck(2, :e)
+  expect owls_move_after([:lay(1, :c), :lay(2, :d), :lay(3, :g), :release, :peck(2, :a)])
+    is some(:lay(_, _))
+
+  // Three pecks of step 2 leave an A there. They stop the Owl only if they were its own.
+  spent: List<Action> = [:peck(2, :d), :release, :peck(2, :c), :release, :peck(2, :a), :release]
+  expect owls_move_after(blocked + spent) is some(:lay(_, _))
+  expect owls_move_after(blocked + [Action.release] + spent + [Action.release]) == :peck(2, :e)
 }
