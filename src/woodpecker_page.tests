@@ -1,10 +1,12 @@
 // The woodpecker, as its players see it.
-import test_tabs
-import server/scenarios
+import test_tabs { BrowserTab, css, role }
+import server/scenarios { becomes_true, wait }
 import ./account { joined }
+import ./games
 import ./main { play }
-import ./playing { started }
-import ./table_page { open_game }
+import ./playing { lays, pecks, releases, started }
+import ./table_page { melodies, open_game }
+import ./woodpecker { play_duel, spoil_and_mend }
 
 with scenarios, test_tabs
 
@@ -31,5 +33,94 @@ test "a rematch has the woodpecker just if its game did" {
     bos.click("Play again")
     anns = ann.open_tab(bos.address())
     expect anns.is_visible("Take a seat") and anns.is_visible(announcement) == has_woodpecker
+  })
+}
+
+fn shows(tab: BrowserTab, note: Str) -> Bool { tab.is_visible(role(:img, note)) }
+
+test "a run is replayed with the notes that the track had then" {
+  play_duel((ann, bo, code) => {
+    spoil_and_mend(ann, bo, code)
+    tab = open_game(ann, code)
+    expect tab.is_visible("You pecked step 2 from A to E.") and tab.is_visible("Hasn't sounded")
+    expect melodies(tab, ".played") == ["CAG"] and shows(tab, "The fork below step 3 points right")
+
+    tab.click("Replay run 1")
+    wait(2s)
+    expect melodies(tab, ".so-far") == ["CAG"] and shows(tab, "A on step 2")
+    expect tab.count(css(".fresh")) == 0
+    wait(3s)
+    expect shows(tab, "E on step 2, fresh") and not shows(tab, "A on step 2")
+  })
+}
+
+test "a peck is seen as it happens, and its mark stays until the ball lands there" {
+  set_time_limit(2m)
+  play_duel((ann, bo, code) => {
+    lays(ann, code, 3, :c)
+    lays(bo, code, 1, :a)
+    tab = bo.open_tab("/games/{code}")  // This leaves the sound on.
+    tab.click("Note C")
+    pecks(ann, code, 3, :g)
+    expect becomes_true(2s, () => tab.is_visible("ann pecked step 3 from C to G."))
+    expect shows(tab, "G on step 3, fresh") and shows(tab, "A on step 1")
+
+    wait(1s)
+    tab.click("Release the ball")
+    expect becomes_true(1s, () => melodies(tab, ".so-far") == ["A"])
+    expect tab.count(css(".fresh")) == 1
+    expect becomes_true(1s, () => melodies(tab, ".so-far") == ["AG"])
+    expect tab.count(css(".fresh")) == 0 and shows(tab, "G on step 3")
+  })
+}
+
+test "a peck puts off a draw, and the eighth run draws even if pecks are left" {
+  play_duel((ann, bo, code) => {
+    for step in 1..=15 { lays([bo, ann][step % 2], code, step, :c) }
+    tab = open_game(ann, code)
+    expect tab.count(css(".warning")) == 0
+    for turn in 0..7 { releases([bo, ann][turn % 2], code) }
+    tab.reload()
+    expect tab.texts(css(".warning")) == ["It's a draw after 1 more run with no new note."]
+    pecks(ann, code, 1, :d)
+    expect becomes_true(2s, () => tab.count(css(".warning")) == 0)
+
+    for turn in 0..7 { releases([bo, ann][turn % 2], code) }
+    tab.reload()
+    expect ann.send(Server.games.one(code)).stage is :playing
+    expect tab.texts(css(".pecks")) == ["2 pecks left", "3 pecks left"]
+    releases(ann, code)
+    expect becomes_true(6s, () => tab.is_visible("It's a draw"))
+  })
+}
+
+test "the track is called full only once no remaining player has a peck" {
+  play(() => {
+    people = [joined("ann"), joined("bo"), joined("cy")]
+    code = started(people, :sapling, has_woodpecker: true)
+    for turn in 0..15 { lays(people[turn % 3], code, turn + 1, :c) }
+    for round in 0..3 {
+      pecks(people[0], code, 4 + round, :d)
+      pecks(people[1], code, 10 + round, :d)
+      releases(people[2], code)
+    }
+
+    tab = open_game(people[0], code)
+    expect tab.texts(css(".pecks")) == ["0 pecks left", "0 pecks left", "3 pecks left"]
+    expect tab.count(css(".warning")) == 0
+    people[2].send(Server.playing.resign(code))
+    warning = "The track is full. It's a draw if nobody wins in 7 more runs."
+    expect becomes_true(2s, () => tab.is_visible(warning))
+  })
+}
+
+test "a game without the woodpecker shows nothing of pecks" {
+  play(() => {
+    (ann, bo) = (joined("ann"), joined("bo"))
+    code = started([ann, bo])
+    lays(ann, code, 1, :c)
+    tab = open_game(bo, code)
+    tab.click("Note D")
+    expect not tab.screen().lower_ascii().contains("peck") and not tab.is_visible("Step 1")
   })
 }

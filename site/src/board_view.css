@@ -20,6 +20,11 @@ text { text-anchor: middle; dominant-baseline: central }
 .bar text { fill: var(--note-ink); font-size: 22px; font-weight: 700 }
 .bar .chime { fill: white; font-size: 30px; opacity: 0 }
 
+.halo { fill: #fffaf0; stroke: var(--bark); stroke-width: 2 }
+.bird { fill: var(--note-ink) }
+.crest { fill: #d62f22 }
+.eye { fill: white }
+
 .ball { --hop: 280ms; pointer-events: none }
 .marble { fill: #e9eef2; stroke: #2b3640; stroke-width: 2; filter: drop-shadow(0 3px 2px #0007) }
 .gleam { fill: white; stroke: none }
@@ -28,6 +33,7 @@ text { text-anchor: middle; dominant-baseline: central }
 
 @media (prefers-reduced-motion: no-preference) {
   .laid { animation: drop .35s cubic-bezier(.3, 1.4, .6, 1) }
+  .bird { animation: peck .12s 4 }
   .struck { animation: strike .5s ease-out }
   .chime { animation: rise 1s ease-out }
   .rolling { transition: translate var(--hop) cubic-bezier(.5, 0, .5, 1) }
@@ -37,6 +43,7 @@ text { text-anchor: middle; dominant-baseline: central }
 }
 
 @keyframes drop { from { scale: 1.5; opacity: 0 } }
+@keyframes peck { 50% { rotate: -35deg } }
 @keyframes strike { from { scale: 1.18; filter: brightness(1.35) } }
 @keyframes rise { from { opacity: 1 } to { translate: 14px -36px } }
 @keyframes splash { from { scale: .2; opacity: 1 } to { scale: 1.2 } }

@@ -31,9 +31,13 @@ pub view BoardView(
   >
     view step(number) {
       if @shown.notes.get(number) is some(note) {
-        <g class="laid" role="img" aria-label="{note.letter} on step {number}">
-          <Bar note={note} is_struck={@crossed.has(number)}/>
-        </g>
+        <LaidNote
+          key={note}
+          number={number}
+          note={note}
+          is_struck={@crossed.has(number)}
+          is_fresh={@shown.fresh.has(number) and not @crossed.has(number)}
+        />
       } else {
         <BareStep
           number={number}
@@ -60,6 +64,29 @@ view Ball(roll: Roll?) {
     <g class="fall" style.translate="0 {point.y}px">
       <ellipse class="splash" cy="4" rx="40" ry="18"/>
       <g class="marble"><circle r="14"/><circle class="gleam" cx="-4" cy="-5" r="4"/></g>
+    </g>
+  </g>
+}
+
+view LaidNote(number: Int, note: Note, is_struck: Bool, is_fresh: Bool) {
+  <g
+    class="laid"
+    role="img"
+    aria-label="{note.letter} on step {number}{if is_fresh { ", fresh" } else { "" }}"
+  >
+    <Bar note={note} is_struck={is_struck}/>
+    if is_fresh { <Woodpecker/> }
+  </g>
+}
+
+// It perches on a note for as long as that's fresh.
+view Woodpecker() {
+  <g class="fresh" transform="translate(35 -9)">
+    <circle class="halo" r="16"/>
+    <g class="bird">
+      <path class="crest" d="M-5-6Q0-15 11-10L5-3Z"/>
+      <path d="M-14-1-5-5A6 6 0 0 1 5-3Q10 3 10 12L5 8Q-4 8-4 1Z"/>
+      <circle class="eye" cx="-1" cy="-3" r="1.5"/>
     </g>
   </g>
 }

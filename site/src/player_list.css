@@ -4,4 +4,5 @@ li { display: flex; align-items: center; gap: .625rem; padding: .375rem .5rem; b
 li[aria-current] { background: color-mix(in srgb, var(--primary) 13%, transparent) }
 li > div { display: grid; min-width: 0 }
 strong { overflow: hidden; text-overflow: ellipsis; white-space: nowrap }
-small { display: flex; align-items: center; gap: .375rem; min-height: 1.35rem }
+small, .pecked { display: flex; align-items: center; gap: .375rem; min-height: 1.35rem }
+.pecked { flex: none }

@@ -1,4 +1,4 @@
-// The players, with the notes that each has laid. Those are the best clue to their tunes.
+// The players, with the notes that each has laid or pecked in. Those are the best clue to their tunes.
 import widgets/dialog
 import ../../share/music { Note }
 import ../../share/position { Move, Position, Seat }
@@ -16,7 +16,7 @@ pub view PlayerList(game: GameView, position: Position, moves: [Move]) {
   </div>
   <ol class="players">
     for seat, player in game.players {
-      laid = notes_laid(moves, seat)
+      (laid, pecked) = (notes_laid(moves, seat), notes_pecked(moves, seat))
       <li aria-current={if position.turn() == seat { "true" }}>
         <Face player={player}/>
         <div>
@@ -31,7 +31,13 @@ pub view PlayerList(game: GameView, position: Position, moves: [Move]) {
             } else {
               "Laid " <Melody notes={laid}/>
             }
+            if position.playing.has(seat) and not pecked.is_empty() {
+              <span class="pecked">"Pecked " <Melody notes={pecked}/></span>
+            }
           </small>
+          if game.has_woodpecker {
+            <small class="muted pecks">"{position.pecks_left(seat).with_noun("peck", "pecks")} left"</small>
+          }
         </div>
       </li>
     }
@@ -41,6 +47,12 @@ pub view PlayerList(game: GameView, position: Position, moves: [Move]) {
 fn notes_laid(moves: [Move], seat: Seat) -> List<Note> {
   moves.filter_map(move => {
     if move.seat == seat and move.action is :lay(_, note) { some(note) } else { none }
+  })
+}
+
+fn notes_pecked(moves: [Move], seat: Seat) -> List<Note> {
+  moves.filter_map(move => {
+    if move.seat == seat and move.action is :peck(_, note) { some(note) } else { none }
   })
 }
 
