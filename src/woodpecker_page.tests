@@ -4,7 +4,7 @@ import server/scenarios { becomes_true, wait }
 import ./account { joined }
 import ./games
 import ./main { play }
-import ./playing { lays, pecks, releases, started }
+import ./playing { lays, moves_in, pecks, releases, started }
 import ./table_page { melodies, open_game }
 import ./woodpecker { play_duel, spoil_and_mend }
 
@@ -122,5 +122,73 @@ test "a game without the woodpecker shows nothing of pecks" {
     tab = open_game(bo, code)
     tab.click("Note D")
     expect not tab.screen().lower_ascii().contains("peck") and not tab.is_visible("Step 1")
+  })
+}
+
+test "a planned lay never turns into a peck, but its step can be picked again for one" {
+  play_duel((ann, bo, code) => {
+    lays(ann, code, 1, :c)
+    (anns, bos) = (open_game(ann, code), open_game(bo, code))
+    anns.click("Note G")
+    anns.click("Step 5")
+    expect anns.is_disabled("Lay G on step 5")
+    lays(bo, code, 5, :d)
+    expect becomes_true(2s, () => anns.is_visible("Your turn"))
+    expect anns.is_disabled("Pick a step") and anns.attribute("Step 5", "aria-pressed") == "false"
+    expect melodies(anns, ".coming") == ["CD", "C"]
+
+    anns.click("Step 5")
+    expect melodies(anns, ".coming") == ["CG", "C"]
+    anns.click("Peck step 5 from D to G")
+    expect becomes_true(2s, () => bos.is_visible("ann pecked step 5 from D to G."))
+    expect shows(bos, "G on step 5, fresh") and bos.count(css(".fresh")) == 1
+    expect bos.is_visible("Step 1") and not bos.is_visible("Step 5")
+    expect bos.texts(css(".pecks")) == ["2 pecks left", "3 pecks left"]
+    expect bos.texts(css(".players small:not(.pecks)")).map(text => text.replace(" ", ""))
+      == ["LaidCPeckedG", "LaidD"]
+  })
+}
+
+test "a peck can be made by keyboard, and needs a different note" {
+  play_duel((ann, bo, code) => {
+    lays(ann, code, 2, :a)
+    tab = open_game(bo, code)
+    expect tab.attribute("Step 2", "tabindex") == "0"
+    tab.press_in("Step 2", each("enter", "space"))
+    tab.press("a")
+    expect tab.is_disabled("Pick a different note") and melodies(tab, ".coming") == ["A", "A"]
+    tab.press("e")
+    tab.press_in("Peck step 2 from A to E", "enter")
+    expect moves_in(bo, code)[1].action == :peck(2, :e)
+  })
+}
+
+test "a step that a rival pecks is let go for good, and any other is kept" {
+  play(() => {
+    (ann, bo, cy) = (joined("ann"), joined("bo"), joined("cy"))
+    code = started([ann, bo, cy], :sapling, has_woodpecker: true)
+    for step, person in [ann, bo, cy] { lays(person, code, step + 1, :c) }
+    (tab, pecked) = (open_game(cy, code), each(1, 2))
+    tab.click("Note G")
+    tab.click("Step 1")
+    pecks(ann, code, pecked, :d)
+    releases(bo, code)
+    expect becomes_true(8s, () => tab.is_visible("Your turn"))
+    expect tab.is_visible(if pecked == 1 { "Pick a step" } else { "Peck step 1 from C to G" })
+  })
+}
+
+test "a player who has no pecks left can pick only a bare step" {
+  play_duel((ann, bo, code) => {
+    for step in 1..=3 {
+      lays(ann, code, step, :c)
+      pecks(bo, code, step, :d)
+    }
+
+    releases(ann, code)
+    tab = open_game(bo, code)
+    tab.click("Note G")
+    expect tab.is_disabled("Pick a bare step") and tab.count(css(".step")) == 12
+    expect open_game(ann, code).count(css(".step")) == 15
   })
 }

@@ -1,13 +1,21 @@
-// The track of a game in progress, whose bare steps can be chosen.
+// The track of a game in progress, whose steps can be chosen.
 import ../../share/board { Board }
 import ../../share/music { Note }
+import ../../share/position { Action }
 import ../../share/track { Track }
 import ./geometry { nest }
 import ./roll { Roll }
 import ./track_picture { TrackPicture }
 
-// What a player has picked, and hasn't yet laid.
+// What a player has picked, and hasn't yet played.
 pub data Choice { step: Int? = none, note: Note? = none }
+
+// Returns none until a step and a note are picked, or if the step already has that note.
+pub fn Choice.as_action(self, board: Board) -> Action? {
+  (step, note) = (try @step, try @note)
+  present = board.notes.get(step) else return :lay(step, note)
+  if present == note { none } else { :peck(step, note) }
+}
 
 // While the ball rolls, this shows the track as it was for that run.
 pub view BoardView(
@@ -16,6 +24,7 @@ pub view BoardView(
   roll: Roll?,
   choice: Choice = Choice {},
   is_open: Bool = false,
+  has_peck: Bool = false,
   on.choose: Int,
 ) {
   live shown = roll?.board else board
@@ -38,9 +47,11 @@ pub view BoardView(
           is_struck={@crossed.has(number)}
           is_fresh={@shown.fresh.has(number) and not @crossed.has(number)}
         />
-      } else {
-        <BareStep
+      }
+      if not @shown.notes.has(number) or (has_peck and board.is_peckable(number)) {
+        <StepButton
           number={number}
+          present={@shown.notes.get(number)}
           choice={choice}
           is_open={is_open and roll is none}
           on.choose={on.choose(number)}
@@ -91,14 +102,17 @@ view Woodpecker() {
   </g>
 }
 
-view BareStep(number: Int, choice: Choice, is_open: Bool, on.choose) {
+// This is a bare plank, or else it lies over the step's `present` note.
+view StepButton(number: Int, present: Note?, choice: Choice, is_open: Bool, on.choose) {
   live is_chosen = is_open and choice.step == number
 
   <g
-    class="bare"
+    class="step"
+    class.bare={present is none}
     role="button"
     tabindex={if is_open { 0 } else { -1 }}
     aria-label="Step {number}"
+    aria-description={present.map(note => "Has {note.letter}")}
     aria-pressed={@is_chosen}
     aria-disabled={not is_open}
     on.click={on.choose()}
@@ -106,10 +120,16 @@ view BareStep(number: Int, choice: Choice, is_open: Bool, on.choose) {
     on.keydown.space.prevent={on.choose()}
   >
     <rect class="reach" x="-53" y="-25" width="106" height="50"/>
-    <rect class="plank" x="-44" y="-17" width="88" height="34" rx="8"/>
-    <path class="grain" d="M-36-7q10-3 19 0M-33 7h13M18-6h14M17 7q10 3 19 0"/>
-    <text class="number">"{number}"</text>
-    if @is_chosen and choice.note is some(note) { <g class="trial"><Bar note={note}/></g> }
+    if present is none {
+      <rect class="plank" x="-44" y="-17" width="88" height="34" rx="8"/>
+      <path class="grain" d="M-36-7q10-3 19 0M-33 7h13M18-6h14M17 7q10 3 19 0"/>
+      <text class="number">"{number}"</text>
+    } else {
+      <rect class="frame" x="-50" y="-21" width="100" height="44" rx="11"/>
+    }
+    if @is_chosen and choice.note is some(note) and present != note {
+      <g class="trial"><Bar note={note}/></g>
+    }
   </g>
 }
 

@@ -1,6 +1,7 @@
 // The move that a player is putting together, and sending it.
 import widgets/shortcuts
 import ../../share/music { Note }
+import ../../share/position { Move }
 import ../../src/games { GameView }
 import ../../src/playing
 import ./board_view { Choice }
@@ -13,6 +14,7 @@ const note_keys =
 
 pub helper hand(game: GameView, shown: playback) {
   var picked = Choice {}
+  var picked_after: Size = 0  // how many moves had been shown when the step was picked
   var listener = shortcuts.Listener()
 
   pub live is_playing =
@@ -20,15 +22,22 @@ pub helper hand(game: GameView, shown: playback) {
 
   pub live is_my_turn = @is_playing and shown.is_caught_up and shown.position.turn() == game.my_seat
 
-  // A player can plan while they wait, and a rival may take the step that they had picked.
-  pub live choice = Choice {
-    step: shown.position.board.bare_steps().first_where(step => @picked.step == step),
-    note: @picked.note,
-  }
+  pub live has_peck =
+    @is_playing and game.my_seat is some(seat) and shown.position.pecks_left(seat) > 0
+
+  pub live choice = Choice { step: if @is_step_held { @picked.step } else { none }, note: @picked.note }
+  pub live planned = @choice.as_action(shown.position.board)
+
+  // A player can plan while they wait, and loses their step if a rival lays on it or pecks it.
+  live is_step_held = @picked.step is some(step)
+    and not has_changed(step, shown.moves[min(@picked_after, shown.moves.size)..])
+    and (not shown.position.board.notes.has(step)
+      or (@has_peck and shown.position.board.is_peckable(step)))
 
   // Picking a step again lets go of it.
   pub fn pick_step(step: Int) {
-    @picked.step = if @picked.step == step { none } else { step }
+    @picked.step = if @choice.step == step { none } else { step }
+    @picked_after = shown.moves.size
   }
 
   pub fn pick_note(note: Note) {
@@ -40,11 +49,19 @@ pub helper hand(game: GameView, shown: playback) {
     if @listener.press(key, note_keys) is some(note) { pick_note(note) }
   }
 
-  pub fn lay() {
-    (some(step), some(note)) = (@choice.step, @choice.note) else return
-    await Server.playing.lay(game.code, shown.moves.size, step, note)
+  pub fn lay_or_peck() {
+    match @planned {
+      some(:lay(step, note)) => await Server.playing.lay(game.code, shown.moves.size, step, note)
+      some(:peck(step, note)) => await Server.playing.peck(game.code, shown.moves.size, step, note)
+      else => return
+    }
+
     @picked = Choice {}
   }
 
   pub fn release() { await Server.playing.release(game.code, shown.moves.size) }
+}
+
+fn has_changed(step: Int, moves: [Move]) -> Bool {
+  moves.any(move => move.action is :lay(changed, _) | :peck(changed, _) and changed == step)
 }

@@ -52,13 +52,13 @@ fn release_indexes(moves: [Move]) -> List<Size> {
   indexes
 }
 
-// This includes the note that the player is thinking of laying.
+// This includes the note that the player is thinking of laying, or pecking in.
 pub view ComingRuns(board: Board, choice: Choice, tune: Tune?) {
   live runs = with_choice(copy board, choice).coming_runs()
 
   <div class="heading">
     <h2>"Coming runs"</h2>
-    if choice.step is some(step) and choice.note is some(note) {
+    if choice.as_action(board) is some(:lay(step, note) | :peck(step, note)) {
       <small class="muted">"with {note.letter} on step {step}"</small>
     }
   </div>
@@ -75,7 +75,12 @@ pub view ComingRuns(board: Board, choice: Choice, tune: Tune?) {
 }
 
 fn with_choice(take board: Board, choice: Choice) -> Board {
-  if choice.step is some(step) and choice.note is some(note) { board.lay(step, note) }
+  match choice.as_action(board) {
+    some(:lay(step, note)) => board.lay(step, note)
+    some(:peck(step, note)) => board.peck(step, note)
+    else => {}
+  }
+
   board
 }
 

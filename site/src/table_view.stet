@@ -50,6 +50,7 @@ pub view GameTable(game: GameView) {
         roll={@shown.roll}
         choice={@mine.choice}
         is_open={@mine.is_playing}
+        has_peck={@mine.has_peck}
         on.choose={@mine.pick_step(value)}
       />
     </div>
@@ -89,7 +90,7 @@ view TurnCards(game: GameView, shown: playback, mine: hand) {
   }
   if mine.is_playing {
     <section class="card controls" aria-label="Your move">
-      <TurnControls mine={mine}/>
+      <TurnControls mine={mine} board={shown.position.board}/>
       <DrawWarning position={shown.position}/>
     </section>
     <section class="card below">

@@ -1,9 +1,10 @@
-// The keys for choosing a note, and the buttons for the two kinds of move.
+// The keys for choosing a note, and the buttons for making a move.
 import icons { Icon }
+import ../../share/board { Board }
 import ../../share/music { Note }
 import ./hand { hand }
 
-pub view TurnControls(mine: hand) {
+pub view TurnControls(mine: hand, board: Board) {
   <div class="keys" role="group" aria-label="Notes">
     for note in Note.all {
       <button
@@ -20,11 +21,16 @@ pub view TurnControls(mine: hand) {
   <div class="moves">
     <button
       class="primary large"
-      disabled={not mine.is_my_turn or mine.choice.note is none or mine.choice.step is none}
-      on.click={await mine.lay()}
+      disabled={not mine.is_my_turn or mine.planned is none}
+      on.click={await mine.lay_or_peck()}
     >
       match (mine.choice.note, mine.choice.step) {
-        (some(note), some(step)) => "Lay {note.letter} on step {step}"
+        (some(note), some(step)) => match board.notes.get(step) {
+          none => "Lay {note.letter} on step {step}"
+          some(present) if present == note => "Pick a different note"
+          some(present) => "Peck step {step} from {present.letter} to {note.letter}"
+        }
+        (some(_), none) if mine.has_peck => "Pick a step"
         (some(_), none) => "Pick a bare step"
         (none, _) => "Pick a note"
       }
