@@ -81,6 +81,7 @@ test "a visitor can read the rules and try a run" {
     tab = open_tab("/")
     tab.click("How to play")
     expect tab.is_visible("The first tune to sound twice wins.")
+    expect tab.is_visible("If the host chose the woodpecker, you each get 3 pecks.")
     tab.click("Got it")
     tab.click("Mute")
     tab.click("Try a run")

@@ -2,7 +2,7 @@
 import icons { Icon }
 import widgets/dialog
 import ../../share/music { Note, Tune }
-import ../../share/position { runs_to_draw }
+import ../../share/position { pecks_each, runs_to_draw }
 import ./melody { Melody }
 
 const example_tune = Tune { first: :c, second: :e, third: :g }
@@ -50,6 +50,12 @@ view Rules() {
     <li>
       <strong>"The first tune to sound twice wins."</strong>
       " After {runs_to_draw} runs in a row with no new note, it's a draw."
+    </li>
+    <li>
+      <strong>"If the host chose the woodpecker, you each get {pecks_each} pecks."</strong>
+      " A peck takes your turn, and changes any note on the track into a different one."
+      " That counts as a new note, and leaves earlier runs as they were."
+      " The note is then fresh: the bird sits on it, and nobody can peck it until the ball has sounded it."
     </li>
   </ol>
 }
