@@ -4,7 +4,8 @@ import server/scenarios
 import ./account { joined }
 import ./lobby { gathered, ids_in }
 import ./main { play }
-import ./playing { lays, releases, started }
+import ./playing { lays, pecks, releases, started }
+import ./table_page { open_game }
 
 with scenarios, test_tabs
 
@@ -31,5 +32,26 @@ test "each screen fits a small phone, even with a long name and a full melody" {
 
     tab.click("How to play")
     expect not tab.overflows_horizontally(css("dialog"))
+  })
+}
+
+test "a peck can be read and made on a small phone, even with a long name" {
+  set_time_limit(3m)
+  play(() => {
+    people = [joined("ann"), joined("Wolfeschlegelsteinhausenbergerdorff-the-Younger")]
+    code = started(people, has_woodpecker: true)
+    for turn in 0..21 { lays(people[turn % 2], code, turn + 1, :c) }
+    for turn in 1..=5 { pecks(people[turn % 2], code, 10 + turn, :d) }
+
+    tab = open_game(people[0], code)
+    tab.resize(360, 700)
+    tab.tap("Note G")
+    tab.tap("Step 10")
+    for part in ["html", ".controls", ".peck", ".players"] {
+      expect not tab.overflows_horizontally(css(part))
+    }
+
+    tab.tap("Peck step 10 from C to G")
+    expect tab.is_visible("You pecked step 10 from C to G.")
   })
 }

@@ -5,6 +5,7 @@
 
 .moves { display: grid; grid-template-columns: 1fr 1fr; gap: .5rem }
 .moves button { padding-inline: .5rem }
+.moves .primary { padding-block: 0; line-height: 1.2; white-space: normal }
 
 @media (min-width: 46rem) {
   .key { height: calc(6.5rem - var(--pitch) * .55rem) }

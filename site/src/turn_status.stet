@@ -11,7 +11,7 @@ pub view TurnStatus(game: GameView, turn: Seat, moves: [Move]) {
       <h1>
         if game.my_seat == turn { "Your turn" } else { "{game.players[turn].name}'s turn" }
       </h1>
-      <p>{describe_last(game, moves)}</p>
+      <p class.peck={moves.last()?.action is some(:peck(_, _))}>{describe_last(game, moves)}</p>
     </div>
     if game.players[turn].animal is none and game.deadline is some(deadline) {
       <p class="clock"><Countdown deadline={deadline}/></p>
