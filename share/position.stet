@@ -1,6 +1,6 @@
 // Turns, and where a game stands after its moves. Everything here is known to all of its players.
 import ./board { Board, Run }
-import ./music { Note }
+import ./music { Note, Tune }
 import ./track { Track }
 
 pub const min_players = 2
@@ -18,6 +18,8 @@ pub type Seat = Size
 // `time_out` releases the ball for a player who has taken too long.
 pub type Action = lay(step: Int, note: Note) | release | time_out | resign | peck(step: Int, note: Note)
 pub data Move { seat: Seat, action: Action }
+
+pub fn Move.is_peck_by(self, seat: Seat) -> Bool { @seat == seat and @action is :peck(_, _) }
 
 pub table Refusal | message: Str {
   not_playing     | "You've resigned from this game."
@@ -59,10 +61,20 @@ pub fn Position.new(track: Track, player_count: Size, has_woodpecker: Bool = fal
 pub fn replay(track: Track, player_count: Size, has_woodpecker: Bool, moves: [Move]) -> Position {
   spec start = Position(track, player_count, has_woodpecker)
   claim identical(some(result), replayed(start, moves))
+  claim result.has_woodpecker == has_woodpecker
+  claim every seat: Seat {
+    result.pecks_left(seat)
+      == if has_woodpecker { 3 - moves.count(move => move.is_peck_by(seat)) } else { 0 }
+  }
 
   var position = Position(track, player_count, has_woodpecker)
   for made, move in moves {
     invariant identical(some(position), replayed(start, moves[..made]))
+    invariant position.has_woodpecker == has_woodpecker
+    invariant every seat: Seat {
+      position.pecks_left(seat)
+        == if has_woodpecker { 3 - moves[..made].count(it => it.is_peck_by(seat)) } else { 0 }
+    }
 
     position.make(move)
   }
@@ -174,6 +186,37 @@ pub fn Position.make(edit self, move: Move) {
   // No move disturbs a note, apart from a peck of that very step.
   claim every step, note in old @board.notes {
     @board.notes.get(step) == note or (move.action is :peck(pecked, _) and pecked == step)
+  }
+
+  // A peck makes its step fresh, and nothing else does. Only the ball crossing it ends that.
+  claim every step: Int {
+    @board.fresh.has(step) == match move.action {
+      :peck(pecked, _) => step == pecked or (old @board.fresh).has(step)
+      :release | :time_out =>
+        (old @board.fresh).has(step) and not (old @board).steps_on((old @board).route()).has(step)
+      :lay(_, _) | :resign => (old @board.fresh).has(step)
+    }
+  }
+
+  // A pecked note stays, and stays fresh, until a run has sounded it.
+  claim every step, note in old @board.notes {
+    if (old @board.fresh).has(step) {
+      @board.notes.get(step) == note
+        and (@board.fresh.has(step)
+          or (@runs.size > old @runs.size and @runs[@runs.size - 1].melody.has(note)))
+    }
+  }
+
+  // A peck neither sounds a tune nor takes a sounding away.
+  claim if move.action is :peck(_, _) {
+    every tune: Tune { tune.times_heard(@melodies()) == tune.times_heard((old self).melodies()) }
+  }
+
+  // Only my own peck costs me one, and nothing gives me more.
+  claim @has_woodpecker == old @has_woodpecker
+  claim every seat: Seat {
+    @pecks_left(seat)
+      == (old self).pecks_left(seat) - if @has_woodpecker and move.is_peck_by(seat) { 1 } else { 0 }
   }
 
   match move.action {

@@ -103,6 +103,14 @@ fn may_make(game: Game, move: Move, user_id: Str, now: Moment) -> Bool {
   game.players.get(move.seat) == user_id
 }
 
+// This counts the saved moves itself, and doesn't go by the position's count.
+pub fn pecks_are_limited(before: Game?, after: Game?) -> Bool {
+  (some(earlier), some(game)) = (before, after) else return true
+  if game.moves == earlier.moves { return true }
+  some(Move { seat, action: :peck(_, _) }) = game.moves.last() else return true
+  game.has_woodpecker and earlier.moves.count(move => move.is_peck_by(seat)) < 3
+}
+
 pub fn turn_starts_its_clock(before: Game?, after: Game?, now: Moment) -> Bool {
   (some(earlier), some(game)) = (before, after) else return true
   if game.stage is not :playing or game.since == now { return true }

@@ -163,6 +163,14 @@ pub State is saved_state.Stored {
     kept_dealt_fairly = tx.keeps_rule("each player starts with a different tune", dealt_fairly)
     proved require kept_dealt_fairly
 
+    has_pecks = games.all_changes(before.games, (_, old_game, game) => {
+      game_rules.pecks_are_limited(old_game, game)
+    })
+
+    kept_has_pecks =
+      tx.keeps_rule("pecks need the woodpecker, and each player gets three", has_pecks)
+    proved require kept_has_pecks
+
     moves_fairly = games.all_changes(before.games, (_, old_game, game) => {
       game_rules.moves_are_fair(old_game, game, tx.user_id, tx.now)
     })

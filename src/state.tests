@@ -180,6 +180,30 @@ test "each move is legal, its player's own, and never taken back" {
   expect broken_by(gathering(), "ann", game => add_move(edit game, 0, :lay(1, :c))) == rule
 }
 
+test "pecks need the woodpecker, and each player gets three" {
+  rule = "pecks need the woodpecker, and each player gets three"
+  expect broken_by(nearly_won(), "bo", game => add_move(edit game, 1, :peck(1, :a))) == rule
+
+  var db = with_woodpecker(under_way())
+  for step in 1..=4 {
+    _ = db.games.update("code", game => add_move(edit game, 0, :lay(step, :c)))
+    expect broken_by(db, "bo", game => add_move(edit game, 1, :peck(step, :d)))
+      == if step == 4 { some(rule) } else { none }
+    _ = db.games.update("code", game => {
+      add_move(edit game, 1, :peck(step, :d))
+      add_move(edit game, 2, :release)
+    })
+  }
+}
+
+test "a peck is its player's own, on their turn, and changes the note" {
+  rule = "each move is legal, its player's own, and never taken back"
+  var db = with_woodpecker(nearly_won())
+  expect broken_by(db, each("ann", ""), game => add_move(edit game, 1, :peck(1, :a))) == rule
+  expect broken_by(db, "cy", game => add_move(edit game, 2, :peck(1, :a))) == rule
+  expect broken_by(db, "bo", game => add_move(edit game, 1, :peck(1, :c))) == rule
+}
+
 fn time_out(edit game: Game) {
   add_move(edit game, 0, :time_out)
   game.since = Moment.epoch()
