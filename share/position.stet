@@ -16,7 +16,13 @@ pub const pecks_each = 3
 pub type Seat = Size
 
 // `time_out` releases the ball for a player who has taken too long.
-pub type Action = lay(step: Int, note: Note) | release | time_out | resign | peck(step: Int, note: Note)
+pub type Action =
+  | lay(step: Int, note: Note)
+  | release
+  | time_out
+  | resign
+  | peck(step: Int, note: Note)
+
 pub data Move { seat: Seat, action: Action }
 
 pub fn Move.is_peck_by(self, seat: Seat) -> Bool { @seat == seat and @action is :peck(_, _) }
@@ -51,7 +57,9 @@ pub fn Position.new(track: Track, player_count: Size, has_woodpecker: Bool = fal
   claim result.runs.is_empty() and result.runs_in_a_row == 0
   claim result.playing.size == player_count and every i, seat in result.playing { seat == i }
   claim result.has_woodpecker == has_woodpecker and result.board.fresh.is_empty()
-  claim every seat: Seat { result.pecks_left(seat) == if has_woodpecker { 3 } else { 0 } }
+  claim every seat: Seat {
+    result.pecks_left(seat) == if has_woodpecker { 3 } else { 0 }
+  }
 
   playing: List<Seat> = List.filled_by(player_count, seat => seat)
   Position { board: Board(track), playing, has_woodpecker }
@@ -114,14 +122,13 @@ pub fn Position.pecks_left(self, seat: Seat) -> Int {
 pub fn Position.refusal(self, move: Move) -> Refusal? {
   claim (result is none) == match move.action {
     :lay(step, _) => @turn() == move.seat and @board.has_step(step) and not @board.notes.has(step)
-    :peck(step, note) =>
-      @turn() == move.seat
-        and @board.has_step(step)
-        and @has_woodpecker
-        and @pecks_left(move.seat) > 0
-        and @board.notes.has(step)
-        and not @board.fresh.has(step)
-        and @board.notes.get(step) != note
+    :peck(step, note) => @turn() == move.seat
+      and @board.has_step(step)
+      and @has_woodpecker
+      and @pecks_left(move.seat) > 0
+      and @board.notes.has(step)
+      and not @board.fresh.has(step)
+      and @board.notes.get(step) != note
     :release | :time_out => @turn() == move.seat
     :resign => @playing.has(move.seat)
   }
@@ -209,7 +216,9 @@ pub fn Position.make(edit self, move: Move) {
 
   // A peck neither sounds a tune nor takes a sounding away.
   claim if move.action is :peck(_, _) {
-    every tune: Tune { tune.times_heard(@melodies()) == tune.times_heard((old self).melodies()) }
+    every tune: Tune {
+      tune.times_heard(@melodies()) == tune.times_heard((old self).melodies())
+    }
   }
 
   // Only my own peck costs me one, and nothing gives me more.

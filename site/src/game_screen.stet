@@ -27,5 +27,6 @@ view GameScreen(code: Text) at "/games/{code}" in PlayerLayout {
 
 fn is_my_turn(game: GameView) -> Bool {
   game.stage is :playing
-    and replay(game.track, game.players.size, game.has_woodpecker, game.moves).turn() == game.my_seat
+    and replay(game.track, game.players.size, game.has_woodpecker, game.moves).turn()
+      == game.my_seat
 }

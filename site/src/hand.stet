@@ -25,7 +25,11 @@ pub helper hand(game: GameView, shown: playback) {
   pub live has_peck =
     @is_playing and game.my_seat is some(seat) and shown.position.pecks_left(seat) > 0
 
-  pub live choice = Choice { step: if @is_step_held { @picked.step } else { none }, note: @picked.note }
+  pub live choice = Choice {
+    step: if @is_step_held { @picked.step } else { none },
+    note: @picked.note,
+  }
+
   pub live planned = @choice.as_action(shown.position.board)
 
   // A player can plan while they wait, and loses their step if a rival lays on it or pecks it.

@@ -1,4 +1,5 @@
-// The players, with the notes that each has laid or pecked in. Those are the best clue to their tunes.
+// The players, with the notes that each has laid or pecked in. Those are the best clue to their
+// tunes.
 import widgets/dialog
 import ../../share/music { Note }
 import ../../share/position { Move, Position, Seat }
@@ -36,7 +37,9 @@ pub view PlayerList(game: GameView, position: Position, moves: [Move]) {
             }
           </small>
           if game.has_woodpecker {
-            <small class="muted pecks">"{position.pecks_left(seat).with_noun("peck", "pecks")} left"</small>
+            <small class="muted pecks">
+              "{position.pecks_left(seat).with_noun("peck", "pecks")} left"
+            </small>
           }
         </div>
       </li>
