@@ -1,6 +1,6 @@
 # Forest Xylophone
 
-A board game for two to six players, on the web. Each gets a secret tune of three notes. On your turn, lay a note on a branching wooden track, or release the ball, which sounds each note that it crosses and flips each fork that it passes. The first player whose tune sounds twice wins.
+A board game for two to six players, on the web. Each gets a secret tune of three notes. On your turn, lay a note on a branching wooden track, or release the ball, which sounds each note that it crosses and flips each fork that it passes. The first player whose tune sounds twice wins. If the host chooses the woodpecker, each player also gets three pecks, which change a note that's already on the track.
 
 Invite friends by a link or a code, or play against three forest animals. There are three tracks, a game can be played live or over days, and any run can be replayed. NOTES.md has the rules in full.
 
@@ -20,22 +20,26 @@ The proofs are about calls that return, so they don't rule out a panic. They tru
 - Nobody is put in a game by someone else, or takes a second seat. Only the host can start it, or take someone else out, and once it has started its players are fixed.
 - A person whom the host takes out is kept out, and nobody who is kept out gets a seat. Only the host can let them back in, which seats nobody.
 - Each player starts with a different tune, which never changes.
-- A note is laid or the ball released only on that player's turn, and a note only on a bare step. A move is its player's own, unless they're an animal or their whole time has run out. No move is taken back.
+- A note is laid or pecked, or the ball released, only on that player's turn, and a note is laid only on a bare step. A move is its player's own, unless they're an animal or their whole time has run out. No move is taken back.
+- A game never gains or loses the woodpecker. Nobody pecks in a game without it, or more than three times in a game. A peck is of a note that isn't fresh, and changes it to a different one.
 - A turn's deadline doesn't move while that turn lasts, even if someone else resigns.
 - A resignation is saved with the time that it was made, which never changes.
 - A game ends just when and how the referee says, going by the tunes that were dealt, and never changes after that.
 
 **The game** (share/ and src/referee.stet). The tracks' layouts are only tested, beyond that each fork leads downhill.
 - A game starts with no notes, and every fork pointing left. Its position comes from making each saved move once, in order.
-- Laying puts that one note on that step. A release is exactly one run, which is listed after the earlier ones. Either way, the turn passes to the next in line. Resigning only takes the player out of the line.
+- Laying or pecking puts that one note on that step. A release is exactly one run, which is listed after the earlier ones. Each passes the turn to the next in line. Resigning only takes the player out of the line.
+- A note changes only by a peck of its step. It's then fresh, and stays as it is, until a run crosses that step and sounds it. Nothing else makes a note fresh.
+- A peck moves no fork, and changes no earlier run, or how often any tune has sounded. It counts as a new note.
+- With the woodpecker, a player has three pecks, less those that they've made.
 - The ball leaves each fork the way that it pointed before the run. The forks on its route then flip, and no others.
 - A run's melody is the notes on its route, in order, and nothing else.
 - A tune counts just where its three notes come one after another in a single run's melody, however many bare steps lie between them.
 - The referee ends a game just when a remaining player's tune has sounded twice, one player is left, or the ball has run eight times with no new note, in that order of precedence. Of two tunes that get there in one run, the one that the ball finishes first wins, and different tunes can't tie.
 
 **Moves and screens** (src/playing.stet, lobby.stet, games.stet and overview.stet).
-- A move is accepted just when it's legal and, unless it's a resignation, made from a screen that's up to date. It's then saved as it was asked for.
-- A game's screen is refused to everyone but its players once it has started. It has the saved moves and ending, the turn's deadline, and the tune that the referee listens for in that player's seat.
+- A move is accepted just when it's legal and, unless it's a resignation, made from a screen that's up to date. It's then saved as it was asked for. Which refusal a move gets is only tested.
+- A game's screen is refused to everyone but its players once it has started. It has the saved moves and ending, whether there's a woodpecker, the turn's deadline, and the tune that the referee listens for in that player's seat.
 - A removal that's accepted keeps that person out, even if they've just left. A game's screen lists those who are kept out for nobody but its host, and only before it starts.
 - When my list shows a game that I've resigned from, it's marked as resigned, and dated by my resignation if that time was saved. Which games are listed, and in what order, is only tested.
 
@@ -56,11 +60,13 @@ These stop at what's sent and saved. They don't cover how long a reply takes, th
 - The tracks' layouts, and that eight runs take each route twice.
 - That any tune can come up, and that one player's tune doesn't predict another's.
 - That the saved data and the time don't say when an animal bluffs.
-- That the parts fit together. src/whole_game.tests plays 60 games of two to six on the server, beside a plain model.
+- That the parts fit together. src/whole_game.tests plays 60 games of two to six on the server, beside a plain model, and 60 more with the woodpecker.
 - That the lobby accepts what it should, that only "Let back in" undoes a removal, that a game starts with the players that its host saw, that the lobby and the home screen show a stranger nothing of a game that has started, and the wording of refusals.
-- How well the animals play, that the server takes an overdue turn, rematches, pasted links, the two limits of 20 games, and the rest of the lists and totals on the home screen.
+- How well the animals play, and when they peck.
+- That a game gets the woodpecker just if its host chose it, or it's the rematch of one that had it.
+- That the server takes an overdue turn, rematches, pasted links, the two limits of 20 games, and the rest of the lists and totals on the home screen.
 - Accounts, races, lost replies, crashes and restarts.
-- All of the page, including that it shows a run as it's scored. One test runs the code for sound, but none listens to it.
+- All of the page, including that it shows a run as it's scored. Two tests run the code for sound, but none listens to it.
 
 ## Where things are
 - share/ has the game itself, which both sides use: music, track, board and position.stet. Only a game's moves are saved, and the rest is replayed from them.
@@ -85,4 +91,4 @@ Whoever runs a server should also know these.
 - Clocks run on through an outage. If a turn runs out meanwhile, the ball is released for that player once the server is back, and the next player gets their whole time.
 - Finished games stay in memory for good, and one account can make about 20,000 a day.
 - An account's calls have no rate limit.
-- An older release won't start on data that uses a field which it doesn't have, such as a removal or a resignation's time. Back up before an upgrade, and see `stet doc STORE-MIGRATIONS.back`.
+- An older release won't start on data that uses a field which it doesn't have, such as a removal, a resignation's time or the woodpecker. Back up before an upgrade, and see `stet doc STORE-MIGRATIONS.back`.
