@@ -1,7 +1,7 @@
 # Notes
 
 ## Open questions
-There are none.
+- Should the line by "Release the ball" show while my tune is covered? The ticket doesn't say. It's hidden for now, since it would tell someone beside me that my tune is in the next run, and how often it has sounded.
 
 ## Rules that always hold
 
@@ -34,6 +34,11 @@ There are none.
 - A pecked note is fresh, and stays, until the ball next crosses its step and sounds it. Nobody can peck a fresh note. A laid note isn't fresh.
 - A peck never changes an earlier run, or how often any tune has sounded.
 
+### The line by "Release the ball"
+- If I'm told "This run wins you the game.", and my release is accepted, I win with that run.
+- The line goes only by my own tune and what every player can see, so it tells me nothing of a rival's tune.
+- The line is only advice. It never moves for me, or keeps me from a move.
+
 ## Other rules that a player would notice
 - A game has two to six players, who take turns in the order that they joined. The host plays, goes first, and knows no more of the tunes than anyone else.
 - "Join a friend" takes a code or a game's link. It ignores everything from a `?` or `#` on, and then a final slash.
@@ -53,6 +58,10 @@ There are none.
 - "Players" shows everyone's pecks left, and "Pecked" beside "Laid". For someone who has resigned, "Resigned" replaces both lists of notes.
 - A replay shows and plays the notes that the track had then.
 - "The track is full…" is shown only when no remaining player has a peck. Until then, the ordinary warning of a draw applies.
+- On my turn, the line says "This run wins you the game." if releasing would win whatever tunes my rivals have. Otherwise it says "This run plays your tune." if the run would sound my tune, and otherwise there's no line.
+- So a win isn't promised if some other tune would sound for the second time earlier in the run, even if it turns out to be nobody's. A tune that had already sounded twice doesn't count, since no remaining player can have it.
+- The line is about the next run on the track as it stands, without a note that I've only picked. There's none while a run or a replay is rolling, or while my tune is covered.
+- A screen reader gives the line with the button. On a phone it's in view whenever the buttons are, and they don't shift as it comes and goes. A peck's button keeps "from A to E" on one row.
 - The host may give seats to forest animals, which the server plays. An animal knows only what a person in its seat would, and bluffs by chance.
 - An animal pecks only when its tune is in no coming run, and a peck would put it in one but no lay would. The Owl then always does, and the others do unless they're bluffing.
 - If only animals are left in a game, they play it out. Someone who has left 20 games to them can't host or join another until one of those ends.
