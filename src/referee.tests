@@ -1,4 +1,5 @@
 import random
+import ../share/forecast { forecast }
 import ../share/music { all_tunes, tune_of }
 import ../share/position { lay_all, Move, take_turn }
 import ../share/track { Track }
@@ -80,4 +81,39 @@ test "a random game has the winner that a listener names" (track: Track, seed: u
   }
 
   expect judge(position, tunes)?.winner() == winner_by_ear(position, tunes)
+}
+
+// Tries every tune that a rival could have without the game being over.
+fn wins_against_any_rival(position: Position, seat: Seat, tune: Tune) -> Bool {
+  var released = copy position
+  take_turn(edit released, :release)
+  all_tunes().filter(rival => rival != tune).all(rival => {
+    tunes = if seat == 0 { [tune, rival] } else { [rival, tune] }
+    judge(position, tunes) is not none or judge(released, tunes) == :sounded_twice(seat)
+  })
+}
+
+test "a win is promised just when no rival's tune could take it" (track: Track, seed: u32) {
+  var rng = random.new(seed), position = Position(track, 2)
+  while position.runs_in_a_row < runs_to_draw {
+    seat = position.turn() else panic("nobody resigns")
+    next = position.board.coming_runs()[0].melody
+    for tune in all_tunes() {
+      if has_sounded_twice(tune, position) { continue }
+      expect forecast(position, tune)
+        == if tune.times_in(next) == 0 {
+          none
+        } else if wins_against_any_rival(position, seat, tune) {
+          some(:wins)
+        } else {
+          some(:plays_tune)
+        }
+    }
+
+    if rng.chance(0.7) and rng.choice(position.board.bare_steps()) is some(step) {
+      take_turn(edit position, :lay(step, Note.all[rng.below(5)]))
+    } else {
+      take_turn(edit position, :release)
+    }
+  }
 }
