@@ -17,9 +17,9 @@ fn main_ahead(by: Duration) -> u8 {
   with Clock = FakeClock { ms: (Clock.now() + by).ms() } { main() }
 }
 
-// The same, but each game deals these tunes, such as "C E G", to its first two seats.
-pub fn play_dealing(first: Str, second: Str, scene: fn()) {
-  deck = StackedDeck { first: tune_of(first), second: tune_of(second) }
+// The same, but each game deals these tunes, such as "C E G", to its first seats.
+pub fn play_dealing(tunes: [Str], scene: fn()) {
+  deck = StackedDeck { tunes: tunes.map(letters => tune_of(letters)) }
   scenarios.run(() => main_dealing(deck), settings: scene_settings(), scene)
 }
 
@@ -27,18 +27,21 @@ fn main_dealing(deck: StackedDeck) -> u8 {
   with Random = copy deck { main() }
 }
 
-data StackedDeck { first: Tune, second: Tune }
+data StackedDeck { tunes: List<Tune> }
 
-// `tunes.draw` picks one of 60 tunes, and then one of the other 59.
+// `tunes.draw` picks one of 60 tunes, then one of the other 59, and so on.
 StackedDeck is Random {
   forward bytes
 
   fn below(self, n: Int) -> Int {
     var deck = all_tunes()
-    first = deck.find(@first) else panic("every tune is in the deck")
-    if n == deck.size { return first }
-    _ = deck.swap_remove(first)
-    if n == deck.size { deck.find(@second) else panic("the tunes differ") } else { Random.below(n) }
+    for tune in @tunes {
+      index = deck.find(tune) else panic("the tunes differ")
+      if n == deck.size { return index }
+      _ = deck.swap_remove(index)
+    }
+
+    Random.below(n)
   }
 }
 

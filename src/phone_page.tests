@@ -1,11 +1,13 @@
 // These need layout, so they run in Chromium.
 import test_tabs { css }
-import server/scenarios
+import server/scenarios { becomes_true }
 import ./account { joined }
+import ./advice_page { lay_in_turn, line, wins }
 import ./lobby { gathered, ids_in }
 import ./main { play }
 import ./playing { lays, pecks, releases, started }
 import ./table_page { open_game }
+import ./woodpecker { play_duel }
 
 with scenarios, test_tabs
 
@@ -53,5 +55,36 @@ test "a peck can be read and made on a small phone, even with a long name" {
 
     tab.tap("Peck step 10 from C to G")
     expect tab.is_visible("You pecked step 10 from C to G.")
+  })
+}
+
+test "the line is in view with the buttons, which don't shift as it comes and goes" {
+  set_time_limit(3m)
+  (width, height) = each((390, 844), (390, 664), (320, 568))
+  play_duel((ann, bo, code) => {
+    lay_in_turn([ann, bo], code, [1, 2, 3], "C E G")
+    tab = open_game(ann, code)
+    tab.resize(width, height)
+    buttons = tab.bounding_boxes(css(".moves button"))
+    expect line(tab) == ""
+
+    releases(bo, code)
+    expect becomes_true(6s, () => line(tab) == wins)
+    expect tab.bounding_boxes(css(".moves button")) == buttons
+
+    // The controls stick to the bottom, and scroll off the top, so the line is the last to leave.
+    (shown, release) = (tab.bounding_box(css(".advice")), tab.bounding_box("Release the ball"))
+    expect release.y + release.height <= shown.y and shown.y + shown.height <= F64(height)
+    expect shown.height < release.height / 2.0 and not tab.overflows_horizontally(css(".controls"))
+
+    // A tall phone still has room for the whole track.
+    if height == 844 {
+      expect not tab.bounding_box(css(".forest")).overlaps(tab.bounding_box(css(".controls")))
+    }
+
+    lays(ann, code, 15, :d)
+    pecks(bo, code, 2, :a)
+    expect becomes_true(3s, () => tab.is_visible("bo pecked step 2 from E to A."))
+    expect line(tab) == "" and tab.bounding_boxes(css(".moves button")) == buttons
   })
 }

@@ -17,7 +17,7 @@ const fresh = "That note is fresh until the ball has sounded it."
 
 // Ann hosts Bo. Her tune is C E G, and his is D A C.
 pub fn play_duel(track: Track = :sapling, scene: fn(TestClient, TestClient, Text)) {
-  play_dealing("C E G", "D A C", () => {
+  play_dealing(["C E G", "D A C"], () => {
     (ann, bo) = (joined("ann"), joined("bo"))
     scene(ann, bo, started([ann, bo], track, :brisk, has_woodpecker: true))
   })
@@ -138,7 +138,7 @@ test "a peck is refused for the first reason that applies, and that costs nothin
 }
 
 test "without the woodpecker, a peck is refused as a lay would be, or else for that" {
-  play_dealing("C E G", "D A C", () => {
+  play_dealing(["C E G", "D A C"], () => {
     (ann, bo, cy) = (joined("ann"), joined("bo"), joined("cy"))
     code = gathered([ann, bo, cy], :sapling)
     expect peck_refusal(ann, code, 1, :d) == "This game hasn't started yet."

@@ -1,11 +1,13 @@
 // The move that a player is putting together, and sending it.
 import widgets/shortcuts
+import ../../share/forecast { forecast }
 import ../../share/music { Note }
 import ../../share/position { Move }
 import ../../src/games { GameView }
 import ../../src/playing
 import ./board_view { Choice }
 import ./playback { playback }
+import ./tune_card
 import ./xylophone
 
 // Each note can be picked by typing its letter.
@@ -24,6 +26,16 @@ pub helper hand(game: GameView, shown: playback) {
 
   pub live has_peck =
     @is_playing and game.my_seat is some(seat) and shown.position.pecks_left(seat) > 0
+
+  // Advice would give away a tune that's covered.
+  live may_advise = @is_my_turn and shown.roll is none and not tune_card.is_covered
+
+  // This goes by the same moves as `release`, which is refused if there has been another.
+  pub live advice = if @may_advise and game.my_tune is some(tune) {
+    forecast(shown.position, tune)
+  } else {
+    none
+  }
 
   pub live choice = Choice {
     step: if @is_step_held { @picked.step } else { none },

@@ -3,7 +3,7 @@
 .hand, .record { display: contents }
 .card { display: grid; grid-template-columns: minmax(0, 1fr); gap: .625rem; padding: .5rem .875rem; border-radius: var(--radius) }
 .card :global(:is(h1, h2, p)) { margin: 0 }
-.forest { order: 1; height: clamp(25rem, 100svh - 20.5rem, 44rem); padding: .25rem }
+.forest { order: 1; height: clamp(25rem, 100svh - 21.625rem, 44rem); padding: .25rem }
 .controls { order: 2; position: sticky; bottom: 0; z-index: 1; padding: .625rem }
 .melodies { order: 3 }
 .below { order: 4 }

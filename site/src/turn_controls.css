@@ -3,11 +3,15 @@
 .key:hover { filter: brightness(1.08) }
 .key[aria-pressed=true] { box-shadow: 0 0 0 2px var(--card), 0 0 0 5px var(--foreground) }
 
-.moves { display: grid; grid-template-columns: 1fr 1fr; gap: .5rem }
+/* The last row is kept for the advice, so that the buttons don't shift as it comes and goes. */
+.moves { display: grid; grid-template: auto 1.25rem / 1fr 1fr; gap: .25rem .5rem; margin-bottom: -.375rem }
 .moves button { padding-inline: .5rem }
 .moves .primary { padding-block: 0; line-height: 1.2; white-space: normal }
+.advice { grid-column: 1 / -1; font-size: .9rem; line-height: 1.25rem; text-align: end }
+.advice.success { font-weight: 600 }
 
 @media (min-width: 46rem) {
   .key { height: calc(6.5rem - var(--pitch) * .55rem) }
-  .moves { grid-template-columns: 1fr }
+  .moves { grid-template: auto auto 1.25rem / 1fr; gap: .5rem }
+  .advice { text-align: center }
 }

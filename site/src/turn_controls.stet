@@ -35,8 +35,16 @@ pub view TurnControls(mine: hand, board: Board) {
         (none, _) => "Pick a note"
       }
     </button>
-    <button class="large" disabled={not mine.is_my_turn} on.click={await mine.release()}>
+    <button
+      class="large"
+      disabled={not mine.is_my_turn}
+      aria-describedby={if mine.advice is not none { "advice" }}
+      on.click={await mine.release()}
+    >
       <Icon name={icons.circle_arrow_down}/>"Release the ball"
     </button>
+    if mine.advice is some(advice) {
+      <p id="advice" class="advice" class.success={advice == :wins}>{advice.message}</p>
+    }
   </div>
 }

@@ -1,0 +1,183 @@
+// The line by "Release the ball", which says what the next run would do for me.
+import test_tabs { BrowserTab, css }
+import server/scenarios { becomes_true, kill, TestClient, wait }
+import ../share/music { notes_of }
+import ./account { joined }
+import ./main { play_dealing }
+import ./playing { lays, moves_in, pecks, releases, started }
+import ./table_page { lay_on_page, melodies, open_game }
+
+with scenarios, test_tabs
+
+pub const wins = "This run wins you the game."
+const plays = "This run plays your tune."
+
+// Ann hosts Bo on the Sapling, and her tune is C E G.
+fn play_pair(
+  bos_tune: Str = "D A C",
+  has_woodpecker: Bool = false,
+  scene: fn(TestClient, TestClient, Text),
+) {
+  play_dealing(["C E G", bos_tune], () => {
+    (ann, bo) = (joined("ann"), joined("bo"))
+    scene(ann, bo, started([ann, bo], :sapling, has_woodpecker: has_woodpecker))
+  })
+}
+
+// The people take turns to lay notes, which are written as in "C D E", on these steps.
+pub fn lay_in_turn(people: [TestClient], code: Str, steps: [Int], letters: Str) {
+  for i, note in notes_of(letters) { lays(people[i % people.size], code, steps[i], note) }
+}
+
+// The line that's shown, or "". A screen reader has to give the same with the button.
+pub fn line(tab: BrowserTab) -> Text {
+  shown = tab.texts(css(".advice")).join("")
+  has_button = tab.is_visible("Release the ball")
+  id = if has_button { tab.attribute("Release the ball", "aria-describedby") } else { none }
+  expect shown == if id is some(described_by) { tab.texts(css("#{described_by}"))[0] } else { "" }
+  shown
+}
+
+fn release_on_page(tab: BrowserTab) {
+  tab.click("Release the ball")
+  expect line(tab) == ""
+  wait(1s)  // The page pauses after each move that it shows.
+  expect tab.is_visible("The ball is rolling…") and line(tab) == ""
+  wait(4s)
+}
+
+test "a first sounding plays my tune, and the second wins, without a reload" {
+  play_pair((ann, bo, code) => {
+    lay_in_turn([ann, bo], code, [1, 2, 3, 15], "C E G A")
+    (anns, bos) = (open_game(ann, code), open_game(bo, code))
+    expect line(anns) == plays and line(bos) == ""
+    release_on_page(anns)
+    expect melodies(anns, ".played") == ["CEG"] and bos.is_visible("Your turn")
+    expect line(anns) == "" and line(bos) == ""
+
+    lay_on_page(bos, 9, :d)
+    expect becomes_true(2s, () => line(anns) == wins)
+    release_on_page(anns)
+    expect melodies(anns, ".played") == ["CEGA", "CEG"]
+    expect anns.is_visible("You win!") and line(anns) == ""
+  })
+}
+
+test "a run that sounds my tune twice wins" {
+  play_pair((ann, bo, code) => {
+    lay_in_turn([ann, bo], code, [1, 2, 3, 4, 5, 6], "C E G C E G")
+    tab = open_game(ann, code)
+    expect tab.is_visible("Hasn't sounded") and line(tab) == wins
+    release_on_page(tab)
+    expect melodies(tab, ".played") == ["CEGCEG"] and tab.is_visible("You win!")
+  })
+}
+
+test "a note that I've only picked doesn't bring the line" {
+  play_pair((ann, bo, code) => {
+    lay_in_turn([ann, bo], code, [1, 2, 4], "C E G")
+    releases(bo, code)
+    tab = open_game(ann, code)
+    expect tab.is_visible("Your turn") and line(tab) == ""
+    tab.click("Note G")
+    tab.click("Step 10")
+    expect melodies(tab, ".coming") == ["CEG", "CEG"] and line(tab) == ""
+    tab.click("Lay G on step 10")
+    lays(bo, code, 15, :a)
+    expect becomes_true(2s, () => line(tab) == wins)
+  })
+}
+
+test "the line outlasts a peck that I've only picked, and I can still make another move" {
+  play_pair(has_woodpecker: true, (ann, bo, code) => {
+    lay_in_turn([ann, bo], code, [1, 2, 3], "C E G")
+    releases(bo, code)
+    tab = open_game(ann, code)
+    expect line(tab) == wins
+    tab.click("Note A")
+    tab.click("Step 2")
+    expect tab.is_enabled("Peck step 2 from E to A") and line(tab) == wins
+    lay_on_page(tab, 15, :d)
+    expect tab.is_visible("You laid D on step 15.")
+    pecks(bo, code, 2, :a)
+    expect becomes_true(2s, () => tab.is_visible("Your turn"))
+    expect line(tab) == ""
+  })
+}
+
+test "only the player whose turn it is has the line, which outlasts a restart" {
+  play_dealing(["C E G", "D A C", "A G D"], () => {
+    (ann, bo, cy) = (joined("ann"), joined("bo"), joined("cy"))
+    code = started([ann, bo, cy], :oak)
+    lay_in_turn([ann, bo, cy], code, [1, 2, 3], "C E G")
+    releases(ann, code)
+    lays(bo, code, 21, :d)
+    cy.send(Server.playing.resign(code))
+    tabs = [ann, bo, cy].map(person => open_game(person, code))
+    expect tabs.map(tab => line(tab)) == [wins, "", ""]
+    expect tabs[2].texts(css(".secret .tone")) == ["A", "G", "D"]
+
+    kill()
+    scenarios.start([])
+    tabs[0].reload()
+    expect line(tabs[0]) == wins
+  })
+}
+
+test "the line is gone during a replay, and comes back" {
+  play_pair((ann, bo, code) => {
+    lay_in_turn([ann, bo], code, [1, 2, 3, 15], "C E G A")
+    releases(ann, code)
+    lays(bo, code, 9, :d)
+    tab = open_game(ann, code)
+    expect line(tab) == wins
+    tab.click("Replay run 1")
+    wait(1s)
+    expect tab.is_visible("The ball is rolling…") and line(tab) == ""
+    expect tab.is_enabled("Release the ball")
+    wait(4s)
+    expect line(tab) == wins and moves_in(ann, code).size == 6
+  })
+}
+
+test "a win that a rival could take isn't promised, whether or not they have that tune" {
+  bos_tune = each("A C E", "D A C")
+  play_pair(bos_tune: bos_tune, (ann, bo, code) => {
+    lay_in_turn([ann, bo], code, [1, 2, 3, 4, 10], "A C E G G")
+    releases(bo, code)
+    tab = open_game(ann, code)
+    expect tab.is_visible("Sounded once") and line(tab) == plays
+    release_on_page(tab)
+    expect tab.is_visible("You win!") == (bos_tune != "A C E")
+  })
+}
+
+test "a release is refused if the track has changed since the win was promised" {
+  play_pair((ann, bo, code) => {
+    lay_in_turn([ann, bo], code, [1, 2, 10, 15], "C E G A")
+    releases(ann, code)
+    releases(bo, code)
+    releases(ann, code)
+    lays(bo, code, 9, :d)
+    tab = open_game(ann, code)
+    expect line(tab) == wins
+    tab.set_network(:late_request(1s))
+    tab.click("Release the ball")
+    lay_in_turn([ann, bo], code, [4, 3], "D A")
+    expect becomes_true(5s, () => tab.has_text(css("body"), "The game moved on"))
+    expect moves_in(ann, code).size == 10
+    expect becomes_true(5s, () => tab.is_visible("bo laid A on step 3.") and line(tab) == "")
+  })
+}
+
+test "there's no line while my tune is covered" {
+  play_pair((ann, bo, code) => {
+    (letters, expected) = each(("C E G C E G", wins), ("C E G A A A", plays))
+    lay_in_turn([ann, bo], code, [1, 2, 3, 4, 5, 6], letters)
+    tab = open_game(ann, code)
+    tab.click("Cover my tune")
+    expect line(tab) == "" and tab.is_enabled("Release the ball")
+    tab.click("Cover my tune")
+    expect line(tab) == expected
+  })
+}
