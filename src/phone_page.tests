@@ -88,3 +88,22 @@ test "the line is in view with the buttons, which don't shift as it comes and go
     expect line(tab) == "" and tab.bounding_boxes(css(".moves button")) == buttons
   })
 }
+
+test "a peck's button keeps the change of note on one row, and stays where it was" {
+  set_time_limit(3m)
+  play_duel((ann, bo, code) => {
+    lay_in_turn([ann, bo], code, [1, 2, 3], "C E G")
+    releases(bo, code)
+    tab = open_game(ann, code)
+    tab.resize(390, 844)
+    buttons = tab.bounding_boxes(css(".moves button"))
+    tab.tap("Note A")
+    tab.tap("Step 2")
+    expect line(tab) == wins and tab.bounding_boxes(css(".moves button")) == buttons
+
+    button = tab.bounding_box("Peck step 2 from E to A")
+    change = tab.bounding_box(css(".change", text: "from E to A"))
+    expect change.height < button.height / 2.0
+    expect button.x <= change.x and change.x + change.width <= button.x + button.width
+  })
+}

@@ -7,6 +7,7 @@
 .moves { display: grid; grid-template: auto 1.25rem / 1fr 1fr; gap: .25rem .5rem; margin-bottom: -.375rem }
 .moves button { padding-inline: .5rem }
 .moves .primary { padding-block: 0; line-height: 1.2; white-space: normal }
+.change { white-space: nowrap }
 .advice { grid-column: 1 / -1; font-size: .9rem; line-height: 1.25rem; text-align: end }
 .advice.success { font-weight: 600 }
 

@@ -28,7 +28,9 @@ pub view TurnControls(mine: hand, board: Board) {
         (some(note), some(step)) => match board.notes.get(step) {
           none => "Lay {note.letter} on step {step}"
           some(present) if present == note => "Pick a different note"
-          some(present) => "Peck step {step} from {present.letter} to {note.letter}"
+          some(present) => <span>
+            "Peck step {step} " <span class="change">"from {present.letter} to {note.letter}"</span>
+          </span>
         }
         (some(_), none) if mine.has_peck => "Pick a step"
         (some(_), none) => "Pick a bare step"
