@@ -37,6 +37,24 @@ pub fn Tune.times_in(self, melody: [Note]) -> Int {
   times
 }
 
+// Hearing one more note adds a sounding just if the tune ends on it.
+pub proof fn a_note_ends_one_sounding(tune: Tune, melody: [Note], index: Size) {
+  require index < melody.size
+  claim tune.times_in(melody[..index + 1])
+    == tune.times_in(melody[..index]) + if tune.starts_at(melody, index - 2) { 1 } else { 0 }
+}
+
+// Hearing more notes takes no sounding away.
+pub proof fn soundings_only_grow(tune: Tune, melody: [Note], fewer: Size, more: Size) {
+  require fewer <= more <= melody.size
+  claim tune.times_in(melody[..fewer]) <= tune.times_in(melody[..more])
+
+  if fewer < more {
+    soundings_only_grow(tune, melody, fewer, more - 1)
+    a_note_ends_one_sounding(tune, melody, more - 1)
+  }
+}
+
 // Each run is counted by itself, so a tune can't begin in one and end in the next.
 pub fn Tune.times_heard(self, melodies: [List<Note>]) -> Int {
   melodies.sum(melody => @times_in(melody))

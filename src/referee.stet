@@ -1,7 +1,9 @@
 // Decides when a game is over, and who has won it.
 import ../share/ending { Verdict }
+import ../share/forecast { forecast, gets_there, gets_there_first }
 import ../share/music { Note, Tune }
-import ../share/position { Position, runs_to_draw, Seat }
+import ../share/position { Move, Position, runs_to_draw, Seat }
+import ./distinct { are_distinct }
 
 // This is asked after every move, and returns none while the game goes on. `tunes` is by seat.
 pub fn judge(position: Position, tunes: [Tune]) -> Verdict? {
@@ -86,4 +88,47 @@ proof fn sounds_at_its_last_note(tune: Tune, melody: [Note]) {
   claim if melody.size > 0 and tune.times_in(melody) > tune.times_in(melody[..melody.size - 1]) {
     tune.starts_at(melody, melody.size - 3)
   }
+}
+
+// A player who is told that the run wins does win by releasing, whatever the rivals' tunes are.
+pub proof fn a_promised_win_comes(position: Position, tunes: [Tune], seat: Seat) {
+  require are_distinct(tunes) and every player in position.playing { player < tunes.size }
+  require judge(position, tunes) is none and position.turn() == seat
+  require forecast(position, tunes[seat]) == :wins
+  claim if after_release(position, seat) returns after and judge(after, tunes) returns verdict {
+    verdict == :sounded_twice(seat)
+  }
+
+  if after_release(position, seat) returns after and judge(after, tunes) returns verdict {
+    spec melodies = after.melodies()
+    prove melodies[..melodies.size - 1] == position.melodies()
+    prove gets_there_first(tunes[seat], melodies[..melodies.size - 1], melodies[melodies.size - 1])
+    prove after.playing.has(seat) and every player in after.playing { position.playing.has(player) }
+
+    // The game hadn't ended, so no remaining player's tune had sounded twice.
+    prove every player in after.playing {
+      position.melodies().sum(melody => tunes[player].times_in(melody)) < 2
+    }
+
+    prove melodies.sum(melody => tunes[seat].times_in(melody)) >= 2
+    prove verdict is some(:sounded_twice(_))
+
+    // The winner's tune got there no later than this player's, which no other tune does.
+    if verdict is some(:sounded_twice(winner))
+        and notes_to_win(tunes[winner], melodies) returns theirs
+        and notes_to_win(tunes[seat], melodies) returns mine {
+      spec earlier = melodies[..melodies.size - 1]
+      spec latest = melodies[melodies.size - 1]
+      prove theirs <= mine
+      prove gets_there(tunes[winner], earlier, latest[..theirs])
+      prove theirs >= 1 and not gets_there(tunes[seat], earlier, latest[..theirs - 1])
+      prove tunes[winner] == tunes[seat]
+    }
+  }
+}
+
+fn after_release(position: Position, seat: Seat) -> Position {
+  var next = copy position
+  next.make(Move { seat, action: :release })
+  next
 }

@@ -1,7 +1,6 @@
 import random
-import ../share/forecast { forecast }
 import ../share/music { all_tunes, tune_of }
-import ../share/position { lay_all, Move, take_turn }
+import ../share/position { lay_all, take_turn }
 import ../share/track { Track }
 
 // The sapling's trunk is steps 1 to 3, its left branch is 4 to 9, and its right is 10 to 15.
