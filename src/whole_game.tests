@@ -3,7 +3,8 @@
 import random { Rng }
 import server/scenarios { TestClient, wait }
 import ../share/ending { Ending, Verdict }
-import ../share/music { Note, Tune }
+import ../share/forecast { forecast }
+import ../share/music { all_tunes, Note, Tune }
 import ../share/position { Action, replay, Seat }
 import ../share/track { Track }
 import ./account { joined }
@@ -106,6 +107,22 @@ fn Model.listen(edit self, so_far: [Note]) {
   }
 }
 
+// The line for the player whose turn it is. They can't see their rivals' tunes, so they imagine a
+// rival for every other tune. `listen` lets nobody win by a third sounding.
+fn Model.line(self) -> Text? {
+  tunes = [@players[@turn].tune] + all_tunes().filter(tune => tune != @players[@turn].tune)
+  var imagined = Model { ..self, players: tunes.map(tune => Player { tune, pecks: 0 }) }
+  for melody in @melodies {
+    for end in 1..=melody.size { imagined.listen(melody[..end]) }
+  }
+
+  imagined.verdict = none
+  imagined.roll()
+  if imagined.verdict == :sounded_twice(0) { return "This run wins you the game." }
+  if imagined.players[0].times_heard == @players[@turn].times_heard { return none }
+  "This run plays your tune."
+}
+
 // Most moves are legal, and half of the notes carry on some tune, so that games get won.
 fn Model.random_move(self, edit rng: Rng) -> (Seat, Action) {
   anyone: Seat = rng.below(@players.size)
@@ -146,15 +163,21 @@ fn play_beside_model(
   track: Track,
   has_woodpecker: Bool,
   edit rng: Rng,
+  edit promises_kept: Int,
 ) -> Verdict {
   code = started(people, track, :brisk, has_woodpecker)
   tunes = people.map(person => tune_dealt(person, code))
   expect Set.of(tunes).size == people.size
   players = tunes.map(tune => Player { tune, pecks: if has_woodpecker { 3 } else { 0 } })
   var model = Model { layout: layout_of(track), players }
+  var promised: Seat? = none
   loop {
     (seat, action) = model.random_move(edit rng)
     expect is_accepted(people[seat], code, action) == model.make(seat, action)
+    if promised == seat and action is :release {
+      expect model.verdict == :sounded_twice(seat)
+      promises_kept += 1
+    }
 
     watcher = rng.below(people.size)
     shown = people[watcher].send(Server.games.one(code))
@@ -170,6 +193,9 @@ fn play_beside_model(
     }
 
     expect shown.stage is :playing
+    advice = forecast(position, tunes[model.turn])
+    expect advice.map(it => Text(it.message)) == model.line()
+    promised = if advice == :wins { model.turn } else { none }
   }
 }
 
@@ -178,16 +204,18 @@ test "games of every size go as a plain model says, on every track" with scenari
   has_woodpecker = each(false, true)
   play(() => {
     people = ["ann", "bo", "cy", "di", "ed", "flo"].map(name => joined(name))
-    var rng = random.new(1), verdicts = List<Verdict>()
+    var rng = random.new(1), verdicts = List<Verdict>(), promises_kept = 0
     for track in Track.all.repeat(4) {
       for count in 2..=6 {
-        verdicts.push(play_beside_model(people[..count], track, has_woodpecker, edit rng))
+        verdicts.push(
+          play_beside_model(people[..count], track, has_woodpecker, edit rng, edit promises_kept)
+        )
       }
     }
 
     // The games have to reach each kind of ending, or they'd show little.
     expect verdicts.any(verdict => verdict is :sounded_twice(seat) and seat >= 2)
     expect verdicts.any(verdict => verdict is :last_left(_))
-    expect verdicts.has(:draw)
+    expect verdicts.has(:draw) and promises_kept > 0
   })
 }
