@@ -2,7 +2,7 @@
 
 A board game for two to six players, on the web. Each gets a secret tune of three notes. On your turn, lay a note on a branching wooden track, or release the ball, which sounds each note that it crosses and flips each fork that it passes. The first player whose tune sounds twice wins. If the host chooses the woodpecker, each player also gets three pecks, which change a note that's already on the track.
 
-Invite friends by a link or a code, or play against three forest animals. There are three tracks, a game can be played live or over days, and any run can be replayed. NOTES.md has the rules in full.
+Invite friends by a link or a code, or play against three forest animals. There are three tracks, a game can be played live or over days, and any run can be replayed. On your turn, a line says if releasing the ball would play your tune, or is sure to win. NOTES.md has the rules in full.
 
 It's written in Stet, and needs no settings or data to start. Its tests and `stet run --watch` need Node 22.15 or later, and a few tests need Chromium.
 
@@ -37,6 +37,10 @@ The proofs are about calls that return, so they don't rule out a panic. They tru
 - A tune counts just where its three notes come one after another in a single run's melody, however many bare steps lie between them.
 - The referee ends a game just when a remaining player's tune has sounded twice, one player is left, or the ball has run eight times with no new note, in that order of precedence. Of two tunes that get there in one run, the one that the ball finishes first wins, and different tunes can't tie.
 
+**The line by "Release the ball"** (share/forecast.stet and src/referee.stet). These are about what the line says of a position and a tune. That the page gives it the right ones, and shows it at the right times, is only tested.
+- If it says that the run wins, in a game that the referee hasn't ended, then releasing the ball on that turn makes the referee name that player, whatever the rivals' tunes are.
+- It says so just when the tune would sound for the second time in the next run, before any other tune sounds for the second time in that run. Otherwise it says that the run plays the tune, just if it would.
+
 **Moves and screens** (src/playing.stet, lobby.stet, games.stet and overview.stet).
 - A move is accepted just when it's legal and, unless it's a resignation, made from a screen that's up to date. It's then saved as it was asked for. Which refusal a move gets is only tested.
 - A game's screen is refused to everyone but its players once it has started. It has the saved moves and ending, whether there's a woodpecker, the turn's deadline, and the tune that the referee listens for in that player's seat.
@@ -62,6 +66,7 @@ These stop at what's sent and saved. They don't cover how long a reply takes, th
 - That the saved data and the time don't say when an animal bluffs.
 - That the parts fit together. src/whole_game.tests plays 60 games of two to six on the server, beside a plain model, and 60 more with the woodpecker.
 - That the lobby accepts what it should, that only "Let back in" undoes a removal, that a game starts with the players that its host saw, that the lobby and the home screen show a stranger nothing of a game that has started, and the wording of refusals.
+- That a win goes unpromised only when a tune that a rival could have would take it.
 - How well the animals play, and when they peck.
 - That a game gets the woodpecker just if its host chose it, or it's the rematch of one that had it.
 - That the server takes an overdue turn, rematches, pasted links, the two limits of 20 games, and the rest of the lists and totals on the home screen.
@@ -69,7 +74,7 @@ These stop at what's sent and saved. They don't cover how long a reply takes, th
 - All of the page, including that it shows a run as it's scored. Two tests run the code for sound, but none listens to it.
 
 ## Where things are
-- share/ has the game itself, which both sides use: music, track, board and position.stet. Only a game's moves are saved, and the rest is replayed from them.
+- share/ has the game itself, which both sides use: music, track, board and position.stet. forecast.stet works out the line by "Release the ball", on the page, so the server sends nothing for it. Only a game's moves are saved, and the rest is replayed from them.
 - src/ is the server. state.stet has the data and its rules, access.stet says who may see and do what, and tunes.stet keeps the secrets. The `_page.tests` files drive the page against the server.
 - site/ is the page, which starts in site/src/app.stet. It uses Stet's look, icons, dialog, toasts, menus and shortcuts. It leaves extra/data_table, since its lists are short and have no columns to sort, and extra/zoomable, since a whole track fits on a phone.
 - After changing a saved type, run `stet accept`.
