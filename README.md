@@ -14,46 +14,49 @@ It's written in Stet, and needs no settings or data to start. Its tests and `ste
 A built server also starts with no settings, but nobody can join until it can send mail. To try one out, set SMTP=log, and it prints each mail.
 
 ## What's proved
-The proofs are about calls that return, so they don't rule out a panic. They trust Stet's store and its sign-in.
+The proofs cover the game's rules, and what the server saves and sends. What the page then shows, and which move it sends, is only tested. They trust Stet's store and its sign-in, and don't rule out a panic, or cover data that another release saved.
 
-**Every change that the server can save** (`State.rules`, in src/state.stet). These don't cover rows that another build saved.
-- Nobody is put in a game by someone else, or takes a second seat. Only the host can start it, or take someone else out, and once it has started its players are fixed.
-- A person whom the host takes out is kept out, and nobody who is kept out gets a seat. Only the host can let them back in, which seats nobody.
+**Every change that the server can save** (`State.rules`, in src/state.stet).
+- Nobody is put in a game by someone else, or takes a second seat. Only the host can start a game, or take someone else out of it. Once it has started, its players are fixed.
+- A person whom the host takes out is kept out, and gets no seat. Only the host can let them back in, which doesn't seat them.
 - Each player starts with a different tune, which never changes.
-- A note is laid or pecked, or the ball released, only on that player's turn, and a note is laid only on a bare step. A move is its player's own, unless they're an animal or their whole time has run out. No move is taken back.
-- A game never gains or loses the woodpecker. Nobody pecks in a game without it, or more than three times in a game. A peck is of a note that isn't fresh, and changes it to a different one.
-- A turn's deadline doesn't move while that turn lasts, even if someone else resigns.
+- A player can lay, peck or release only on their own turn, and can lay only on a bare step. No move is taken back.
+- Nobody moves for another person, except to release the ball once that person's whole time has run out.
+- A game never gains or loses the woodpecker. Nobody pecks in a game without it, or more than three times in a game. A peck changes a note to a different one.
+- A turn's deadline doesn't move while that turn lasts, even if someone else resigns. That it's two minutes or three days away is only tested.
 - A resignation is saved with the time that it was made, which never changes.
-- A game ends just when and how the referee says, going by the tunes that were dealt, and never changes after that.
+- A game ends just when and how the rules below say, going by the tunes that were dealt, and never changes after that.
 
-**The game** (share/ and src/referee.stet). The tracks' layouts are only tested, beyond that each fork leads downhill.
-- A game starts with no notes, and every fork pointing left. Its position comes from making each saved move once, in order.
+**The game** (share/ and src/referee.stet).
+- A game starts with no notes, and every fork pointing left. Where it stands comes from making each saved move once, in order.
 - Laying or pecking puts that one note on that step. A release is exactly one run, which is listed after the earlier ones. Each passes the turn to the next in line. Resigning only takes the player out of the line.
-- A note changes only by a peck of its step. It's then fresh, and stays as it is, until a run crosses that step and sounds it. Nothing else makes a note fresh.
+- A note changes only when it's pecked. It's then *fresh*, so nobody can peck it again, until a run crosses its step and sounds it. Nothing else makes a note fresh.
 - A peck moves no fork, and changes no earlier run, or how often any tune has sounded. It counts as a new note.
 - With the woodpecker, a player has three pecks, less those that they've made.
 - The ball leaves each fork the way that it pointed before the run. The forks on its route then flip, and no others.
 - A run's melody is the notes on its route, in order, and nothing else.
 - A tune counts just where its three notes come one after another in a single run's melody, however many bare steps lie between them.
-- The referee ends a game just when a remaining player's tune has sounded twice, one player is left, or the ball has run eight times with no new note, in that order of precedence. Of two tunes that get there in one run, the one that the ball finishes first wins, and different tunes can't tie.
+- A player who hasn't resigned wins when their tune has sounded twice. Failing that, the last player left wins. Failing that, eight runs with no new note are a draw. Nothing else ends a game.
+- If two players' tunes sound for the second time in one run, the one that the ball finishes first wins. They can't tie.
 
-**The line by "Release the ball"** (share/forecast.stet and src/referee.stet). These are about what the line says of a position and a tune. That the page gives it the right ones, and shows it at the right times, is only tested.
-- If it says that the run wins, in a game that the referee hasn't ended, then releasing the ball on that turn makes the referee name that player, whatever the rivals' tunes are.
-- It says so just when the tune would sound for the second time in the next run, before any other tune sounds for the second time in that run. Otherwise it says that the run plays the tune, just if it would.
+**The line by "Release the ball"** (share/forecast.stet and src/referee.stet). Which line fits a game and a tune is proved. Its wording, and when it's shown, are only tested.
+- If it says that the run wins, then releasing the ball on that turn wins the game, whatever the rivals' tunes are.
+- It says so just when my tune would be the first to sound for the second time in the next run. That's first of all possible tunes, even those that nobody has, so a run can win without being promised.
+- Otherwise it says that the run plays my tune, just if it would.
 
-**Moves and screens** (src/playing.stet, lobby.stet, games.stet and overview.stet).
-- A move is accepted just when it's legal and, unless it's a resignation, made from a screen that's up to date. It's then saved as it was asked for. Which refusal a move gets is only tested.
-- A game's screen is refused to everyone but its players once it has started. It has the saved moves and ending, whether there's a woodpecker, the turn's deadline, and the tune that the referee listens for in that player's seat.
-- A removal that's accepted keeps that person out, even if they've just left. A game's screen lists those who are kept out for nobody but its host, and only before it starts.
-- When my list shows a game that I've resigned from, it's marked as resigned, and dated by my resignation if that time was saved. Which games are listed, and in what order, is only tested.
+**Moves, and what's sent to a screen** (src/playing.stet, lobby.stet, games.stet and overview.stet).
+- A move is accepted just when it's legal and its screen has missed no other move. A resignation needs only to be legal. The move is then saved as it was asked for.
+- Once a game has started, its screen is refused to everyone but its players. Each is sent the saved moves and ending, whether there's a woodpecker, the turn's deadline, and the tune that they were dealt.
+- A removal that's accepted keeps that person out, even if they've just left. Only the host is sent the list of those who are kept out, and only before the game starts.
+- When my list has a game that I've resigned from, it's marked as resigned, and dated by my resignation if that time was saved.
 
 **Secret tunes** (src/secrecy.stet).
-- What the server sends for a game's screen or the home screen doesn't depend on anyone else's tune. The exception is the copy that's saved with a game's ending.
-- No tune affects the reply or the refusal that a start or a move gets. Nor does one affect what they save, apart from the deal itself and that game's ending.
+- What the server sends for a game's screen or the home screen doesn't depend on anyone else's tune, except that a game's ending reveals all of its tunes.
+- No tune affects the answer that a start or a move gets. Nor does one affect what's saved, apart from the tunes themselves and that game's ending.
 - An animal's move doesn't depend on any tune but its own, and a time-out depends on none.
-- The compiler keeps the routes in every other file from reading a saved tune, making one to compare with it, or calling the routes that do (see src/main.stet and package.stet). `State.rules` can read them.
+- Only the code for a game's screen, its start and its moves, and `State.rules`, can read a saved tune or make one to compare with it. The compiler checks that (see src/main.stet and package.stet).
 
-These stop at what's sent and saved. They don't cover how long a reply takes, the log, code that compares two saved tunes, a new rule that refuses a change because of a tune, or a new route in src/playing.stet or src/games.stet that calls another there. And rivals can always learn from a player's moves, and from a run that doesn't end the game.
+Rivals can still learn from a player's moves, and from a run that doesn't end the game. These proofs don't cover how long a reply takes, or the log. Nor would they catch new code that compares two saved tunes, a new rule that refuses a change because of a tune, or a new route in src/playing.stet, games.stet or routes.stet that calls one which reads tunes.
 
 ## What's checked as it runs
 - Only staff can set someone else's name.
@@ -61,15 +64,15 @@ These stop at what's sent and saved. They don't cover how long a reply takes, th
 - A rematch doesn't begin with someone in two seats. The proof about second seats rests on this check.
 
 ## What's only tested
-- The tracks' layouts, and that eight runs take each route twice.
+- The tracks' layouts, beyond that each fork leads downhill, and that eight runs take each route twice.
 - That any tune can come up, and that one player's tune doesn't predict another's.
 - That the saved data and the time don't say when an animal bluffs.
 - That the parts fit together. src/whole_game.tests plays 60 games of two to six on the server, beside a plain model, and 60 more with the woodpecker.
-- That the lobby accepts what it should, that only "Let back in" undoes a removal, that a game starts with the players that its host saw, that the lobby and the home screen show a stranger nothing of a game that has started, and the wording of refusals.
+- That the lobby accepts what it should, that only "Let back in" undoes a removal, that a game starts with the players that its host saw, that the lobby and the home screen show a stranger nothing of a game that has started, and which refusal a call gets.
 - That a win goes unpromised only when a tune that a rival could have would take it.
 - How well the animals play, and when they peck.
 - That a game gets the woodpecker just if its host chose it, or it's the rematch of one that had it.
-- That the server takes an overdue turn, rematches, pasted links, the two limits of 20 games, and the rest of the lists and totals on the home screen.
+- That the server takes an overdue turn, rematches, pasted links, the two limits of 20 games, and the home screen's totals, which games it lists and their order.
 - Accounts, races, lost replies, crashes and restarts.
 - All of the page, including that it shows a run as it's scored. Two tests run the code for sound, but none listens to it.
 
