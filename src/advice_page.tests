@@ -2,6 +2,7 @@
 import test_tabs { BrowserTab, css }
 import server/scenarios { becomes_true, kill, TestClient, wait }
 import ../share/music { notes_of }
+import ../share/track { Track }
 import ./account { joined }
 import ./main { play_dealing }
 import ./playing { lays, moves_in, pecks, releases, started }
@@ -12,15 +13,16 @@ with scenarios, test_tabs
 pub const wins = "This run wins you the game."
 const plays = "This run plays your tune."
 
-// Ann hosts Bo on the Sapling, and her tune is C E G.
-fn play_pair(
+// Ann hosts Bo, and her tune is C E G.
+pub fn play_pair(
+  track: Track = :sapling,
   bos_tune: Str = "D A C",
   has_woodpecker: Bool = false,
   scene: fn(TestClient, TestClient, Text),
 ) {
   play_dealing(["C E G", bos_tune], () => {
     (ann, bo) = (joined("ann"), joined("bo"))
-    scene(ann, bo, started([ann, bo], :sapling, has_woodpecker: has_woodpecker))
+    scene(ann, bo, started([ann, bo], track, has_woodpecker: has_woodpecker))
   })
 }
 

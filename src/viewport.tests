@@ -1,0 +1,35 @@
+// What can be seen of a page without scrolling. This needs layout, so it runs in Chromium.
+import test_tabs { BoundingBox, BrowserTab, css }
+import server/scenarios { TestClient }
+import ./table_page { open_game }
+
+pub data Viewport { tab: BrowserTab, width: Int, height: Int }
+
+pub fn open_sized(person: TestClient, code: Str, size: (Int, Int)) -> Viewport {
+  tab = open_game(person, code)
+  tab.resize(size.0, size.1)
+  Viewport { tab, width: size.0, height: size.1 }
+}
+
+// The wheel is turned over the top bar, where nothing but the page can scroll.
+pub fn Viewport.scroll_down(self, pixels: F64) { @tab.scroll_by(css("header"), 0.0, pixels) }
+
+pub fn Viewport.scrolled(self) -> F64 { -@tab.bounding_box(css("html")).y }
+
+// Whether there's a match, and every match is wholly on the screen and clear of the top bar.
+pub fn Viewport.shows(self, target: Str) -> Bool {
+  (bar, boxes) = (@tab.bounding_box(css("header")), @tab.bounding_boxes(target))
+  not boxes.is_empty() and boxes.all(box => {
+    0.0 <= box.x and box.x + box.width <= F64(@width)
+      and bar.y + bar.height <= box.y and box.y + box.height <= F64(@height)
+  })
+}
+
+// Clicks the target where it is. `click` would first scroll the page, to leave a margin round it.
+pub fn Viewport.click_in_place(self, target: Str) {
+  expect @shows(target)
+  box = @tab.bounding_box(target)
+  @tab.point_at(css("html"), box.x + box.width / 2.0, @scrolled() + box.y + box.height / 2.0)
+  @tab.pointer_down()
+  @tab.pointer_up()
+}
