@@ -3,12 +3,21 @@ import test_tabs { BoundingBox, BrowserTab, css }
 import server/scenarios { TestClient }
 import ./table_page { open_game }
 
-pub data Viewport { tab: BrowserTab, width: Int, height: Int }
+pub table ScreenSize | width: Int | height: Int {
+  phone | 390 | 664
+  small_phone | 320 | 568
+  tall_phone | 390 | 844
+  sideways | 844 | 390
+  small_sideways | 568 | 320
+  laptop | 1280 | 800
+}
 
-pub fn open_sized(person: TestClient, code: Str, size: (Int, Int)) -> Viewport {
+pub data Viewport { tab: BrowserTab, size: ScreenSize }
+
+pub fn open_sized(person: TestClient, code: Str, size: ScreenSize) -> Viewport {
   tab = open_game(person, code)
-  tab.resize(size.0, size.1)
-  Viewport { tab, width: size.0, height: size.1 }
+  tab.resize(size.width, size.height)
+  Viewport { tab, size }
 }
 
 // The wheel is turned over the top bar, where nothing but the page can scroll.
@@ -20,8 +29,8 @@ pub fn Viewport.scrolled(self) -> F64 { -@tab.bounding_box(css("html")).y }
 pub fn Viewport.shows(self, target: Str) -> Bool {
   (bar, boxes) = (@tab.bounding_box(css("header")), @tab.bounding_boxes(target))
   not boxes.is_empty() and boxes.all(box => {
-    0.0 <= box.x and box.x + box.width <= F64(@width)
-      and bar.y + bar.height <= box.y and box.y + box.height <= F64(@height)
+    0.0 <= box.x and box.x + box.width <= F64(@size.width)
+      and bar.y + bar.height <= box.y and box.y + box.height <= F64(@size.height)
   })
 }
 
