@@ -65,6 +65,7 @@
 - The host may give seats to forest animals, which the server plays. An animal knows only what a person in its seat would, and bluffs by chance.
 - An animal pecks only when its tune is in no coming run, and a peck would put it in one but no lay would. The Owl then always does, and the others do unless they're bluffing.
 - If only animals are left in a game, they play it out. Someone who has left 20 games to them can't host or join another until one of those ends.
+- When a game ends while I have it open, the page scrolls to its headline, clear of the top bar. That happens once, after any last run has finished rolling.
 - After a game, any of its players can offer a rematch, which they host. The others choose whether to join. Anyone who has a seat in it sees "Back to the rematch" on the finished game, until it starts.
 - A game has one rematch on offer at a time. While that's gathering, the others can't offer another, even if it's full or its host has gone. Someone whose Join arrives just after it has started hosts a new one.
 - Nobody can be in more than 20 unfinished games. The home screen lists those, and the 20 that I finished last. A game counts as finished for me once I've resigned from it.

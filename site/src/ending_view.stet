@@ -16,7 +16,7 @@ pub view Outcome(game: GameView, ending: Ending, position: Position) {
       name={if ending.verdict is :draw { icons.handshake } else { icons.trophy }}
       class="emblem"
     />
-    <h1>{headline(game, ending.verdict.winner())}</h1>
+    <h1 id="result">{headline(game, ending.verdict.winner())}</h1>
     <p>{reason(ending, position)}</p>
   </div>
   if game.my_rematch is some(rematch) {
@@ -33,6 +33,12 @@ pub view Outcome(game: GameView, ending: Ending, position: Position) {
       if game.rematch_host is some(host) { "Join {host.name}'s rematch" } else { "Play again" }
     </button>
   }
+}
+
+// The result is at the top of the page, but on a very short screen its headline may be below that.
+pub fn scroll_to_headline() {
+  Window.scroll("html", 0, 0)
+  Window.scroll_into_view("result")
 }
 
 fn headline(game: GameView, winner: Seat?) -> Text {

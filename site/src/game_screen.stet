@@ -2,12 +2,25 @@
 import tab
 import ../../share/position { replay }
 import ../../src/games { GameView }
+import ./ending_view
 import ./layout { PlayerLayout }
 import ./lobby_view { Lobby }
+import ./playback { playback }
 import ./table_view { GameTable }
 
 view GameScreen(code: Text) at "/games/{code}" in PlayerLayout {
   live game = await Server.games.one(code)
+
+  // This starts in the lobby, since the next that a screen hears of a game may be that it's over.
+  live shown = playback(@game)
+
+  task show_result {
+    // A game that was over already is left wherever Back or a reload has scrolled it.
+    if @shown.ending is not none { return }
+    await until @shown.ending is not none
+    await next_draw()
+    ending_view.scroll_to_headline()
+  }
 
   // A tab that's in the background keeps asking, so that its title can call the player back.
   task watch_while_hidden {
@@ -22,7 +35,7 @@ view GameScreen(code: Text) at "/games/{code}" in PlayerLayout {
   <title>
     "{if is_my_turn(@game) { "♪ Your turn" } else { @game.track.title }} · Forest Xylophone"
   </title>
-  if @game.stage is :gathering { <Lobby game={@game}/> } else { <GameTable game={@game}/> }
+  if @game.stage is :gathering { <Lobby game={@game}/> } else { <GameTable game={@game} shown={@shown}/> }
 }
 
 fn is_my_turn(game: GameView) -> Bool {

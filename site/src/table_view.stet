@@ -11,14 +11,13 @@ import ./turn_controls { TurnControls }
 import ./turn_status { RollStatus, TurnStatus }
 import ./xylophone
 
-pub view GameTable(game: GameView) {
-  live shown = playback(game)
-  live mine = hand(game, @shown)
+pub view GameTable(game: GameView, shown: playback) {
+  live mine = hand(game, shown)
   live uncovered_tune = if tune_card.is_covered { none } else { game.my_tune }
 
   fn replay(move_index: Size) {
     Window.scroll_into_view("track")
-    @shown.show_again(move_index)
+    shown.show_again(move_index)
   }
 
   task start_sound { xylophone.start() }
@@ -32,22 +31,22 @@ pub view GameTable(game: GameView) {
     }
   >
     <div class="hand">
-      if @shown.ending is some(ending) {
+      if shown.ending is some(ending) {
         <section class="card">
-          <Outcome game={game} ending={ending} position={@shown.position}/>
+          <Outcome game={game} ending={ending} position={shown.position}/>
         </section>
         <section class="card">
-          <RevealedTunes game={game} ending={ending} position={@shown.position}/>
+          <RevealedTunes game={game} ending={ending} position={shown.position}/>
         </section>
       } else {
-        <TurnCards game={game} shown={@shown} mine={@mine}/>
+        <TurnCards game={game} shown={shown} mine={@mine}/>
       }
     </div>
     <div class="forest" id="track">
       <BoardView
         track={game.track}
-        board={@shown.position.board}
-        roll={@shown.roll}
+        board={shown.position.board}
+        roll={shown.roll}
         choice={@mine.choice}
         is_open={@mine.is_playing}
         has_peck={@mine.has_peck}
@@ -55,16 +54,16 @@ pub view GameTable(game: GameView) {
       />
     </div>
     <div class="record">
-      if @shown.ending is none {
+      if shown.ending is none {
         <section class="card below">
-          <PlayerList game={game} position={@shown.position} moves={@shown.moves}/>
+          <PlayerList game={game} position={shown.position} moves={shown.moves}/>
         </section>
       }
       <section class="card melodies">
-        winning_tune = @shown.ending?.winning_tune()
+        winning_tune = shown.ending?.winning_tune()
         <PlayedRuns
           game={game}
-          position={@shown.position}
+          position={shown.position}
           tune={if winning_tune is none { @uncovered_tune } else { winning_tune }}
           tune_label={if winning_tune is none { "Your tune!" } else { "Winning tune" }}
           on.replay={replay(value)}
