@@ -53,3 +53,63 @@ test "the line and the warning are both in view with the buttons" {
       .overlaps(anns.tab.bounding_box(css(".warning")))
   })
 }
+
+type Scroll = at_top | partway | keys_under_the_bar
+
+fn scroll_to(screen: Viewport, place: Scroll) {
+  match place {
+    :at_top => {}
+    :partway => screen.scroll_down(140.0)
+
+    // On a phone the controls stick to the bottom at first, so this takes more than one go.
+    :keys_under_the_bar => for _ in 0..3 {
+      screen.scroll_down(places(screen)[0].y - screen.tab.bounding_box(css("header")).height - 1.0)
+    }
+  }
+}
+
+test "neither warning nor the line moves the controls, on any screen, however it's scrolled" {
+  set_time_limit(3m)
+  (size, place) = (each(ScreenSize.all), each(Scroll.all))
+  play_pair(track: :oak, (ann, bo, code) => {
+    lay_in_turn([ann, bo], code, [10, 11, 12, 21], "C E G A")
+    for person in [ann, bo, ann] { releases(person, code) }
+    anns = open_sized(ann, code, size)
+    scroll_to(anns, place)
+    before = places(anns)
+    expect_steady(anns, before, warning: none, advice: "")
+
+    releases(bo, code)
+    expect_steady(anns, before, warning: "4 more runs", advice: wins)
+    lays(ann, code, 1, :d)
+    expect_steady(anns, before, warning: none, advice: "")
+    lays(bo, code, 2, :d)
+    expect_steady(anns, before, warning: none, advice: wins)
+    for turn, step in [3, 4, 5, 6, 7, 8, 9, 13, 14, 15, 16, 17, 18, 19, 20] {
+      lays([ann, bo][turn % 2], code, step, :d)
+    }
+
+    expect_steady(anns, before, warning: "The track is full", advice: "")
+  })
+}
+
+// Waits until the page has this warning and this line, with the controls in their places
+// throughout.
+fn expect_steady(screen: Viewport, before: [BoundingBox], warning: Str?, advice: Str) {
+  expect becomes_true(8s, () => {
+    expect places(screen) == before
+    line(screen.tab) == advice
+      and if warning is some(words) {
+        warns_of(screen, words)
+      } else {
+        screen.tab.count(css(".warning")) == 0
+      }
+  })
+
+  if warning is not none {
+    expect not screen.tab.overflows_horizontally(css(".warning"))
+    if screen.size.width < screen.size.height {
+      expect screen.shows(css(".controls button, .warning"))
+    }
+  }
+}
