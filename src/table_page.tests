@@ -230,10 +230,10 @@ test "players are warned that a draw is near" {
     code = started(people)
     for turn in 0..5 { releases(people[turn % 2], code) }
     tab = open_game(people[0], code)
-    expect tab.is_visible("It's a draw after 3 more runs with no new note.")
+    expect tab.is_visible("A draw in 3 more runs with no new note.")
     for step in 1..=21 { lays(people[step % 2], code, step, :c) }
     tab.reload()
-    expect tab.is_visible("The track is full. It's a draw if nobody wins in 8 more runs.")
+    expect tab.is_visible("The track is full. A draw in 8 more runs.")
   })
 }
 

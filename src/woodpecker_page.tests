@@ -81,7 +81,7 @@ test "a peck puts off a draw, and the eighth run draws even if pecks are left" {
     expect tab.count(css(".warning")) == 0
     for turn in 0..7 { releases([bo, ann][turn % 2], code) }
     tab.reload()
-    expect tab.texts(css(".warning")) == ["It's a draw after 1 more run with no new note."]
+    expect tab.texts(css(".warning")) == ["A draw in 1 more run with no new note."]
     pecks(ann, code, 1, :d)
     expect becomes_true(2s, () => tab.count(css(".warning")) == 0)
 
@@ -109,7 +109,7 @@ test "the track is called full only once no remaining player has a peck" {
     expect tab.texts(css(".pecks")) == ["0 pecks left", "0 pecks left", "3 pecks left"]
     expect tab.count(css(".warning")) == 0
     people[2].send(Server.playing.resign(code))
-    warning = "The track is full. It's a draw if nobody wins in 7 more runs."
+    warning = "The track is full. A draw in 7 more runs."
     expect becomes_true(2s, () => tab.is_visible(warning))
   })
 }

@@ -89,9 +89,11 @@ pub view DrawWarning(position: Position) {
   live limit = @runs_left.with_noun("more run", "more runs")
   live has_pecks = position.playing.any(seat => position.pecks_left(seat) > 0)
 
-  if position.board.bare_steps().is_empty() and not @has_pecks {
-    <p class="alert warning">"The track is full. It's a draw if nobody wins in {@limit}."</p>
-  } else if @runs_left <= runs_to_draw / 2 {
-    <p class="alert warning">"It's a draw after {@limit} with no new note."</p>
-  }
+  <div class="warning-row">
+    if position.board.bare_steps().is_empty() and not @has_pecks {
+      <p class="alert warning">"The track is full. A draw in {@limit}."</p>
+    } else if @runs_left <= runs_to_draw / 2 {
+      <p class="alert warning">"A draw in {@limit} with no new note."</p>
+    }
+  </div>
 }

@@ -3,10 +3,12 @@
 .hand, .record { display: contents }
 .card { display: grid; grid-template-columns: minmax(0, 1fr); gap: .625rem; padding: .5rem .875rem; border-radius: var(--radius) }
 .card :global(:is(h1, h2, p)) { margin: 0 }
-.forest { order: 1; height: clamp(25rem, 100svh - 21.625rem, 44rem); padding: .25rem }
+.forest { order: 1; height: clamp(25rem, 100svh - 23.125rem, 44rem); padding: .25rem }
 .controls { order: 2; position: sticky; bottom: 0; z-index: 1; padding: .625rem }
 .melodies { order: 3 }
 .below { order: 4 }
+/* A browser that held these still as the melodies grew would move the controls instead. */
+.melodies, .below { overflow-anchor: none }
 
 .headline { transition: background-color .3s }
 .my-turn { border-color: var(--primary); background: var(--primary); color: var(--primary-foreground) }
@@ -14,7 +16,7 @@
 @media (min-width: 46rem) {
   .game { display: grid; grid-template: auto 1fr / 19rem minmax(0, 1fr); align-items: start; gap: .75rem 1rem; padding: 1rem }
   .hand, .record { display: grid; grid-template-columns: minmax(0, 1fr); gap: .75rem }
-  .card { order: 0; position: static; padding: .875rem 1rem }
+  .card { order: 0; position: static; overflow-anchor: auto; padding: .875rem 1rem }
   .forest { grid-area: 1 / 2 / 3; position: sticky; top: calc(var(--look-bars) + 1rem); height: clamp(28rem, 100dvh - var(--look-bars) - 2rem, 58rem); padding: .75rem }
 }
 
