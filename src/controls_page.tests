@@ -113,3 +113,21 @@ fn expect_steady(screen: Viewport, before: [BoundingBox], warning: Str?, advice:
     }
   }
 }
+
+fn play_to_a_win(size: ScreenSize, scene: fn(Viewport)) {
+  play_pair((ann, bo, code) => {
+    lay_in_turn([ann, bo], code, [1, 2, 3, 4, 5, 6], "C E G C E G")
+    anns = open_sized(ann, code, size)
+    expect line(anns.tab) == wins
+    scene(anns)
+  })
+}
+
+test "sideways, the line is in view as soon as both buttons are" {
+  set_time_limit(3m)
+  play_to_a_win(:sideways, anns => {
+    release = anns.tab.bounding_box("Release the ball")
+    anns.scroll_down((release.y + release.height).ceil() - 390.0)
+    expect anns.shows(css(".moves button")) and anns.shows(css(".advice"))
+  })
+}
