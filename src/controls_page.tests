@@ -131,3 +131,27 @@ test "sideways, the line is in view as soon as both buttons are" {
     expect anns.shows(css(".moves button")) and anns.shows(css(".advice"))
   })
 }
+
+test "wherever any screen is scrolled, the line is in view if both buttons are" {
+  set_time_limit(3m)
+  play_to_a_win(each(ScreenSize.all), anns => {
+    var has_seen_buttons = false
+    loop {
+      if anns.shows(css(".moves button")) {
+        has_seen_buttons = true
+        expect anns.shows(css(".advice"))
+      }
+
+      // Each step is less than the line's height, so none can jump over a place that hides it.
+      before = anns.scrolled()
+      anns.scroll_down(10.0)
+      if anns.scrolled() == before { break }
+    }
+
+    expect has_seen_buttons
+    (advice, release) =
+      (anns.tab.bounding_box(css(".advice")), anns.tab.bounding_box("Release the ball"))
+    gap = max(advice.y - (release.y + release.height), release.y - (advice.y + advice.height))
+    expect 0.0 <= gap <= 8.0
+  })
+}
