@@ -41,6 +41,7 @@
 
 ### The page
 - The note keys and both buttons never shift because a draw warning or the line has come, changed or gone.
+- The line is in view whenever both buttons are, whichever way up a phone is held.
 
 ## Other rules that a player would notice
 - A game has two to six players, who take turns in the order that they joined. The host plays, goes first, and knows no more of the tunes than anyone else.
@@ -64,7 +65,7 @@
 - On my turn, the line says "This run wins you the game." if releasing would win whatever tunes my rivals have. Otherwise it says "This run plays your tune." if the run would sound my tune, and otherwise there's no line.
 - So a win isn't promised if some other tune would sound for the second time earlier in the run, even if it turns out to be nobody's. A tune that had already sounded twice doesn't count, since no remaining player can have it.
 - The line is about the next run on the track as it stands, without a note that I've only picked. There's none while a run or a replay is rolling, or while my tune is covered.
-- A screen reader gives the line with the button. It's just under the buttons. On an upright phone it stays in view with them. A peck's button keeps "from A to E" on one row.
+- A screen reader gives the line with the button. It's just under the buttons, or between them where one is above the other. A peck's button keeps "from A to E" on one row.
 - The host may give seats to forest animals, which the server plays. An animal knows only what a person in its seat would, and bluffs by chance.
 - An animal pecks only when its tune is in no coming run, and a peck would put it in one but no lay would. The Owl then always does, and the others do unless they're bluffing.
 - If only animals are left in a game, they play it out. Someone who has left 20 games to them can't host or join another until one of those ends.

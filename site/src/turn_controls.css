@@ -3,7 +3,7 @@
 .key:hover { filter: brightness(1.08) }
 .key[aria-pressed=true] { box-shadow: 0 0 0 2px var(--card), 0 0 0 5px var(--foreground) }
 
-/* The last row is kept for the advice, so that the buttons don't shift as it comes and goes. */
+/* A row is kept for the advice, so that the buttons don't shift as it comes and goes. */
 .moves { display: grid; grid-template: auto 1.25rem / 1fr 1fr; gap: .25rem .5rem; margin-bottom: -.375rem }
 .moves button { padding-inline: .5rem }
 .moves .primary { padding-block: 0; line-height: 1.2; white-space: normal }
@@ -13,6 +13,8 @@
 
 @media (min-width: 46rem) {
   .key { height: calc(6.5rem - var(--pitch) * .55rem) }
-  .moves { grid-template: auto auto 1.25rem / 1fr; gap: .5rem }
-  .advice { text-align: center }
+  /* The controls scroll with the page here, so the advice goes between the buttons, and shows whenever both do. */
+  .moves { grid-template: auto 1.5rem auto / 1fr; margin-bottom: 0 }
+  .moves .release { grid-row: 3 }
+  .advice { grid-row: 2; align-self: end; text-align: center }
 }

@@ -38,7 +38,7 @@ pub view TurnControls(mine: hand, board: Board) {
       }
     </button>
     <button
-      class="large"
+      class="large release"
       disabled={not mine.is_my_turn}
       aria-describedby={if mine.advice is not none { "advice" }}
       on.click={await mine.release()}
