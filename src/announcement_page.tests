@@ -1,11 +1,15 @@
 // What a screen reader is told of a game.
+import random
 import test_tabs { BrowserTab, css }
 import server/scenarios { becomes_true, wait }
+import ../share/music { spell }
+import ../share/position { Action, Seat }
 import ./account { joined }
 import ./advice_page { lay_in_turn, play_pair }
 import ./main { play }
-import ./playing { releases, started }
+import ./playing { releases, started, tune_dealt }
 import ./table_page { open_game }
+import ./whole_game { is_accepted, Model }
 
 with scenarios, test_tabs
 
@@ -48,5 +52,69 @@ test "a time-out on an empty track is announced as silence" {
     wait(119s)
     expect next_announced(tab, before)
       == "ann ran out of time, so the ball rolled. Run 1: Silence. Your turn."
+  })
+}
+
+const names = ["ann", "bo", "cy"]
+
+// What the player in seat `me` should be told of a move. Until the game is over, no tune comes into
+// it.
+fn news(me: Seat, mover: Seat, action: Action, before: Model, after: Model) -> Text {
+  who = if mover == me { "You" } else { names[mover] }
+  run = match after.melodies.last() {
+    some(melody) if not melody.is_empty() => "Run {after.melodies.size} played {spell(melody)}."
+    else => "Run {after.melodies.size}: Silence."
+  }
+
+  move = match action {
+    :lay(step, note) => "laid {note.letter} on step {step}."
+    :peck(step, note) => "pecked step {step} from {before.notes[step].letter} to {note.letter}."
+    :release => "released the ball. {run}"
+    :time_out => "ran out of time, so the ball rolled. {run}"
+    :resign => "resigned."
+  }
+
+  verdict = after.verdict else {
+    return "{who} {move} {if after.turn == me { "Your" } else { "{names[after.turn]}'s" }} turn."
+  }
+
+  winner = verdict.winner()
+    else return "{who} {move} It's a draw. The ball ran 8 times in a row, and nobody won."
+  tune = spell(after.players[winner].tune.notes())
+  finishers = after.players.count(it => it.times_heard >= 2 and not it.has_resigned)
+  why = match finishers {
+    0 => "Everyone else resigned."
+    1 => "{tune} sounded for the second time on run {after.melodies.size}."
+    else =>
+      "{tune} sounded for the second time on run {after.melodies.size}, just ahead of another tune."
+  }
+
+  "{who} {move} {if winner == me { "You win!" } else { "{names[winner]} wins!" }} {why}"
+}
+
+test "every move and ending is announced as the plain model says, and nothing else is" (seed: u32) {
+  set_time_limit(3m)
+  play(() => {
+    people = names.map(name => joined(name))
+    code = started(people, :sapling, :brisk, has_woodpecker: true)
+    var model = Model(:sapling, people.map(person => tune_dealt(person, code)), true)
+    var rng = random.new(seed)
+    me: Seat = rng.below(3)
+    tab = open_game(people[me], code)
+    while model.verdict is none {
+      (before, heard) = (copy model, announced(tab))
+      (seat, action) = model.random_move(edit rng)
+      if not model.make(seat, action) { continue }
+      if rng.below(4) == 0 { tab.click("Cover my tune") }
+
+      expect is_accepted(people[seat], code, action)
+      latest = next_announced(tab, heard)
+      expect latest == news(me, seat, action, before, model)
+
+      if not model.melodies.is_empty() and rng.below(8) == 0 {
+        tab.click("Replay run 1")
+        expect not becomes_true(5s, () => announced(tab) != latest)
+      }
+    }
   })
 }

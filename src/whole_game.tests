@@ -13,8 +13,8 @@ import ./main { play }
 import ./playing { lays, pecks, releases, started, tune_dealt }
 
 // The ball goes on to the step with the next number, unless there's a fork or a pond below it.
-data Fork { below: Int, next: Int, other: Int }
-data Layout { forks: List<Fork>, ponds_below: List<Int> }
+pub data Fork { below: Int, next: Int, other: Int }
+pub data Layout { forks: List<Fork>, ponds_below: List<Int> }
 
 fn layout_of(track: Track) -> Layout {
   match track {
@@ -28,9 +28,9 @@ fn layout(forks: [(Int, Int, Int)], ponds_below: [Int]) -> Layout {
   Layout { forks: forks.map(((below, next, other)) => Fork { below, next, other }), ponds_below }
 }
 
-data Player { tune: Tune, times_heard: Int = 0, has_resigned: Bool = false, pecks: Int }
+pub data Player { tune: Tune, times_heard: Int = 0, has_resigned: Bool = false, pecks: Int }
 
-data Model {
+pub data Model {
   layout: Layout,
   players: List<Player>,
   notes: Map<Int, Note> = Map(),
@@ -41,8 +41,13 @@ data Model {
   verdict: Verdict? = none,
 }
 
+pub fn Model.new(track: Track, tunes: [Tune], has_woodpecker: Bool) -> Model {
+  players = tunes.map(tune => Player { tune, pecks: if has_woodpecker { 3 } else { 0 } })
+  Model { layout: layout_of(track), players }
+}
+
 // Returns false if the move isn't allowed.
-fn Model.make(edit self, seat: Seat, action: Action) -> Bool {
+pub fn Model.make(edit self, seat: Seat, action: Action) -> Bool {
   if @verdict is not none or @players[seat].has_resigned { return false }
   if seat != @turn and action is not :resign { return false }
   match action {
@@ -124,7 +129,7 @@ fn Model.line(self) -> Text? {
 }
 
 // Most moves are legal, and half of the notes carry on some tune, so that games get won.
-fn Model.random_move(self, edit rng: Rng) -> (Seat, Action) {
+pub fn Model.random_move(self, edit rng: Rng) -> (Seat, Action) {
   anyone: Seat = rng.below(@players.size)
   step = rng.below(23)
   (laid, any_note) = (@notes.keys(), Note.all[rng.below(5)])
@@ -140,7 +145,7 @@ fn Model.random_move(self, edit rng: Rng) -> (Seat, Action) {
   }
 }
 
-fn is_accepted(person: TestClient, code: Str, action: Action) -> Bool {
+pub fn is_accepted(person: TestClient, code: Str, action: Action) -> Bool {
   {
     match action {
       :lay(step, note) => lays(person, code, step, note)
@@ -168,8 +173,7 @@ fn play_beside_model(
   code = started(people, track, :brisk, has_woodpecker)
   tunes = people.map(person => tune_dealt(person, code))
   expect Set.of(tunes).size == people.size
-  players = tunes.map(tune => Player { tune, pecks: if has_woodpecker { 3 } else { 0 } })
-  var model = Model { layout: layout_of(track), players }
+  var model = Model(track, tunes, has_woodpecker)
   var promised: Seat? = none
   loop {
     (seat, action) = model.random_move(edit rng)
