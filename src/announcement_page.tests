@@ -1,5 +1,5 @@
 // What a screen reader is told of a game.
-import random
+import random { Rng }
 import test_tabs { BrowserTab, css }
 import server/scenarios { becomes_true, wait }
 import ../share/music { spell }
@@ -92,22 +92,40 @@ fn news(me: Seat, mover: Seat, action: Action, before: Model, after: Model) -> T
   "{who} {move} {if winner == me { "You win!" } else { "{names[winner]} wins!" }} {why}"
 }
 
-test "every move and ending is announced as the plain model says, and nothing else is" (seed: u32) {
+type Finish = by_tune | by_resignation | in_a_draw
+
+// Draws whole games until one ends this way.
+fn moves_to(finish: Finish, start: Model, edit rng: Rng) -> List<(Seat, Action)> {
+  loop {
+    var model = copy start, moves = List<(Seat, Action)>()
+    while model.verdict is none {
+      (seat, action) = model.random_move(edit rng)
+      if model.make(seat, action) { moves.push((seat, action)) }
+    }
+
+    match (finish, model.verdict) {
+      (:by_tune, some(:sounded_twice(_)))
+        | (:by_resignation, some(:last_left(_)))
+        | (:in_a_draw, some(:draw)) => return moves
+      else => {}
+    }
+  }
+}
+
+test "every move and ending is announced as the plain model says, and nothing else is" {
   set_time_limit(3m)
+  (finish, me) = (each(Finish.all), each(0..3))
   play(() => {
     people = names.map(name => joined(name))
     code = started(people, :sapling, :brisk, has_woodpecker: true)
     var model = Model(:sapling, people.map(person => tune_dealt(person, code)), true)
-    var rng = random.new(seed)
-    me: Seat = rng.below(3)
+    var rng = random.new(me)
     tab = open_game(people[me], code)
-    while model.verdict is none {
-      (before, heard) = (copy model, announced(tab))
-      (seat, action) = model.random_move(edit rng)
-      if not model.make(seat, action) { continue }
+    moves = moves_to(finish, model, edit rng)
+    for (seat, action) in moves {
       if rng.below(4) == 0 { tab.click("Cover my tune") }
-
-      expect is_accepted(people[seat], code, action)
+      (before, heard) = (copy model, announced(tab))
+      expect model.make(seat, action) and is_accepted(people[seat], code, action)
       latest = next_announced(tab, heard)
       expect latest == news(me, seat, action, before, model)
 

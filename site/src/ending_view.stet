@@ -11,7 +11,7 @@ import ./melody { Melody }
 import ./tune_card { sounded }
 
 pub view Outcome(game: GameView, ending: Ending, position: Position) {
-  <div class="outcome" role="status">
+  <div class="outcome">
     <Icon
       name={if ending.verdict is :draw { icons.handshake } else { icons.trophy }}
       class="emblem"
@@ -41,12 +41,12 @@ pub fn scroll_to_headline() {
   Window.scroll_into_view("result")
 }
 
-fn headline(game: GameView, winner: Seat?) -> Text {
+pub fn headline(game: GameView, winner: Seat?) -> Text {
   seat = winner else return "It's a draw"
   if game.my_seat == seat { "You win!" } else { "{game.players[seat].name} wins!" }
 }
 
-fn reason(ending: Ending, position: Position) -> Text {
+pub fn reason(ending: Ending, position: Position) -> Text {
   match ending.verdict {
     :sounded_twice(seat) => {
       tune = music.spell(ending.tunes[seat].notes())

@@ -2,6 +2,7 @@
 import tab
 import ../../share/position { replay }
 import ../../src/games { GameView }
+import ./announcement { Announcement }
 import ./ending_view
 import ./layout { PlayerLayout }
 import ./lobby_view { Lobby }
@@ -35,6 +36,7 @@ view GameScreen(code: Text) at "/games/{code}" in PlayerLayout {
   <title>
     "{if is_my_turn(@game) { "♪ Your turn" } else { @game.track.title }} · Forest Xylophone"
   </title>
+  <Announcement game={@game} shown={@shown}/>
   if @game.stage is :gathering { <Lobby game={@game}/> } else { <GameTable game={@game} shown={@shown}/> }
 }
 

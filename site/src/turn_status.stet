@@ -7,12 +7,8 @@ import ./roll { Roll }
 
 pub view TurnStatus(game: GameView, turn: Seat, moves: [Move]) {
   <div class="turn">
-    <div role="status">
-      <h1>
-        if game.my_seat == turn { "Your turn" } else { "{game.players[turn].name}'s turn" }
-      </h1>
-      <p class.peck={moves.last()?.action is some(:peck(_, _))}>{describe_last(game, moves)}</p>
-    </div>
+    <h1>{whose_turn(game, turn)}</h1>
+    <p class="last-move" class.peck={moves.last()?.action is some(:peck(_, _))}>{describe_last(game, moves)}</p>
     if game.players[turn].animal is none and game.deadline is some(deadline) {
       <p class="clock"><Countdown deadline={deadline}/></p>
     }
@@ -26,7 +22,11 @@ pub view RollStatus(roll: Roll) {
   </div>
 }
 
-fn describe_last(game: GameView, moves: [Move]) -> Text {
+pub fn whose_turn(game: GameView, turn: Seat) -> Text {
+  if game.my_seat == turn { "Your turn" } else { "{game.players[turn].name}'s turn" }
+}
+
+pub fn describe_last(game: GameView, moves: [Move]) -> Text {
   move = moves.last() else return "The track is empty."
   who: Str = if game.my_seat == move.seat { "You" } else { game.players[move.seat].name }
   match move.action {
