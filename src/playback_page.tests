@@ -105,3 +105,16 @@ test "a tab in the background says in its title that it's the player's turn" {
     expect becomes_true(15s, () => tab.title() == "♪ Your turn · Forest Xylophone")
   })
 }
+
+test "the title of a tab that's being watched waits for the ball" {
+  play(() => {
+    (ann, bo) = (joined("ann"), joined("bo"))
+    code = started([ann, bo])
+    tab = open_game(bo, code)
+    releases(ann, code)
+    wait(1s)
+    expect tab.is_visible("The ball is rolling…") and tab.title() == "Old Oak · Forest Xylophone"
+    wait(4s)
+    expect tab.title() == "♪ Your turn · Forest Xylophone"
+  })
+}
