@@ -2,9 +2,10 @@
 import test_tabs { BrowserTab, css, role }
 import server/scenarios { becomes_true, wait }
 import ./account { joined }
-import ./main { play }
+import ./advice_page { lay_in_turn }
+import ./main { play, play_dealing }
 import ./playing { lays, releases, started }
-import ./table_page { melodies, open_game }
+import ./table_page { lay_on_page, melodies, open_game }
 
 with scenarios, test_tabs
 
@@ -117,4 +118,36 @@ test "the title of a tab that's being watched waits for the ball" {
     wait(4s)
     expect tab.title() == "♪ Your turn · Forest Xylophone"
   })
+}
+
+// All that Bo's tab shows or announces, at intervals, while the ball is on its way to play C E G
+// twice.
+fn watched_by_bo(anns_tune: Str, is_queued: Bool) -> List<Text> {
+  var seen = List<Text>()
+  name = "bo-{anns_tune.replace(" ", "")}"  // A name of his own gives him a fresh browser.
+  play_dealing([anns_tune, "D A C"], () => {
+    (ann, bo) = (joined("ann"), joined(name))
+    code = started([ann, bo])
+    lay_in_turn([ann, bo], code, [1, 2, 3, 4, 5], "C E G C E")
+    tab = open_game(bo, code)
+    lay_on_page(tab, 6, :g)
+    if not is_queued { wait(1s) }
+    releases(ann, code)
+    for _ in 0..35 {
+      wait(100ms)
+      seen.push("{tab.title()} {tab.screen().replace(tab.address(), "").replace(name, "bo")}")
+    }
+
+    expect tab.is_visible("The ball is rolling…")
+    wait(2s)
+    expect tab.is_visible("ann wins!") == (anns_tune == "C E G")
+  })
+
+  seen
+}
+
+test "until the ball gets there, a run that ends the game looks just like one that doesn't" {
+  is_queued = each(false, true)
+  (winning, harmless) = (watched_by_bo("C E G", is_queued), watched_by_bo("A G D", is_queued))
+  for i, moment in winning { expect moment == harmless[i] }
 }
