@@ -4,12 +4,12 @@ import server/scenarios { TestClient }
 import ./table_page { open_game }
 
 pub table ScreenSize | width: Int | height: Int {
-  phone | 390 | 664
-  small_phone | 320 | 568
-  tall_phone | 390 | 844
-  sideways | 844 | 390
-  small_sideways | 568 | 320
-  laptop | 1280 | 800
+  phone              | 390        | 664
+  small_phone        | 320        | 568
+  tall_phone         | 390        | 844
+  sideways           | 844        | 390
+  small_sideways     | 568        | 320
+  laptop             | 1280       | 800
 }
 
 pub data Viewport { tab: BrowserTab, size: ScreenSize }
@@ -29,8 +29,10 @@ pub fn Viewport.scrolled(self) -> F64 { -@tab.bounding_box(css("html")).y }
 pub fn Viewport.shows(self, target: Str) -> Bool {
   (bar, boxes) = (@tab.bounding_box(css("header")), @tab.bounding_boxes(target))
   not boxes.is_empty() and boxes.all(box => {
-    0.0 <= box.x and box.x + box.width <= F64(@size.width)
-      and bar.y + bar.height <= box.y and box.y + box.height <= F64(@size.height)
+    0.0 <= box.x
+      and box.x + box.width <= F64(@size.width)
+      and bar.y + bar.height <= box.y
+      and box.y + box.height <= F64(@size.height)
   })
 }
 

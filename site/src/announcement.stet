@@ -20,7 +20,9 @@ fn news(game: GameView, moves: [Move], position: Position, ending: Ending?) -> T
   if moves.last()?.action is some(:release | :time_out) { text.add(" {describe_run(position)}") }
   if ending is some(over) {
     winner = over.verdict.winner()
-    text.add(" {headline(game, winner)}{if winner is none { "." } else { "" }} {reason(over, position)}")
+    text.add(
+      " {headline(game, winner)}{if winner is none { "." } else { "" }} {reason(over, position)}"
+    )
   } else if position.turn() is some(turn) {
     text.add(" {whose_turn(game, turn)}.")
   }
@@ -32,5 +34,9 @@ fn news(game: GameView, moves: [Move], position: Position, ending: Ending?) -> T
 fn describe_run(position: Position) -> Text {
   run = position.runs.last() else panic("the ball has just been released")
   number = position.runs.size
-  if run.melody.is_empty() { "Run {number}: Silence." } else { "Run {number} played {spell(run.melody)}." }
+  if run.melody.is_empty() {
+    "Run {number}: Silence."
+  } else {
+    "Run {number} played {spell(run.melody)}."
+  }
 }

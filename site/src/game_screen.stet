@@ -33,11 +33,16 @@ view GameScreen(code: Text) at "/games/{code}" in PlayerLayout {
     }
   }
 
-  <title>
-    "{if is_my_turn(@game) { "♪ Your turn" } else { @game.track.title }} · Forest Xylophone"
-  </title>
+  // Whose turn is next would tell someone who's watching a run whether it ends the game.
+  live is_calling = is_my_turn(@game) and (@shown.is_caught_up or not tab.visible)
+
+  <title>"{if @is_calling { "♪ Your turn" } else { @game.track.title }} · Forest Xylophone"</title>
   <Announcement game={@game} shown={@shown}/>
-  if @game.stage is :gathering { <Lobby game={@game}/> } else { <GameTable game={@game} shown={@shown}/> }
+  if @game.stage is :gathering {
+    <Lobby game={@game}/>
+  } else {
+    <GameTable game={@game} shown={@shown}/>
+  }
 }
 
 fn is_my_turn(game: GameView) -> Bool {

@@ -6,10 +6,15 @@ import ./melody { Melody }
 import ./roll { Roll }
 
 pub view TurnStatus(game: GameView, turn: Seat, moves: [Move]) {
+  // The deadline is the latest turn's, so it could give away an ending that's yet to be shown.
+  live is_timed = game.players[turn].animal is none and moves.size == game.moves.size
+
   <div class="turn">
     <h1>{whose_turn(game, turn)}</h1>
-    <p class="last-move" class.peck={moves.last()?.action is some(:peck(_, _))}>{describe_last(game, moves)}</p>
-    if game.players[turn].animal is none and game.deadline is some(deadline) {
+    <p class="last-move" class.peck={moves.last()?.action is some(:peck(_, _))}>
+      {describe_last(game, moves)}
+    </p>
+    if @is_timed and game.deadline is some(deadline) {
       <p class="clock"><Countdown deadline={deadline}/></p>
     }
   </div>
