@@ -73,6 +73,7 @@
 - If only animals are left in a game, they play it out. Someone who has left 20 games to them can't host or join another until one of those ends.
 - One status line, which stays on a game's screen, tells a screen reader of each move as it's shown. After a run it says who released the ball or ran out of time, and the notes in order or "Silence". Then it says whose turn it is, or gives the ending's headline and reason. A replay isn't announced.
 - The tab's title says "Your turn" once the page has shown the moves before it. In the background, where nobody is watching the ball, it doesn't wait for them.
+- Typing a note's letter picks it, whichever button on the game's screen was used last. It picks nothing while a dialog or a menu is open, or in a field.
 - When a game ends while I have it open, the page scrolls to its headline, clear of the top bar. That happens once, after any last run has finished rolling.
 - After a game, any of its players can offer a rematch, which they host. The others choose whether to join. Anyone who has a seat in it sees "Back to the rematch" on the finished game, until it starts.
 - A game has one rematch on offer at a time. While that's gathering, the others can't offer another, even if it's full or its host has gone. Someone whose Join arrives just after it has started hosts a new one.

@@ -59,7 +59,7 @@ fn use(tab: BrowserTab, what: Use) {
     :menu | :menu_escaped => {
       tab.click("Account menu")
       tab.press("d")
-      if what == :menu { tab.click("Account menu") } else { tab.press("escape") }
+      if what == :menu { tab.click(css("body")) } else { tab.press("escape") }
     }
     :resign_declined => {
       tab.click("Resign")

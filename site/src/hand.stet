@@ -1,23 +1,18 @@
 // The move that a player is putting together, and sending it.
-import widgets/shortcuts
 import ../../share/forecast { forecast }
 import ../../share/music { Note }
 import ../../share/position { Move }
 import ../../src/games { GameView }
 import ../../src/playing
 import ./board_view { Choice }
+import ./letter_keys
 import ./playback { playback }
 import ./tune_card
 import ./xylophone
 
-// Each note can be picked by typing its letter.
-const note_keys =
-  Note.all.map(note => shortcuts.Command { id: note, label: note.letter, keys: note.name })
-
 pub helper hand(game: GameView, shown: playback) {
   var picked = Choice {}
   var picked_after: Size = 0  // how many moves had been shown when the step was picked
-  var listener = shortcuts.Listener()
 
   pub live is_playing =
     shown.ending is none and shown.position.playing.any(seat => game.my_seat == seat)
@@ -61,8 +56,8 @@ pub helper hand(game: GameView, shown: playback) {
     xylophone.strike(note)
   }
 
-  pub fn press(key: KeyEvent) {
-    if @listener.press(key, note_keys) is some(note) { pick_note(note) }
+  task pick_typed_notes {
+    loop { pick_note(await letter_keys.next_note()) }
   }
 
   pub fn lay_or_peck() {

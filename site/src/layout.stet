@@ -5,6 +5,7 @@ import widgets/menus
 import widgets/toasts
 import ../../src/account
 import ./how_to_play { HowToPlayButton }
+import ./letter_keys
 import ./sign_in { SignInAgain }
 import ./xylophone { MuteButton }
 
@@ -14,7 +15,9 @@ pub view Layout(children: view()) {
   if Server.session_ended { <SignInAgain/> }
 
   // An invisible screen keeps its typing and its scroll position.
-  <div class="shell" class.signed-out={Server.session_ended}>children()</div>
+  <div class="shell" class.signed-out={Server.session_ended} on.keydown={letter_keys.press(event)}>
+    children()
+  </div>
   <dialog.ConfirmDialog/>
   <toasts.ToastList/>
 

@@ -22,14 +22,7 @@ pub view GameTable(game: GameView, shown: playback) {
 
   task start_sound { xylophone.start() }
 
-  <main
-    class="game"
-    on.pointerup={xylophone.wake()}
-    on.keydown={
-      xylophone.wake()
-      @mine.press(event)
-    }
-  >
+  <main class="game" on.pointerup={xylophone.wake()} on.keydown={xylophone.wake()}>
     <div class="hand">
       if shown.ending is some(ending) {
         <section class="card">
