@@ -1,7 +1,7 @@
 # Notes
 
 ## Open questions
-- Should the line by "Release the ball" show while my tune is covered? The ticket doesn't say. It's hidden for now, since it would tell someone beside me that my tune is in the next run, and how often it has sounded.
+- Should the title of a tab in the background also wait for the ball? For now it says "Your turn" at once, which shows that a run won't end the game. A browser can slow such a tab's ball by minutes, so waiting could cost a player their turn.
 
 ## Rules that always hold
 
@@ -40,7 +40,7 @@
 - The line is only advice. It never moves for me, or keeps me from a move.
 
 ### The page
-- Nothing shows or announces how a run ends before the ball gets there.
+- Nothing shows or announces how a run ends before the ball gets there, apart from the title of a tab in the background.
 - While a game is under way, no announcement gives away a rival's tune, or mine while it's covered.
 - The note keys and both buttons never shift because a draw warning or the line has come, changed or gone.
 - The line is in view whenever both buttons are, whichever way up a phone is held.
@@ -72,7 +72,7 @@
 - An animal pecks only when its tune is in no coming run, and a peck would put it in one but no lay would. The Owl then always does, and the others do unless they're bluffing.
 - If only animals are left in a game, they play it out. Someone who has left 20 games to them can't host or join another until one of those ends.
 - One status line, which stays on a game's screen, tells a screen reader of each move as it's shown. After a run it says who released the ball or ran out of time, and the notes in order or "Silence". Then it says whose turn it is, or gives the ending's headline and reason. A replay isn't announced.
-- The tab's title says "Your turn" once the page has shown the moves before it. In the background, where nobody is watching the ball, it doesn't wait for them.
+- The tab's title says "Your turn" once the page has shown the moves before it. In the background it doesn't wait for them.
 - Typing a note's letter picks it, whichever button on the game's screen was used last. It picks nothing while a dialog or a menu is open, or in a field.
 - When a game ends while I have it open, the page scrolls to its headline, clear of the top bar. That happens once, after any last run has finished rolling.
 - After a game, any of its players can offer a rematch, which they host. The others choose whether to join. Anyone who has a seat in it sees "Back to the rematch" on the finished game, until it starts.

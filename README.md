@@ -74,7 +74,9 @@ Rivals can still learn from a player's moves, and from a run that doesn't end th
 - That a game gets the woodpecker just if its host chose it, or it's the rematch of one that had it.
 - That the server takes an overdue turn, rematches, pasted links, the two limits of 20 games, and the home screen's totals, which games it lists and their order.
 - Accounts, races, lost replies, crashes and restarts.
-- All of the page, including that it shows a run as it's scored. Two tests run the code for sound, but none listens to it.
+- All of the page, including that it shows a run as it's scored, keeps back its end until the ball gets there, and hears a note's letter. Two tests run the code for sound, but none listens to it.
+- That a result comes into view, that the controls stay put, that the line shows with them, and that a draw warning does on an upright phone. Those are measured in Chromium, on six sizes of screen.
+- What a screen reader is told, and that it gives away no tune. The tests read the status line beside the plain model, and none uses a real screen reader.
 
 ## Where things are
 - share/ has the game itself, which both sides use: music, track, board and position.stet. forecast.stet works out the line by "Release the ball", on the page, so the server sends nothing for it. Only a game's moves are saved, and the rest is replayed from them.
