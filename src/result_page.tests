@@ -14,7 +14,7 @@ fn headline(text: Str) -> Text { css("h1", text: text) }
 
 test "the winner comes into view once the ball has stopped" {
   set_time_limit(3m)
-  (size, pixels) = each((ScreenSize.phone, 110.0), (:phone, 5.0), (:sideways, 140.0))
+  (size, pixels) = each((ScreenSize.phone, 110.0), (:phone, 5.0), (:sideways, 160.0))
   play_pair(track: :oak, (ann, bo, code) => {
     lay_in_turn([ann, bo], code, [1, 2, 3, 4, 5, 6, 21], "C E G C E G A")
     bos = open_sized(bo, code, size)
