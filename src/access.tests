@@ -2,10 +2,11 @@ import server/access_test { Customer }
 import server/scenarios { anonymous, TestClient }
 import server/two_worlds
 import ./account { joined, signed_in }
-import ./lobby { gathered }
+import ./helpers/players { gathered, lays, pecks, releases, started }
+import ./lobby
 import ./main { play }
 import ./people { invited }
-import ./playing { lays, pecks, releases, started }
+import ./playing
 
 // This fails if a user can see or change what's another's, or use what's only for staff. It finds
 // each export by itself, so keep it when you replace the example. If the app is meant to share

@@ -1,35 +1,16 @@
 // The line by "Release the ball", which says what the next run would do for me.
 import test_tabs { BrowserTab, css }
-import server/scenarios { becomes_true, kill, TestClient, wait }
-import ../share/music { notes_of }
-import ../share/track { Track }
+import server/scenarios { becomes_true, kill, wait }
 import ./account { joined }
+import ./helpers/players { lay_in_turn, lays, moves_in, pecks, play_pair, releases, started }
 import ./main { play_dealing }
-import ./playing { lays, moves_in, pecks, releases, started }
+import ./playing
 import ./table_page { lay_on_page, melodies, open_game }
 
 with scenarios, test_tabs
 
 pub const wins = "This run wins you the game."
 const plays = "This run plays your tune."
-
-// Ann hosts Bo, and her tune is C E G.
-pub fn play_pair(
-  track: Track = :sapling,
-  bos_tune: Str = "D A C",
-  has_woodpecker: Bool = false,
-  scene: fn(TestClient, TestClient, Text),
-) {
-  play_dealing(["C E G", bos_tune], () => {
-    (ann, bo) = (joined("ann"), joined("bo"))
-    scene(ann, bo, started([ann, bo], track, has_woodpecker: has_woodpecker))
-  })
-}
-
-// The people take turns to lay notes, which are written as in "C D E", on these steps.
-pub fn lay_in_turn(people: [TestClient], code: Str, steps: [Int], letters: Str) {
-  for i, note in notes_of(letters) { lays(people[i % people.size], code, steps[i], note) }
-}
 
 // The line that's shown, or "". A screen reader has to give the same with the button.
 pub fn line(tab: BrowserTab) -> Text {

@@ -5,9 +5,8 @@ import server/scenarios { becomes_true, wait }
 import ../share/music { spell }
 import ../share/position { Action, Seat }
 import ./account { joined }
-import ./advice_page { lay_in_turn, play_pair }
+import ./helpers/players { lay_in_turn, play_pair, releases, started, tune_dealt }
 import ./main { play }
-import ./playing { releases, started, tune_dealt }
 import ./table_page { open_game }
 import ./whole_game { is_accepted, Model }
 

@@ -1,8 +1,8 @@
 // The keys and buttons stay put, and what's said by them stays in view.
 import test_tabs { BoundingBox, css }
 import server/scenarios { becomes_true, wait }
-import ./advice_page { lay_in_turn, line, play_pair, wins }
-import ./playing { lays, releases }
+import ./advice_page { line, wins }
+import ./helpers/players { fill_in_turn, lay_in_turn, lays, play_pair, release_in_turn, releases }
 import ./viewport { open_sized, ScreenSize, Viewport }
 
 with scenarios, test_tabs
@@ -20,7 +20,7 @@ test "the keys and buttons stay where they are as the draw warning comes, change
   set_time_limit(3m)
   size = each(ScreenSize.phone, :small_phone, :tall_phone, :laptop)
   play_pair((ann, bo, code) => {
-    for person in [ann, bo, ann] { releases(person, code) }
+    release_in_turn([ann, bo], code, runs: 3)
     anns = open_sized(ann, code, size)
     before = places(anns)
     expect anns.tab.count(css(".warning")) == 0
@@ -45,7 +45,7 @@ test "the line and the warning are both in view with the buttons" {
   set_time_limit(3m)
   play_pair(track: :oak, (ann, bo, code) => {
     lay_in_turn([ann, bo], code, [10, 11, 12, 21], "C E G A")
-    for person in [ann, bo, ann, bo] { releases(person, code) }
+    release_in_turn([ann, bo], code, runs: 4)
     anns = open_sized(ann, code, :phone)
     expect line(anns.tab) == wins and warns_of(anns, "4 more runs")
     expect anns.shows(css(".controls button, .advice, .warning"))
@@ -73,7 +73,7 @@ test "neither warning nor the line moves the controls, on any screen, however it
   (size, place) = (each(ScreenSize.all), each(Scroll.all))
   play_pair(track: :oak, (ann, bo, code) => {
     lay_in_turn([ann, bo], code, [10, 11, 12, 21], "C E G A")
-    for person in [ann, bo, ann] { releases(person, code) }
+    release_in_turn([ann, bo], code, runs: 3)
     anns = open_sized(ann, code, size)
     scroll_to(anns, place)
     before = places(anns)
@@ -85,10 +85,7 @@ test "neither warning nor the line moves the controls, on any screen, however it
     expect_steady(anns, before, warning: none, advice: "")
     lays(bo, code, 2, :d)
     expect_steady(anns, before, warning: none, advice: wins)
-    for turn, step in [3, 4, 5, 6, 7, 8, 9, 13, 14, 15, 16, 17, 18, 19, 20] {
-      lays([ann, bo][turn % 2], code, step, :d)
-    }
-
+    fill_in_turn([ann, bo], code, [3, 4, 5, 6, 7, 8, 9, 13, 14, 15, 16, 17, 18, 19, 20], :d)
     expect_steady(anns, before, warning: "The track is full", advice: "")
   })
 }

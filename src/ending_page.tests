@@ -3,10 +3,14 @@ import test_tabs { css }
 import server/scenarios { becomes_true, wait }
 import ../share/music { spell }
 import ./account { joined }
-import ./lobby { ids_in, names_in, removed }
+import ./helpers/players {
+  first_steps, ids_in, lay_in_turn, names_in, release_in_turn, releases, removed, started, starts,
+  tune_dealt,
+}
+import ./lobby
 import ./main { play }
 import ./overview
-import ./playing { lays, releases, started, starts, tune_dealt }
+import ./playing
 import ./table_page { melodies, open_game }
 
 with scenarios, test_tabs
@@ -16,7 +20,7 @@ test "the winner and the tunes are shown once the ball has reached the pond" {
     people = [joined("ann"), joined("bo")]
     code = started(people)
     tunes = people.map(person => tune_dealt(person, code).notes())
-    for i, note in tunes[1] { lays(people[i % 2], code, i + 1, note) }
+    lay_in_turn(people, code, [1, 2, 3], spell(tunes[1]))
     releases(people[1], code)
 
     (anns, bos) = (open_game(people[0], code), open_game(people[1], code))
@@ -37,7 +41,7 @@ test "when two tunes get there in one run, the page says why only one has won" {
     people = [joined("ann"), joined("bo")]
     code = started(people)
     (anns, bos) = (tune_dealt(people[0], code).notes(), tune_dealt(people[1], code).notes())
-    for i, note in bos + anns + anns { lays(people[i % 2], code, i + 1, note) }
+    lay_in_turn(people, code, first_steps(9), spell(bos + anns + anns))
     releases(people[1], code)
     releases(people[0], code)
 
@@ -52,7 +56,7 @@ test "a draw and a resignation are each explained" {
   play(() => {
     people = [joined("ann"), joined("bo")]
     (drawn, given_up) = (started(people), started(people))
-    for turn in 0..8 { releases(people[turn % 2], drawn) }
+    release_in_turn(people, drawn, runs: 8)
     people[1].send(Server.playing.resign(given_up))
 
     tab = open_game(people[0], drawn)

@@ -1,11 +1,12 @@
 // The home screen, as its players use it.
 import test_tabs { css, open_tab, role }
 import server/scenarios { wait }
+import ../share/music { spell }
 import ./account { joined }
 import ./games
-import ./lobby { gathered }
+import ./helpers/players { gathered, lay_in_turn, release_in_turn, started, tune_dealt }
 import ./main { play }
-import ./playing { lays, releases, started, tune_dealt }
+import ./playing
 
 with scenarios, test_tabs
 
@@ -65,8 +66,8 @@ test "each game is listed with its rivals and how it stands" {
     ann.send(Server.playing.resign(started([ann, cy])))
     wait(1s)
     lost = started([ann, cy])
-    for i, note in tune_dealt(cy, lost).notes() { lays([ann, cy][i % 2], lost, i + 1, note) }
-    for person in [cy, ann] { releases(person, lost) }
+    lay_in_turn([ann, cy], lost, [1, 2, 3], spell(tune_dealt(cy, lost).notes()))
+    release_in_turn([cy, ann], lost, runs: 2)
 
     tab = ann.open_tab("/")
     expect tab.texts(css(".unfinished strong")) == ["With bo", "With cy, bo"]

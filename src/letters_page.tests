@@ -2,8 +2,7 @@
 import test_tabs { BrowserTab, css }
 import server/scenarios { wait }
 import ../share/music { Note }
-import ./advice_page { play_pair }
-import ./playing { moves_in, releases }
+import ./helpers/players { moves_in, play_pair, releases }
 import ./table_page { lay_on_page, open_game }
 
 with scenarios, test_tabs

@@ -3,30 +3,11 @@ import tasks
 import server/scenarios { anonymous, kill, TestClient, wait }
 import ./account { joined }
 import ./games
+import ./helpers/players { gathered, ids_in, names_in, removed, started, starts }
 import ./main { play }
-import ./playing { started, starts }
+import ./playing
 
 with scenarios
-
-// Returns the code of a game that the first of these people hosts, and the rest have joined.
-pub fn gathered(
-  people: [TestClient],
-  track: Track = :oak,
-  pace: Pace = :leisurely,
-  has_woodpecker: Bool = false,
-) -> Text {
-  code = people[0].send(Server.lobby.host(track, pace, has_woodpecker))
-  for friend in people[1..] { friend.send(Server.lobby.join(code)) }
-  code
-}
-
-pub fn names_in(person: TestClient, code: Str) -> List<Text> {
-  person.send(Server.games.one(code)).players.map(player => player.name)
-}
-
-pub fn ids_in(person: TestClient, code: Str) -> List<Text> {
-  person.send(Server.games.one(code)).players.map(player => player.id)
-}
 
 fn kept_out_of(person: TestClient, code: Str) -> List<Text> {
   person.send(Server.games.one(code)).kept_out.map(player => player.name)
@@ -69,8 +50,6 @@ test "only the host can remove a player or call the game off" {
     expect bo.send(Server.games.one(code)) fails e and e.kind is :not_found
   })
 }
-
-pub const removed = "The host has removed you from this game."
 
 test "someone whom the host has removed can't join that game again, even after a restart" {
   play(() => {

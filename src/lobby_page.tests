@@ -4,7 +4,8 @@ import server/scenarios { becomes_true, wait }
 import ../share/animal { Animal }
 import ./account { join_by_form, joined }
 import ./games
-import ./lobby { gathered, names_in, removed }
+import ./helpers/players { gathered, names_in, removed }
+import ./lobby
 import ./main { play }
 import ./table_page { open_game }
 

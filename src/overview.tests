@@ -3,10 +3,10 @@ import server/scenarios { TestClient, wait }
 import ../share/ending { Ending }
 import ../share/music { tune_of }
 import ./account { joined }
-import ./lobby { gathered }
+import ./helpers/players { gathered, moves_in, release_in_turn, releases, started }
 import ./main { play, today_at, wait_until }
 import ./overview
-import ./playing { moves_in, releases, started }
+import ./playing
 
 with scenarios
 
@@ -32,7 +32,7 @@ test "my record counts the games that have ended, and those that I've resigned f
     ann.send(Server.playing.resign(started([ann, cy])))
     wait(1s)
     drawn = started([ann, bo])
-    for turn in 0..8 { releases([ann, bo][turn % 2], drawn) }
+    release_in_turn([ann, bo], drawn, runs: 8)
     wait(1s)
     ann.send(Server.playing.resign(started([ann, bo, cy])))
 

@@ -2,12 +2,15 @@
 import test_tabs { css }
 import server/scenarios { becomes_true }
 import ./account { joined }
-import ./advice_page { lay_in_turn, line, wins }
-import ./lobby { gathered, ids_in }
+import ./advice_page { line, wins }
+import ./helpers/players {
+  fill_in_turn, first_steps, gathered, ids_in, lay_in_turn, lays, pecks, play_pair, releases,
+  started,
+}
+import ./lobby
 import ./main { play }
-import ./playing { lays, pecks, releases, started }
+import ./playing
 import ./table_page { open_game }
-import ./woodpecker { play_duel }
 
 with scenarios, test_tabs
 
@@ -16,7 +19,7 @@ test "each screen fits a small phone, even with a long name and a full melody" {
   play(() => {
     people = [joined("ann"), joined("Wolfeschlegelsteinhausenbergerdorff-the-Younger")]
     (waiting, playing, ended) = (gathered(people), started(people), started(people))
-    for turn, step in [1, 2, 3, 4, 5, 6, 10, 11, 12] { lays(people[turn % 2], playing, step, :c) }
+    fill_in_turn(people, playing, [1, 2, 3, 4, 5, 6, 10, 11, 12], :c)
     releases(people[1], playing)
     releases(people[0], playing)
     people[0].send(Server.playing.resign(ended))
@@ -42,7 +45,7 @@ test "a peck can be read and made on a small phone, even with a long name" {
   play(() => {
     people = [joined("ann"), joined("Wolfeschlegelsteinhausenbergerdorff-the-Younger")]
     code = started(people, has_woodpecker: true)
-    for turn in 0..21 { lays(people[turn % 2], code, turn + 1, :c) }
+    fill_in_turn(people, code, first_steps(21), :c)
     for turn in 1..=5 { pecks(people[turn % 2], code, 10 + turn, :d) }
 
     tab = open_game(people[0], code)
@@ -61,7 +64,7 @@ test "a peck can be read and made on a small phone, even with a long name" {
 test "the line is in view with the buttons, which don't shift as it comes and goes" {
   set_time_limit(3m)
   (width, height) = each((390, 844), (390, 664), (320, 568))
-  play_duel((ann, bo, code) => {
+  play_pair(has_woodpecker: true, (ann, bo, code) => {
     lay_in_turn([ann, bo], code, [1, 2, 3], "C E G")
     tab = open_game(ann, code)
     tab.resize(width, height)
@@ -91,7 +94,7 @@ test "the line is in view with the buttons, which don't shift as it comes and go
 
 test "a peck's button keeps the change of note on one row, and stays where it was" {
   set_time_limit(3m)
-  play_duel((ann, bo, code) => {
+  play_pair(has_woodpecker: true, (ann, bo, code) => {
     lay_in_turn([ann, bo], code, [1, 2, 3], "C E G")
     releases(bo, code)
     tab = open_game(ann, code)

@@ -2,9 +2,8 @@
 import test_tabs { BrowserTab, css, role }
 import server/scenarios { becomes_true, wait }
 import ./account { joined }
-import ./advice_page { lay_in_turn }
+import ./helpers/players { lay_in_turn, lays, release_in_turn, releases, started }
 import ./main { play, play_dealing }
-import ./playing { lays, releases, started }
 import ./table_page { lay_on_page, melodies, open_game }
 
 with scenarios, test_tabs
@@ -78,7 +77,7 @@ test "a screen that has missed many moves shows only the last" {
     code = started(people)
     tab = open_game(people[1], code)
     tab.hide()
-    for turn in 0..7 { releases(people[turn % 2], code) }
+    release_in_turn(people, code, runs: 7)
     tab.show()
     expect becomes_true(6s, () => tab.is_visible("Your turn"))
     expect tab.count(css(".played li")) == 7

@@ -1,56 +1,19 @@
-import calls { ExportCall, Seen }
 import tasks
 import server/saved_state
-import server/scenarios { kill, TestClient, wait }
+import server/scenarios { kill, wait }
 import ../share/board { Board }
 import ../share/ending { Ending }
 import ../share/music { all_tunes, tune_of }
-import ../share/pace { Pace }
 import ../share/track { Track }
 import ./account { joined, signed_in }
 import ./games
-import ./lobby { gathered }
+import ./helpers/players {
+  gathered, lays, moves_in, refusal_of, releases, start_call, started, starts, tune_dealt,
+}
+import ./lobby
 import ./main { play, today_at, wait_until }
 
 with scenarios
-
-pub fn started(
-  people: [TestClient],
-  track: Track = :oak,
-  pace: Pace = :leisurely,
-  has_woodpecker: Bool = false,
-) -> Text {
-  code = gathered(people, track, pace, has_woodpecker)
-  starts(people[0], code)
-  code
-}
-
-pub fn starts(person: TestClient, code: Str) { person.send(start_call(person, code)) }
-
-fn start_call(person: TestClient, code: Str) -> ExportCall<()> {
-  seated = person.send(Server.games.one(code)).players.map(player => player.id)
-  Server.playing.start(code, Seen.of(seated))
-}
-
-pub fn tune_dealt(person: TestClient, code: Str) -> Tune {
-  person.send(Server.games.one(code)).my_tune else panic("they have no tune")
-}
-
-pub fn moves_in(person: TestClient, code: Str) -> List<Move> {
-  person.send(Server.games.one(code)).moves
-}
-
-pub fn lays(person: TestClient, code: Str, step: Int, note: Note) {
-  person.send(Server.playing.lay(code, moves_in(person, code).size, step, note))
-}
-
-pub fn pecks(person: TestClient, code: Str, step: Int, note: Note) {
-  person.send(Server.playing.peck(code, moves_in(person, code).size, step, note))
-}
-
-pub fn releases(person: TestClient, code: Str) {
-  person.send(Server.playing.release(code, moves_in(person, code).size))
-}
 
 test "the host starts a game once there are two players, and each gets a tune" {
   play(() => {
@@ -98,11 +61,6 @@ test "once a game has started, its code is of no use to a stranger or an admin" 
       }
     }
   })
-}
-
-pub fn refusal_of(person: TestClient, call: ExportCall<()>) -> Text {
-  person.send(call) catch refusal { return "{refusal.message}" }
-  "It wasn't refused."
 }
 
 test "a game is played to a win across a restart, and then shows every tune" {

@@ -1,12 +1,12 @@
 // A game's headline comes into view when the game ends.
 import test_tabs { css }
 import server/scenarios { becomes_true, wait }
-import ./advice_page { lay_in_turn, play_pair }
-import ./playing { releases, starts }
-import ./viewport { open_sized, ScreenSize }
 import ./account { joined }
-import ./lobby { gathered }
+import ./helpers/players { gathered, lay_in_turn, play_pair, release_in_turn, releases, starts }
+import ./lobby
 import ./main { play_dealing }
+import ./playing
+import ./viewport { open_sized, ScreenSize }
 
 with scenarios, test_tabs
 
@@ -51,9 +51,7 @@ test "a win by resignation and a draw come into view too" {
   set_time_limit(3m)
   is_draw = each(false, true)
   play_pair(track: :oak, (ann, bo, code) => {
-    if is_draw {
-      for turn in 0..7 { releases([ann, bo][turn % 2], code) }
-    }
+    if is_draw { release_in_turn([ann, bo], code, runs: 7) }
 
     bos = open_sized(bo, code, :phone)
     bos.scroll_down(110.0)
@@ -92,7 +90,7 @@ test "any ending's headline comes into view, once, on any screen and from anywhe
     match finish {
       :my_run => lay_in_turn(people, code, [1, 2, 3, 4, 5, 6, 21], "C E G C E G A")
       :rivals_run | :time_out => lay_in_turn(people, code, [1, 2, 3, 4, 5, 6], "C E G C E G")
-      :draw => for turn in 0..7 { releases(people[turn % 2], code) }
+      :draw => release_in_turn(people, code, runs: 7)
       else => {}
     }
 

@@ -3,9 +3,11 @@ import test_tabs { BrowserTab, css, role }
 import server/scenarios { becomes_true, TestClient, wait }
 import ../share/music { Note, spell }
 import ./account { joined }
-import ./lobby { gathered }
+import ./helpers/players {
+  fill_in_turn, first_steps, gathered, lay_in_turn, lays, moves_in, release_in_turn, releases,
+  started, tune_dealt,
+}
 import ./main { play, play_with_server_ahead }
-import ./playing { lays, moves_in, releases, started, tune_dealt }
 
 with scenarios, test_tabs
 
@@ -165,7 +167,7 @@ test "only its owner is told that a tune has sounded, and they can cover that up
   play(() => {
     (ann, bo) = (joined("ann"), joined("bo"))
     code = started([ann, bo])
-    for i, note in tune_dealt(ann, code).notes() { lays([ann, bo][i % 2], code, i + 1, note) }
+    lay_in_turn([ann, bo], code, [1, 2, 3], spell(tune_dealt(ann, code).notes()))
     releases(bo, code)
 
     (anns, bos) = (open_game(ann, code), open_game(bo, code))
@@ -198,7 +200,7 @@ test "only its button covers or uncovers a tune" (steps: [Browsing; 3]) {
   play(() => {
     (ann, bo) = (joined("ann"), joined("bo"))
     code = started([ann, bo])
-    for i, note in tune_dealt(ann, code).notes() { lays([ann, bo][i % 2], code, i + 1, note) }
+    lay_in_turn([ann, bo], code, [1, 2, 3], spell(tune_dealt(ann, code).notes()))
     releases(bo, code)
 
     var tab = open_game(ann, code), is_covered = true
@@ -228,10 +230,10 @@ test "players are warned that a draw is near" {
   play(() => {
     people = [joined("ann"), joined("bo")]
     code = started(people)
-    for turn in 0..5 { releases(people[turn % 2], code) }
+    release_in_turn(people, code, runs: 5)
     tab = open_game(people[0], code)
     expect tab.is_visible("A draw in 3 more runs with no new note.")
-    for step in 1..=21 { lays(people[step % 2], code, step, :c) }
+    fill_in_turn(people.reversed(), code, first_steps(21), :c)
     tab.reload()
     expect tab.is_visible("The track is full. A draw in 8 more runs.")
   })

@@ -1,5 +1,5 @@
 // What can be seen of a page without scrolling. This needs layout, so it runs in Chromium.
-import test_tabs { BoundingBox, BrowserTab, css }
+import test_tabs { BrowserTab, css }
 import server/scenarios { TestClient }
 import ./table_page { open_game }
 

@@ -9,8 +9,9 @@ import ../share/position { Action, replay, Seat }
 import ../share/track { Track }
 import ./account { joined }
 import ./games
+import ./helpers/players { lays, pecks, releases, started, tune_dealt }
 import ./main { play }
-import ./playing { lays, pecks, releases, started, tune_dealt }
+import ./playing
 
 // The ball goes on to the step with the next number, unless there's a fork or a pond below it.
 pub data Fork { below: Int, next: Int, other: Int }

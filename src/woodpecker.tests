@@ -4,33 +4,19 @@ import server/scenarios { kill, TestClient, wait }
 import ../share/ending { Ending }
 import ../share/music { Note, spell }
 import ../share/position { Position, replay }
-import ../share/track { Track }
 import ./account { joined }
 import ./games
-import ./lobby { gathered }
+import ./helpers/players {
+  fill_in_turn, gathered, lays, moves_in, pecks, play_pair, refusal_of, release_in_turn, releases,
+  spoil_and_mend, starts, tune_dealt,
+}
+import ./lobby
 import ./main { play_dealing }
-import ./playing { lays, moves_in, pecks, refusal_of, releases, started, starts, tune_dealt }
+import ./playing
 
 with scenarios
 
 const fresh = "That note is fresh until the ball has sounded it."
-
-// Ann hosts Bo. Her tune is C E G, and his is D A C.
-pub fn play_duel(track: Track = :sapling, scene: fn(TestClient, TestClient, Text)) {
-  play_dealing(["C E G", "D A C"], () => {
-    (ann, bo) = (joined("ann"), joined("bo"))
-    scene(ann, bo, started([ann, bo], track, :brisk, has_woodpecker: true))
-  })
-}
-
-// The ball plays C A G, and then Ann pecks the A to E.
-pub fn spoil_and_mend(ann: TestClient, bo: TestClient, code: Str) {
-  lays(ann, code, 1, :c)
-  lays(bo, code, 2, :a)
-  lays(ann, code, 3, :g)
-  releases(bo, code)
-  pecks(ann, code, 2, :e)
-}
 
 fn position_of(person: TestClient, code: Str) -> Position {
   game = person.send(Server.games.one(code))
@@ -60,7 +46,7 @@ fn peck_refusal(person: TestClient, code: Str, step: Int, note: Note) -> Text {
 }
 
 test "a peck brings back a blocked tune, and leaves the fork and the earlier run alone" {
-  play_duel((ann, bo, code) => {
+  play_pair(has_woodpecker: true, (ann, bo, code) => {
     spoil_and_mend(ann, bo, code)
     expect pecks_left_in(ann, code) == (2, 3) and times_sounded(ann, code) == 0
     expect position_of(ann, code).board.branches[0].exit is :fork(_, _, :right)
@@ -75,7 +61,7 @@ test "a peck brings back a blocked tune, and leaves the fork and the earlier run
 }
 
 test "a sounding outlasts a rival's peck, and pecks outlast a restart" {
-  play_duel((ann, bo, code) => {
+  play_pair(has_woodpecker: true, (ann, bo, code) => {
     spoil_and_mend(ann, bo, code)
     releases(bo, code)
     lays(ann, code, 4, :d)
@@ -94,7 +80,7 @@ test "a sounding outlasts a rival's peck, and pecks outlast a restart" {
 }
 
 test "runs that go elsewhere leave a note fresh, and a time-out spends no peck" {
-  play_duel(:oak, (ann, bo, code) => {
+  play_pair(:oak, :brisk, has_woodpecker: true, (ann, bo, code) => {
     lays(ann, code, 13, :c)
     pecks(bo, code, 13, :d)
     releases(ann, code)
@@ -108,7 +94,7 @@ test "runs that go elsewhere leave a note fresh, and a time-out spends no peck" 
 }
 
 test "a peck is refused for the first reason that applies, and that costs nothing" {
-  play_duel((ann, bo, code) => {
+  play_pair(has_woodpecker: true, (ann, bo, code) => {
     lays(ann, code, 1, :c)
     pecks(bo, code, 1, :d)
     deadline = ann.send(Server.games.one(code)).deadline
@@ -155,9 +141,9 @@ test "without the woodpecker, a peck is refused as a lay would be, or else for t
 }
 
 test "both players start a rematch with three pecks" {
-  play_duel((ann, bo, code) => {
+  play_pair(has_woodpecker: true, (ann, bo, code) => {
     spoil_and_mend(ann, bo, code)
-    for person in [bo, ann] { releases(person, code) }
+    release_in_turn([bo, ann], code, runs: 2)
     rematch = bo.send(Server.lobby.rematch(code))
     ann.send(Server.lobby.join(rematch))
     starts(bo, rematch)
@@ -166,8 +152,8 @@ test "both players start a rematch with three pecks" {
 }
 
 test "a player who pecks from three devices at once spends one peck" {
-  play_duel((ann, bo, code) => {
-    for step in 1..=4 { lays([bo, ann][step % 2], code, step, :c) }
+  play_pair(has_woodpecker: true, (ann, bo, code) => {
+    fill_in_turn([ann, bo], code, [1, 2, 3, 4], :c)
     simulate(only: [], () => {
       replies = tasks.map_index(3, i => ann.post_call(Server.playing.peck(code, 4, i + 1, :d)))
       expect replies.count(reply => reply.status() == 200) == 1

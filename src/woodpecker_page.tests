@@ -3,10 +3,13 @@ import test_tabs { BrowserTab, css, role }
 import server/scenarios { becomes_true, wait }
 import ./account { joined }
 import ./games
+import ./helpers/players {
+  fill_in_turn, first_steps, lays, moves_in, pecks, play_pair, release_in_turn, releases,
+  spoil_and_mend, started,
+}
 import ./main { play }
-import ./playing { lays, moves_in, pecks, releases, started }
+import ./playing
 import ./table_page { melodies, open_game }
-import ./woodpecker { play_duel, spoil_and_mend }
 
 with scenarios, test_tabs
 
@@ -39,7 +42,7 @@ test "a rematch has the woodpecker just if its game did" {
 fn shows(tab: BrowserTab, note: Str) -> Bool { tab.is_visible(role(:img, note)) }
 
 test "a run is replayed with the notes that the track had then" {
-  play_duel((ann, bo, code) => {
+  play_pair(has_woodpecker: true, (ann, bo, code) => {
     spoil_and_mend(ann, bo, code)
     tab = open_game(ann, code)
     expect tab.is_visible("You pecked step 2 from A to E.") and tab.is_visible("Hasn't sounded")
@@ -56,7 +59,7 @@ test "a run is replayed with the notes that the track had then" {
 
 test "a peck is seen as it happens, and its mark stays until the ball lands there" {
   set_time_limit(2m)
-  play_duel((ann, bo, code) => {
+  play_pair(has_woodpecker: true, (ann, bo, code) => {
     lays(ann, code, 3, :c)
     lays(bo, code, 1, :a)
     tab = bo.open_tab("/games/{code}")  // This leaves the sound on.
@@ -75,17 +78,17 @@ test "a peck is seen as it happens, and its mark stays until the ball lands ther
 }
 
 test "a peck puts off a draw, and the eighth run draws even if pecks are left" {
-  play_duel((ann, bo, code) => {
-    for step in 1..=15 { lays([bo, ann][step % 2], code, step, :c) }
+  play_pair(has_woodpecker: true, (ann, bo, code) => {
+    fill_in_turn([ann, bo], code, first_steps(15), :c)
     tab = open_game(ann, code)
     expect tab.count(css(".warning")) == 0
-    for turn in 0..7 { releases([bo, ann][turn % 2], code) }
+    release_in_turn([bo, ann], code, runs: 7)
     tab.reload()
     expect tab.texts(css(".warning")) == ["A draw in 1 more run with no new note."]
     pecks(ann, code, 1, :d)
     expect becomes_true(2s, () => tab.count(css(".warning")) == 0)
 
-    for turn in 0..7 { releases([bo, ann][turn % 2], code) }
+    release_in_turn([bo, ann], code, runs: 7)
     tab.reload()
     expect ann.send(Server.games.one(code)).stage is :playing
     expect tab.texts(css(".pecks")) == ["2 pecks left", "3 pecks left"]
@@ -98,7 +101,7 @@ test "the track is called full only once no remaining player has a peck" {
   play(() => {
     people = [joined("ann"), joined("bo"), joined("cy")]
     code = started(people, :sapling, has_woodpecker: true)
-    for turn in 0..15 { lays(people[turn % 3], code, turn + 1, :c) }
+    fill_in_turn(people, code, first_steps(15), :c)
     for round in 0..3 {
       pecks(people[0], code, 4 + round, :d)
       pecks(people[1], code, 10 + round, :d)
@@ -126,7 +129,7 @@ test "a game without the woodpecker shows nothing of pecks" {
 }
 
 test "a planned lay never turns into a peck, but its step can be picked again for one" {
-  play_duel((ann, bo, code) => {
+  play_pair(has_woodpecker: true, (ann, bo, code) => {
     lays(ann, code, 1, :c)
     (anns, bos) = (open_game(ann, code), open_game(bo, code))
     anns.click("Note G")
@@ -150,7 +153,7 @@ test "a planned lay never turns into a peck, but its step can be picked again fo
 }
 
 test "a peck can be made by keyboard, and needs a different note" {
-  play_duel((ann, bo, code) => {
+  play_pair(has_woodpecker: true, (ann, bo, code) => {
     lays(ann, code, 2, :a)
     tab = open_game(bo, code)
     expect tab.attribute("Step 2", "tabindex") == "0"
@@ -167,7 +170,7 @@ test "a step that a rival pecks is let go for good, and any other is kept" {
   play(() => {
     (ann, bo, cy) = (joined("ann"), joined("bo"), joined("cy"))
     code = started([ann, bo, cy], :sapling, has_woodpecker: true)
-    for step, person in [ann, bo, cy] { lays(person, code, step + 1, :c) }
+    fill_in_turn([ann, bo, cy], code, [1, 2, 3], :c)
     (tab, pecked) = (open_game(cy, code), each(1, 2))
     tab.click("Note G")
     tab.click("Step 1")
@@ -179,7 +182,7 @@ test "a step that a rival pecks is let go for good, and any other is kept" {
 }
 
 test "a player who has no pecks left can pick only a bare step" {
-  play_duel((ann, bo, code) => {
+  play_pair(has_woodpecker: true, (ann, bo, code) => {
     for step in 1..=3 {
       lays(ann, code, step, :c)
       pecks(bo, code, step, :d)
