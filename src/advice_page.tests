@@ -2,24 +2,12 @@
 import test_tabs { BrowserTab, css }
 import server/scenarios { becomes_true, kill, wait }
 import ./account { joined }
+import ./helpers/game_tab { lay_on_page, line, melodies, open_game, plays, wins }
 import ./helpers/players { lay_in_turn, lays, moves_in, pecks, play_pair, releases, started }
 import ./main { play_dealing }
 import ./playing
-import ./table_page { lay_on_page, melodies, open_game }
 
 with scenarios, test_tabs
-
-pub const wins = "This run wins you the game."
-const plays = "This run plays your tune."
-
-// The line that's shown, or "". A screen reader has to give the same with the button.
-pub fn line(tab: BrowserTab) -> Text {
-  shown = tab.texts(css(".advice")).join("")
-  has_button = tab.is_visible("Release the ball")
-  id = if has_button { tab.attribute("Release the ball", "aria-describedby") } else { none }
-  expect shown == if id is some(described_by) { tab.texts(css("#{described_by}"))[0] } else { "" }
-  shown
-}
 
 fn release_on_page(tab: BrowserTab) {
   tab.click("Release the ball")

@@ -5,9 +5,9 @@ import server/scenarios { becomes_true, wait }
 import ../share/music { spell }
 import ../share/position { Action, Seat }
 import ./account { joined }
+import ./helpers/game_tab { open_game }
 import ./helpers/players { lay_in_turn, play_pair, releases, started, tune_dealt }
 import ./main { play }
-import ./table_page { open_game }
 import ./whole_game { is_accepted, Model }
 
 with scenarios, test_tabs

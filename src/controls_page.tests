@@ -1,9 +1,9 @@
 // The keys and buttons stay put, and what's said by them stays in view.
 import test_tabs { BoundingBox, css }
 import server/scenarios { becomes_true, wait }
-import ./advice_page { line, wins }
+import ./helpers/game_tab { line, wins }
 import ./helpers/players { fill_in_turn, lay_in_turn, lays, play_pair, release_in_turn, releases }
-import ./viewport { open_sized, ScreenSize, Viewport }
+import ./helpers/viewport { open_sized, ScreenSize, Viewport }
 
 with scenarios, test_tabs
 

@@ -3,6 +3,7 @@ import test_tabs { css }
 import server/scenarios { becomes_true, wait }
 import ../share/music { spell }
 import ./account { joined }
+import ./helpers/game_tab { melodies, open_game }
 import ./helpers/players {
   first_steps, ids_in, lay_in_turn, names_in, release_in_turn, releases, removed, started, starts,
   tune_dealt,
@@ -11,7 +12,6 @@ import ./lobby
 import ./main { play }
 import ./overview
 import ./playing
-import ./table_page { melodies, open_game }
 
 with scenarios, test_tabs
 

@@ -2,8 +2,8 @@
 import test_tabs { BrowserTab, css }
 import server/scenarios { wait }
 import ../share/music { Note }
+import ./helpers/game_tab { lay_on_page, open_game }
 import ./helpers/players { moves_in, play_pair, releases }
-import ./table_page { lay_on_page, open_game }
 
 with scenarios, test_tabs
 

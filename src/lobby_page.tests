@@ -4,10 +4,10 @@ import server/scenarios { becomes_true, wait }
 import ../share/animal { Animal }
 import ./account { join_by_form, joined }
 import ./games
+import ./helpers/game_tab { open_game }
 import ./helpers/players { gathered, names_in, removed }
 import ./lobby
 import ./main { play }
-import ./table_page { open_game }
 
 with scenarios, test_tabs
 

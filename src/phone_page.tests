@@ -2,7 +2,7 @@
 import test_tabs { css }
 import server/scenarios { becomes_true }
 import ./account { joined }
-import ./advice_page { line, wins }
+import ./helpers/game_tab { line, open_game, wins }
 import ./helpers/players {
   fill_in_turn, first_steps, gathered, ids_in, lay_in_turn, lays, pecks, play_pair, releases,
   started,
@@ -10,7 +10,6 @@ import ./helpers/players {
 import ./lobby
 import ./main { play }
 import ./playing
-import ./table_page { open_game }
 
 with scenarios, test_tabs
 

@@ -2,9 +2,9 @@
 import test_tabs { BrowserTab, css, role }
 import server/scenarios { becomes_true, wait }
 import ./account { joined }
+import ./helpers/game_tab { lay_on_page, melodies, open_game }
 import ./helpers/players { lay_in_turn, lays, release_in_turn, releases, started }
 import ./main { play, play_dealing }
-import ./table_page { lay_on_page, melodies, open_game }
 
 with scenarios, test_tabs
 

@@ -3,10 +3,10 @@ import test_tabs { css }
 import server/scenarios { becomes_true, wait }
 import ./account { joined }
 import ./helpers/players { gathered, lay_in_turn, play_pair, release_in_turn, releases, starts }
+import ./helpers/viewport { open_sized, ScreenSize }
 import ./lobby
 import ./main { play_dealing }
 import ./playing
-import ./viewport { open_sized, ScreenSize }
 
 with scenarios, test_tabs
 

@@ -1,8 +1,9 @@
 // A game in progress, as its players use it.
-import test_tabs { BrowserTab, css, role }
-import server/scenarios { becomes_true, TestClient, wait }
-import ../share/music { Note, spell }
+import test_tabs { css, role }
+import server/scenarios { becomes_true, wait }
+import ../share/music { spell }
 import ./account { joined }
+import ./helpers/game_tab { lay_on_page, melodies, open_game }
 import ./helpers/players {
   fill_in_turn, first_steps, gathered, lay_in_turn, lays, moves_in, release_in_turn, releases,
   started, tune_dealt,
@@ -10,20 +11,6 @@ import ./helpers/players {
 import ./main { play, play_with_server_ahead }
 
 with scenarios, test_tabs
-
-// The sound is turned off first, since it would move the test to Chromium, which is much slower.
-pub fn open_game(person: TestClient, code: Str) -> BrowserTab {
-  tab = person.open_tab("/")
-  tab.click("Mute")
-  tab.visit("/games/{code}")
-  tab
-}
-
-pub fn lay_on_page(tab: BrowserTab, step: Int, note: Note) {
-  tab.click("Note {note.letter}")
-  tab.click("Step {step}")
-  tab.click("Lay {note.letter} on step {step}")
-}
 
 test "the host starts the game, and each player sees their own tune and the other's note" {
   play(() => {
@@ -129,11 +116,6 @@ test "the countdown carries on through an outage" {
     wait(100s)
     expect tab.texts(role(:timer)) == ["0:19 left"]
   })
-}
-
-// Each row of notes that matches, written as in "CDE".
-pub fn melodies(tab: BrowserTab, within: Str) -> List<Text> {
-  tab.texts(css("{within} .melody")).map(text => text.replace(" ", ""))
 }
 
 test "the page lists what has been played, who laid what, and what would be played next" {

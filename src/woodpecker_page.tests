@@ -3,13 +3,13 @@ import test_tabs { BrowserTab, css, role }
 import server/scenarios { becomes_true, wait }
 import ./account { joined }
 import ./games
+import ./helpers/game_tab { melodies, open_game }
 import ./helpers/players {
   fill_in_turn, first_steps, lays, moves_in, pecks, play_pair, release_in_turn, releases,
   spoil_and_mend, started,
 }
 import ./main { play }
 import ./playing
-import ./table_page { melodies, open_game }
 
 with scenarios, test_tabs
 
@@ -39,21 +39,22 @@ test "a rematch has the woodpecker just if its game did" {
   })
 }
 
-fn shows(tab: BrowserTab, note: Str) -> Bool { tab.is_visible(role(:img, note)) }
+fn is_drawn(tab: BrowserTab, label: Str) -> Bool { tab.is_visible(role(:img, label)) }
 
 test "a run is replayed with the notes that the track had then" {
   play_pair(has_woodpecker: true, (ann, bo, code) => {
     spoil_and_mend(ann, bo, code)
     tab = open_game(ann, code)
     expect tab.is_visible("You pecked step 2 from A to E.") and tab.is_visible("Hasn't sounded")
-    expect melodies(tab, ".played") == ["CAG"] and shows(tab, "The fork below step 3 points right")
+    expect melodies(tab, ".played") == ["CAG"]
+      and is_drawn(tab, "The fork below step 3 points right")
 
     tab.click("Replay run 1")
     wait(2s)
-    expect melodies(tab, ".so-far") == ["CAG"] and shows(tab, "A on step 2")
+    expect melodies(tab, ".so-far") == ["CAG"] and is_drawn(tab, "A on step 2")
     expect tab.count(css(".fresh")) == 0
     wait(3s)
-    expect shows(tab, "E on step 2, fresh") and not shows(tab, "A on step 2")
+    expect is_drawn(tab, "E on step 2, fresh") and not is_drawn(tab, "A on step 2")
   })
 }
 
@@ -66,14 +67,14 @@ test "a peck is seen as it happens, and its mark stays until the ball lands ther
     tab.click("Note C")
     pecks(ann, code, 3, :g)
     expect becomes_true(2s, () => tab.is_visible("ann pecked step 3 from C to G."))
-    expect shows(tab, "G on step 3, fresh") and shows(tab, "A on step 1")
+    expect is_drawn(tab, "G on step 3, fresh") and is_drawn(tab, "A on step 1")
 
     wait(1s)
     tab.click("Release the ball")
     expect becomes_true(1s, () => melodies(tab, ".so-far") == ["A"])
     expect tab.count(css(".fresh")) == 1
     expect becomes_true(1s, () => melodies(tab, ".so-far") == ["AG"])
-    expect tab.count(css(".fresh")) == 0 and shows(tab, "G on step 3")
+    expect tab.count(css(".fresh")) == 0 and is_drawn(tab, "G on step 3")
   })
 }
 
@@ -144,7 +145,7 @@ test "a planned lay never turns into a peck, but its step can be picked again fo
     expect melodies(anns, ".coming") == ["CG", "C"]
     anns.click("Peck step 5 from D to G")
     expect becomes_true(2s, () => bos.is_visible("ann pecked step 5 from D to G."))
-    expect shows(bos, "G on step 5, fresh") and bos.count(css(".fresh")) == 1
+    expect is_drawn(bos, "G on step 5, fresh") and bos.count(css(".fresh")) == 1
     expect bos.is_visible("Step 1") and not bos.is_visible("Step 5")
     expect bos.texts(css(".pecks")) == ["2 pecks left", "3 pecks left"]
     expect bos.texts(css(".players small:not(.pecks)")).map(text => text.replace(" ", ""))

@@ -1,7 +1,7 @@
 // What can be seen of a page without scrolling. This needs layout, so it runs in Chromium.
 import test_tabs { BrowserTab, css }
 import server/scenarios { TestClient }
-import ./table_page { open_game }
+import ./game_tab { open_game }
 
 pub table ScreenSize | width: Int | height: Int {
   phone              | 390        | 664
