@@ -1,13 +1,5 @@
 import ./music { tune_of }
-import ./position { lay_all, take_turn }
-
-// The sapling's trunk is steps 1 to 3, its left branch is 4 to 9, and its right is 10 to 15.
-fn sapling_with(steps: [Int], letters: Str, runs: Int) -> Position {
-  var position = Position(:sapling, 2)
-  lay_all(edit position, steps, letters)
-  for _ in 0..runs { take_turn(edit position, :release) }
-  position
-}
+import ./position { lay_all, sapling_with, take_turn }
 
 const mine = Tune { first: :c, second: :e, third: :g }
 

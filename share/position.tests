@@ -12,6 +12,14 @@ pub fn lay_all(edit position: Position, steps: [Int], letters: Str) {
   for i, note in notes_of(letters) { take_turn(edit position, :lay(steps[i], note)) }
 }
 
+// The sapling's trunk is steps 1 to 3, its left branch is 4 to 9, and its right is 10 to 15.
+pub fn sapling_with(steps: [Int], letters: Str, runs: Int, players: Size = 2) -> Position {
+  var position = Position(:sapling, players)
+  lay_all(edit position, steps, letters)
+  for _ in 0..runs { take_turn(edit position, :release) }
+  position
+}
+
 test "turns go round the table, and skip anyone who has resigned" {
   var position = Position(:oak, 4)
   take_turn(edit position, :lay(1, :c))

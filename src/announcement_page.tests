@@ -6,9 +6,9 @@ import ../share/music { spell }
 import ../share/position { Action, Seat }
 import ./account { joined }
 import ./helpers/game_tab { open_game }
-import ./helpers/players { lay_in_turn, play_pair, releases, started, tune_dealt }
+import ./helpers/model { Model }
+import ./helpers/players { is_accepted, lay_in_turn, play_pair, releases, started, tune_dealt }
 import ./main { play }
-import ./whole_game { is_accepted, Model }
 
 with scenarios, test_tabs
 
@@ -91,10 +91,10 @@ fn news(me: Seat, mover: Seat, action: Action, before: Model, after: Model) -> T
   "{who} {move} {if winner == me { "You win!" } else { "{names[winner]} wins!" }} {why}"
 }
 
-type Finish = by_tune | by_resignation | in_a_draw
+type VerdictKind = by_tune | by_resignation | in_a_draw
 
 // Draws whole games until one ends this way.
-fn moves_to(finish: Finish, start: Model, edit rng: Rng) -> List<(Seat, Action)> {
+fn moves_to(kind: VerdictKind, start: Model, edit rng: Rng) -> List<(Seat, Action)> {
   loop {
     var model = copy start, moves = List<(Seat, Action)>()
     while model.verdict is none {
@@ -102,7 +102,7 @@ fn moves_to(finish: Finish, start: Model, edit rng: Rng) -> List<(Seat, Action)>
       if model.make(seat, action) { moves.push((seat, action)) }
     }
 
-    match (finish, model.verdict) {
+    match (kind, model.verdict) {
       (:by_tune, some(:sounded_twice(_)))
         | (:by_resignation, some(:last_left(_)))
         | (:in_a_draw, some(:draw)) => return moves
@@ -113,14 +113,14 @@ fn moves_to(finish: Finish, start: Model, edit rng: Rng) -> List<(Seat, Action)>
 
 test "every move and ending is announced as the plain model says, and nothing else is" {
   set_time_limit(3m)
-  (finish, me) = (each(Finish.all), each(0..3))
+  (kind, me) = (each(VerdictKind.all), each(0..3))
   play(() => {
     people = names.map(name => joined(name))
     code = started(people, :sapling, :brisk, has_woodpecker: true)
     var model = Model(:sapling, people.map(person => tune_dealt(person, code)), true)
     var rng = random.new(me)
     tab = open_game(people[me], code)
-    moves = moves_to(finish, model, edit rng)
+    moves = moves_to(kind, model, edit rng)
     for (seat, action) in moves {
       if rng.below(4) == 0 { tab.click("Cover my tune") }
       (before, heard) = (copy model, announced(tab))

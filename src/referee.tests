@@ -1,15 +1,7 @@
 import random
 import ../share/music { all_tunes, tune_of }
-import ../share/position { lay_all, take_turn }
+import ../share/position { lay_all, sapling_with, take_turn }
 import ../share/track { Track }
-
-// The sapling's trunk is steps 1 to 3, its left branch is 4 to 9, and its right is 10 to 15.
-fn sapling_with(steps: [Int], letters: Str, runs: Int, players: Size = 2) -> Position {
-  var position = Position(:sapling, players)
-  lay_all(edit position, steps, letters)
-  for _ in 0..runs { take_turn(edit position, :release) }
-  position
-}
 
 fn verdict(position: Position, tunes: [Str]) -> Verdict? {
   judge(position, tunes.map(letters => tune_of(letters)))

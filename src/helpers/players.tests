@@ -1,9 +1,9 @@
 // What people do and are sent, by calls to the server. Scenes set their games up with these.
 import calls { ExportCall, Seen }
-import server/scenarios { TestClient }
+import server/scenarios { TestClient, wait }
 import ../../share/music { Note, notes_of, Tune }
 import ../../share/pace { Pace }
-import ../../share/position { Move }
+import ../../share/position { Action, Move }
 import ../../share/track { Track }
 import ../account { joined }
 import ../games
@@ -64,6 +64,24 @@ pub fn pecks(person: TestClient, code: Str, step: Int, note: Note) {
 
 pub fn releases(person: TestClient, code: Str) {
   person.send(Server.playing.release(code, moves_in(person, code).size))
+}
+
+// Tries any move. A time-out waits for a brisk turn to run out.
+pub fn is_accepted(person: TestClient, code: Str, action: Action) -> Bool {
+  {
+    match action {
+      :lay(step, note) => lays(person, code, step, note)
+      :peck(step, note) => pecks(person, code, step, note)
+      :release => releases(person, code)
+      :resign => person.send(Server.playing.resign(code))
+      :time_out => wait(125s)
+    }
+  } catch refusal {
+    expect refusal.kind is :invalid
+    return false
+  }
+
+  true
 }
 
 // The people take turns to lay notes, which are written as in "C D E", on these steps.
