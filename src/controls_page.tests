@@ -1,11 +1,28 @@
 // The keys and buttons stay put, and what's said by them stays in view.
 import test_tabs { BoundingBox, css }
 import server/scenarios { becomes_true, wait }
-import ./helpers/game_tab { line, wins }
-import ./helpers/players { fill_in_turn, lay_in_turn, lays, play_pair, release_in_turn, releases }
+import ./account { joined }
+import ./helpers/game_tab { line, open_game, wins }
+import ./helpers/players {
+  fill_in_turn, first_steps, lay_in_turn, lays, play_pair, release_in_turn, releases, started,
+}
 import ./helpers/viewport { open_sized, ScreenSize, Viewport }
+import ./main { play }
 
 with scenarios, test_tabs
+
+test "players are warned that a draw is near" {
+  play(() => {
+    people = [joined("ann"), joined("bo")]
+    code = started(people)
+    release_in_turn(people, code, runs: 5)
+    tab = open_game(people[0], code)
+    expect tab.is_visible("A draw in 3 more runs with no new note.")
+    fill_in_turn(people.reversed(), code, first_steps(21), :c)
+    tab.reload()
+    expect tab.is_visible("The track is full. A draw in 8 more runs.")
+  })
+}
 
 // The five keys, and both buttons.
 fn places(screen: Viewport) -> List<BoundingBox> {

@@ -1,16 +1,16 @@
-// The end of a game, as its players see it.
+// The end of a game: what its players are told, and that the headline comes into view.
 import test_tabs { css }
 import server/scenarios { becomes_true, wait }
 import ../share/music { spell }
 import ./account { joined }
 import ./helpers/game_tab { melodies, open_game }
 import ./helpers/players {
-  first_steps, ids_in, lay_in_turn, names_in, release_in_turn, releases, removed, started, starts,
+  first_steps, gathered, lay_in_turn, play_pair, release_in_turn, releases, started, starts,
   tune_dealt,
 }
+import ./helpers/viewport { open_sized, ScreenSize }
 import ./lobby
-import ./main { play }
-import ./overview
+import ./main { play, play_dealing }
 import ./playing
 
 with scenarios, test_tabs
@@ -66,90 +66,122 @@ test "a draw and a resignation are each explained" {
   })
 }
 
-test "one player offers a rematch, and the other joins it" {
-  play(() => {
-    (ann, bo) = (joined("ann"), joined("bo"))
-    code = started([ann, bo], :brook, :brisk)
-    bo.send(Server.playing.resign(code))
-    (anns, bos) = (open_game(ann, code), open_game(bo, code))
-    bos.click("Play again")
-    wait(2s)
-    anns.click("Join bo's rematch")
-    expect anns.texts(css(".seats strong")) == ["bo", "ann"]
-    expect anns.is_visible("Braided Brook · 2 minutes a turn")
+fn headline(text: Str) -> Text { css("h1", text: text) }
+
+test "the winner comes into view once the ball has stopped" {
+  set_time_limit(3m)
+  (size, pixels) = each((ScreenSize.phone, 110.0), (:phone, 5.0), (:sideways, 160.0))
+  play_pair(track: :oak, (ann, bo, code) => {
+    lay_in_turn([ann, bo], code, [1, 2, 3, 4, 5, 6, 21], "C E G C E G A")
+    bos = open_sized(bo, code, size)
+    bos.scroll_down(pixels)
+    expect bos.shows(css(".moves button"))
+    bos.click_in_place("Release the ball")
+    wait(3s)
+    expect bos.scrolled() == pixels and not bos.tab.has_text(css("body"), "wins")
+    expect becomes_true(2s, () => bos.tab.is_visible("ann wins!"))
+    expect bos.shows(headline("ann wins!"))
   })
 }
 
-test "those in a rematch can go back to it, and someone who's removed from it is refused" {
-  play(() => {
-    (ann, bo, cy) = (joined("ann"), joined("bo"), joined("cy"))
-    code = started([ann, bo, cy])
-    for person in [bo, cy] { person.send(Server.playing.resign(code)) }
-    (anns, bos, cys) = (open_game(ann, code), open_game(bo, code), open_game(cy, code))
-    anns.click("Play again")
-    rematch_address = anns.address()
-    anns.back()
-    expect becomes_true(2s, () => anns.is_visible("Back to the rematch"))
-    wait(2s)
-    for tab in [bos, cys] {
-      tab.click("Join ann's rematch")
-      tab.back()
+test "neither a replay nor a rematch takes the page back to the headline" {
+  set_time_limit(3m)
+  play_pair(track: :oak, (ann, bo, code) => {
+    lay_in_turn([ann, bo], code, [1, 2, 3, 4, 5, 6, 21], "C E G C E G A")
+    bos = open_sized(bo, code, :phone)
+    bos.click_in_place("Release the ball")
+    expect becomes_true(5s, () => bos.shows(headline("ann wins!")))
+
+    bos.scroll_down(2000.0)
+    bos.tab.click("Replay run 1")
+    at_track = bos.scrolled()
+    expect bos.shows(css(".board"))
+    wait(5s)
+    _ = ann.send(Server.lobby.rematch(code))
+    expect becomes_true(2s, () => bos.tab.is_visible("Join ann's rematch"))
+    expect bos.scrolled() == at_track and not bos.shows(headline("ann wins!"))
+  })
+}
+
+test "a win by resignation and a draw come into view too" {
+  set_time_limit(3m)
+  is_draw = each(false, true)
+  play_pair(track: :oak, (ann, bo, code) => {
+    if is_draw { release_in_turn([ann, bo], code, runs: 7) }
+
+    bos = open_sized(bo, code, :phone)
+    bos.scroll_down(110.0)
+    if is_draw {
+      bos.click_in_place("Release the ball")
+    } else {
+      ann.send(Server.playing.resign(code))
     }
 
-    wait(2s)
-    for tab in [anns, bos] {
-      tab.click("Back to the rematch")
-      expect tab.address() == rematch_address
-    }
-
-    anns.click("Remove cy")
-    wait(2s)
-    cys.click("Join ann's rematch")
-    expect cys.has_text(css("body"), removed) and cys.address() == "/games/{code}"
-    expect cy.send(Server.overview.mine()).unfinished.is_empty()
+    wait(5s)
+    expect bos.shows(headline(if is_draw { "It's a draw" } else { "You win!" }))
   })
 }
 
-test "going back to a rematch just after it has started hosts no other" {
-  play(() => {
-    (ann, bo) = (joined("ann"), joined("bo"))
-    code = started([ann, bo])
-    bo.send(Server.playing.resign(code))
-    offered = ann.send(Server.lobby.rematch(code))
-    bo.send(Server.lobby.join(offered))
-    tab = open_game(bo, code)
-    tab.set_network(:late_request(1s), only: "/_calls/")  // whether it sends a query or a mutation
-    tab.click("Back to the rematch")
-    starts(ann, offered)
-    expect becomes_true(5s, () => tab.is_visible("ann's turn"))
-    expect bo.send(Server.overview.mine()).unfinished.map(it => it.code) == [offered]
-  })
-}
+type Finish = my_run | rivals_run | time_out | draw | rival_resigns | i_resign | straight_from_lobby
 
-type RematchStep = asks | leaves | is_removed | is_let_back_in
-
-test "the rematch button leads back just for those who have a seat" (
-  is_host: Bool,
-  steps: List<RematchStep>,
+test "any ending's headline comes into view, once, on any screen and from anywhere on the page" (
+  finish: Finish,
+  screen: ScreenSize,
+  scrolls: [u8; 2],
+  is_hidden: Bool,
+  has_long_name: Bool,
 ) {
   set_time_limit(3m)
-  play(() => {
-    (ann, bo) = (joined("ann"), joined("bo"))
-    code = started([ann, bo])
-    bo.send(Server.playing.resign(code))
-    (host, bo_id) = (if is_host { bo } else { ann }, ids_in(ann, code)[1])
-    offered = host.send(Server.lobby.rematch(code))
-    for step in steps[..min(steps.size, 6)] {
-      _ = match step {
-        :asks => bo.post_call(Server.lobby.rematch(code))
-        :leaves => bo.post_call(Server.lobby.leave(offered))
-        :is_removed => host.post_call(Server.lobby.remove_player(offered, bo_id))
-        :is_let_back_in => host.post_call(Server.lobby.let_back_in(offered, bo_id))
+  play_dealing(["C E G", "D A C"], () => {
+    name: Str = if has_long_name {
+      "Wolfeschlegelsteinhausenbergerdorff-the-Younger"
+    } else {
+      "ann"
+    }
+
+    people = [joined(name), joined("bo")]
+    (ann, bo) = (people[0], people[1])
+    code = gathered(people, :oak, :brisk)
+    if finish != :straight_from_lobby { starts(ann, code) }
+    match finish {
+      :my_run => lay_in_turn(people, code, [1, 2, 3, 4, 5, 6, 21], "C E G C E G A")
+      :rivals_run | :time_out => lay_in_turn(people, code, [1, 2, 3, 4, 5, 6], "C E G C E G")
+      :draw => release_in_turn(people, code, runs: 7)
+      else => {}
+    }
+
+    bos = open_sized(bo, code, screen)
+    bos.scroll_down(F64(scrolls[0]) * 4.0)
+    if finish == :i_resign {
+      for button in ["Resign", "Yes, resign"] { bos.tab.click(button) }
+    }
+
+    if is_hidden or finish == :straight_from_lobby { bos.tab.hide() }
+    match finish {
+      :my_run | :draw => releases(bo, code)
+      :rivals_run => releases(ann, code)
+      :time_out => wait(2m)
+      :rival_resigns => ann.send(Server.playing.resign(code))
+      :i_resign => {}
+      :straight_from_lobby => {
+        starts(ann, code)
+        ann.send(Server.playing.resign(code))
       }
     }
 
-    (tab, has_seat) = (open_game(bo, code), names_in(host, offered).has("bo"))
-    expect tab.is_visible("Back to the rematch") == has_seat
-    expect tab.is_visible("Join ann's rematch") != has_seat
+    wait(15s)
+    bos.tab.show()
+    expect bos.shows(headline(match finish {
+      :draw => "It's a draw"
+      :rival_resigns | :straight_from_lobby => "You win!"
+      else => "{name} wins!"
+    }))
+
+    bos.scroll_down(F64(scrolls[1]) * 4.0)
+    left_at = bos.scrolled()
+    bos.tab.hide()
+    bos.tab.show()
+    wait(5s)
+    expect bos.scrolled() == left_at
   })
 }

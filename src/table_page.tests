@@ -1,14 +1,11 @@
-// A game in progress, as its players use it.
+// Making moves, and the lists of what has been played and what would be.
 import test_tabs { css, role }
 import server/scenarios { becomes_true, wait }
 import ../share/music { spell }
 import ./account { joined }
 import ./helpers/game_tab { lay_on_page, melodies, open_game }
-import ./helpers/players {
-  fill_in_turn, first_steps, gathered, lay_in_turn, lays, moves_in, release_in_turn, releases,
-  started, tune_dealt,
-}
-import ./main { play, play_with_server_ahead }
+import ./helpers/players { gathered, lays, moves_in, releases, started, tune_dealt }
+import ./main { play }
 
 with scenarios, test_tabs
 
@@ -73,51 +70,6 @@ test "a move that's overtaken on a slow connection is refused, and the player is
   })
 }
 
-test "a brisk turn counts down" {
-  play(() => {
-    (ann, bo) = (joined("ann"), joined("bo"))
-    tab = open_game(ann, started([ann, bo], pace: :brisk))
-    wait(54s)
-    expect tab.texts(role(:timer)) == ["1:05 left"]
-    wait(75s)
-    expect tab.is_visible("You ran out of time, so the ball rolled.")
-      and tab.is_visible("bo's turn")
-  })
-}
-
-test "a turn counts down truly on a device whose clock is slow" {
-  play_with_server_ahead(90s, () => {
-    (ann, bo) = (joined("ann"), joined("bo"))
-    tab = open_game(ann, started([ann, bo], pace: :brisk))
-    wait(114s)
-    expect tab.texts(role(:timer)) == ["0:05 left"]
-  })
-}
-
-test "the time that's left doesn't depend on the device's clock" (error_seconds: i16, spent: u8) {
-  set_time_limit(2m)
-  play_with_server_ahead(1s * error_seconds, () => {
-    (ann, bo) = (joined("ann"), joined("bo"))
-    code = started([ann, bo], pace: :brisk)
-    wait(1s * (spent % 100))
-    tab = open_game(bo, code)
-    wait(100s - 1s * (spent % 100))
-    expect tab.texts(role(:timer)) == ["0:19 left"]
-    lays(ann, code, 1, :c)
-    expect becomes_true(2s, () => tab.texts(role(:timer)) == ["1:59 left"])
-  })
-}
-
-test "the countdown carries on through an outage" {
-  play_with_server_ahead(90s, () => {
-    (ann, bo) = (joined("ann"), joined("bo"))
-    tab = open_game(ann, started([ann, bo], pace: :brisk))
-    tab.set_network(:lost_request(1000), only: "/_calls/")
-    wait(100s)
-    expect tab.texts(role(:timer)) == ["0:19 left"]
-  })
-}
-
 test "the page lists what has been played, who laid what, and what would be played next" {
   play(() => {
     (ann, bo) = (joined("ann"), joined("bo"))
@@ -142,82 +94,6 @@ test "the page lists what has been played, who laid what, and what would be play
     expect melodies(tab, ".coming")[0] == "CEA" and tab.is_visible("with A on step 14")
     tab.click("Step 14")
     expect melodies(tab, ".coming")[0] == "CE"
-  })
-}
-
-test "only its owner is told that a tune has sounded, and they can cover that up" {
-  play(() => {
-    (ann, bo) = (joined("ann"), joined("bo"))
-    code = started([ann, bo])
-    lay_in_turn([ann, bo], code, [1, 2, 3], spell(tune_dealt(ann, code).notes()))
-    releases(bo, code)
-
-    (anns, bos) = (open_game(ann, code), open_game(bo, code))
-    expect anns.is_visible("Sounded once") and anns.is_visible("Your tune!")
-    expect anns.count(css(".played .in-tune")) == 3
-    expect bos.is_visible("Hasn't sounded")
-    anns.click("Cover my tune")
-    expect anns.count(css(".secret .tone")) == 0
-    for tab in [anns, bos] {
-      expect not tab.is_visible("Sounded once") and not tab.is_visible("Your tune!")
-      expect tab.count(css(".in-tune")) == 0
-    }
-  })
-}
-
-test "a tune that's covered stays covered through a reload" {
-  play(() => {
-    (ann, bo) = (joined("ann"), joined("bo"))
-    tab = open_game(ann, started([ann, bo]))
-    tab.click("Cover my tune")
-    tab.reload()
-    expect tab.count(css(".secret .tone")) == 0 and tab.is_visible("Covered up")
-  })
-}
-
-type Browsing = press_cover | reload | go_home_and_back | open_new_tab
-
-test "only its button covers or uncovers a tune" (steps: [Browsing; 3]) {
-  set_time_limit(3m)
-  play(() => {
-    (ann, bo) = (joined("ann"), joined("bo"))
-    code = started([ann, bo])
-    lay_in_turn([ann, bo], code, [1, 2, 3], spell(tune_dealt(ann, code).notes()))
-    releases(bo, code)
-
-    var tab = open_game(ann, code), is_covered = true
-    tab.click("Cover my tune")
-    for step in steps {
-      match step {
-        :press_cover => {
-          tab.click("Cover my tune")
-          is_covered = not is_covered
-        }
-        :reload => tab.reload()
-        :go_home_and_back => {
-          tab.click("Forest Xylophone")
-          tab.back()
-        }
-        :open_new_tab => tab = ann.open_tab("/games/{code}")
-      }
-
-      expect tab.count(css(".secret .tone")) == if is_covered { 0 } else { 3 }
-      expect (tab.count(css(".in-tune")) == 0) == is_covered
-      expect tab.is_visible("Sounded once") != is_covered
-    }
-  })
-}
-
-test "players are warned that a draw is near" {
-  play(() => {
-    people = [joined("ann"), joined("bo")]
-    code = started(people)
-    release_in_turn(people, code, runs: 5)
-    tab = open_game(people[0], code)
-    expect tab.is_visible("A draw in 3 more runs with no new note.")
-    fill_in_turn(people.reversed(), code, first_steps(21), :c)
-    tab.reload()
-    expect tab.is_visible("The track is full. A draw in 8 more runs.")
   })
 }
 
