@@ -4,7 +4,8 @@ import server/scenarios { becomes_true, wait }
 import ./account { joined }
 import ./helpers/game_tab { line, open_game, wins }
 import ./helpers/players {
-  fill_in_turn, first_steps, lay_in_turn, lays, play_pair, release_in_turn, releases, started,
+  fill_in_turn, first_steps, lay_in_turn, lays, pecks, play_pair, release_in_turn, releases,
+  started,
 }
 import ./helpers/viewport { open_sized, ScreenSize, Viewport }
 import ./main { play }
@@ -55,6 +56,33 @@ test "the keys and buttons stay where they are as the draw warning comes, change
     lays(bo, code, 1, :c)
     expect becomes_true(2s, () => anns.tab.count(css(".warning")) == 0)
     expect places(anns) == before
+  })
+}
+
+test "on an upright phone, the line takes one row under the buttons, until a peck spoils the run" {
+  set_time_limit(3m)
+  size = each(ScreenSize.phone, :small_phone, :tall_phone)
+  play_pair(has_woodpecker: true, (ann, bo, code) => {
+    lay_in_turn([ann, bo], code, [1, 2, 3], "C E G")
+    anns = open_sized(ann, code, size)
+    (tab, before) = (anns.tab, places(anns))
+    expect line(tab) == ""
+
+    releases(bo, code)
+    expect becomes_true(6s, () => line(tab) == wins)
+    (shown, release) = (tab.bounding_box(css(".advice")), tab.bounding_box("Release the ball"))
+    expect anns.shows(css(".advice")) and release.y + release.height <= shown.y
+    expect shown.height < release.height / 2.0 and not tab.overflows_horizontally(css(".controls"))
+
+    // A tall phone still has room for the whole track.
+    if size == :tall_phone {
+      expect not tab.bounding_box(css(".forest")).overlaps(tab.bounding_box(css(".controls")))
+    }
+
+    lays(ann, code, 15, :d)
+    pecks(bo, code, 2, :a)
+    expect becomes_true(3s, () => tab.is_visible("bo pecked step 2 from E to A."))
+    expect line(tab) == "" and places(anns) == before
   })
 }
 
@@ -167,5 +195,23 @@ test "wherever any screen is scrolled, the line is in view if both buttons are" 
       (anns.tab.bounding_box(css(".advice")), anns.tab.bounding_box("Release the ball"))
     gap = max(advice.y - (release.y + release.height), release.y - (advice.y + advice.height))
     expect 0.0 <= gap <= 8.0
+  })
+}
+
+test "a peck's button keeps the change of note on one row, and stays where it was" {
+  set_time_limit(3m)
+  play_pair(has_woodpecker: true, (ann, bo, code) => {
+    lay_in_turn([ann, bo], code, [1, 2, 3], "C E G")
+    releases(bo, code)
+    tab = open_sized(ann, code, :tall_phone).tab
+    buttons = tab.bounding_boxes(css(".moves button"))
+    tab.tap("Note A")
+    tab.tap("Step 2")
+    expect line(tab) == wins and tab.bounding_boxes(css(".moves button")) == buttons
+
+    button = tab.bounding_box("Peck step 2 from E to A")
+    change = tab.bounding_box(css(".change", text: "from E to A"))
+    expect change.height < button.height / 2.0
+    expect button.x <= change.x and change.x + change.width <= button.x + button.width
   })
 }

@@ -5,8 +5,8 @@ import ../share/music { spell }
 import ./account { joined }
 import ./helpers/game_tab { melodies, open_game }
 import ./helpers/players {
-  first_steps, gathered, lay_in_turn, play_pair, release_in_turn, releases, started, starts,
-  tune_dealt,
+  first_steps, gathered, lay_in_turn, long_name, play_pair, release_in_turn, releases, started,
+  starts, tune_dealt,
 }
 import ./helpers/viewport { open_sized, ScreenSize }
 import ./lobby
@@ -133,12 +133,7 @@ test "any ending's headline comes into view, once, on any screen and from anywhe
 ) {
   set_time_limit(3m)
   play_dealing(["C E G", "D A C"], () => {
-    name: Str = if has_long_name {
-      "Wolfeschlegelsteinhausenbergerdorff-the-Younger"
-    } else {
-      "ann"
-    }
-
+    name: Str = if has_long_name { long_name } else { "ann" }
     people = [joined(name), joined("bo")]
     (ann, bo) = (people[0], people[1])
     code = gathered(people, :oak, :brisk)

@@ -129,3 +129,5 @@ pub fn refusal_of(person: TestClient, call: ExportCall<()>) -> Text {
 }
 
 pub const removed = "The host has removed you from this game."
+
+pub const long_name = "Wolfeschlegelsteinhausenbergerdorff-the-Younger"

@@ -6,6 +6,7 @@ import ./game_tab { open_game }
 pub table ScreenSize | width: Int | height: Int {
   phone              | 390        | 664
   small_phone        | 320        | 568
+  narrow_phone       | 360        | 700
   tall_phone         | 390        | 844
   sideways           | 844        | 390
   small_sideways     | 568        | 320
@@ -14,10 +15,13 @@ pub table ScreenSize | width: Int | height: Int {
 
 pub data Viewport { tab: BrowserTab, size: ScreenSize }
 
-pub fn open_sized(person: TestClient, code: Str, size: ScreenSize) -> Viewport {
-  tab = open_game(person, code)
+pub fn sized(tab: BrowserTab, size: ScreenSize) -> Viewport {
   tab.resize(size.width, size.height)
   Viewport { tab, size }
+}
+
+pub fn open_sized(person: TestClient, code: Str, size: ScreenSize) -> Viewport {
+  sized(open_game(person, code), size)
 }
 
 // The wheel is turned over the top bar, where nothing but the page can scroll.
