@@ -41,8 +41,9 @@ test "a tune that's covered stays covered through a reload" {
 
 type Browsing = press_cover | reload | go_home_and_back | open_new_tab
 
-test "only its button covers or uncovers a tune" (steps: [Browsing; 3]) {
+test "only its button covers or uncovers a tune" {
   set_time_limit(3m)
+  steps = [each(Browsing.all), each(Browsing.all), each(Browsing.all)]
   play(() => {
     (ann, bo) = (joined("ann"), joined("bo"))
     code = started([ann, bo])
