@@ -52,7 +52,7 @@ pub fn today_at(time_of_day: Str) -> Moment {
 
 pub fn wait_until(time_of_day: Str) { scenarios.wait(today_at(time_of_day) - Clock.now()) }
 
-// Put any settings that the server needs here, as in "LIMIT=5".
+// Every scene has an admin, and a mail relay from which `joined` reads its codes.
 fn scene_settings() -> List<Text> {
   [
     "ADMIN_EMAIL=admin@example.com",
