@@ -1,24 +1,18 @@
 // What a screen reader is told of a game.
 import random { Rng }
-import test_tabs { BrowserTab, css }
+import test_tabs { BrowserTab }
 import server/scenarios { becomes_true, wait }
 import ../share/music { spell }
 import ../share/position { Action, Seat }
 import ./account { joined }
-import ./helpers/game_tab { open_game }
+import ./helpers/game_tab { announced, open_game }
 import ./helpers/model { Model }
-import ./helpers/players { is_accepted, lay_in_turn, play_pair, releases, started, tune_dealt }
+import ./helpers/players {
+  is_accepted, lay_in_turn, play_pair, releases, started, started_with_owl, tune_dealt,
+}
 import ./main { play }
 
 with scenarios, test_tabs
-
-// A screen reader may skip a status line that arrives with its text, so there's always just the
-// one.
-fn announced(tab: BrowserTab) -> Text {
-  lines = tab.texts(css(".shell [role=status]"))
-  expect lines.size == 1
-  copy lines[0]
-}
 
 // Waits for a new announcement, which mustn't come while the ball is rolling.
 fn next_announced(tab: BrowserTab, after: Str) -> Text {
@@ -51,6 +45,19 @@ test "a time-out on an empty track is announced as silence" {
     wait(119s)
     expect next_announced(tab, before)
       == "ann ran out of time, so the ball rolled. Run 1: Silence. Your turn."
+  })
+}
+
+test "an animal that moves while the ball is rolling is announced just after the run" {
+  play(() => {
+    ann = joined("ann")
+    tab = open_game(ann, started_with_owl(ann))
+    before = announced(tab)
+    tab.click("Release the ball")
+    ran = next_announced(tab, before)
+    expect ran == "You released the ball. Run 1: Silence. Owl's turn."
+    wait(300ms)
+    expect announced(tab).starts_with("Owl laid")
   })
 }
 

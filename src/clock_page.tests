@@ -2,8 +2,8 @@
 import test_tabs { role }
 import server/scenarios { becomes_true, wait }
 import ./account { joined }
-import ./helpers/game_tab { open_game }
-import ./helpers/players { lays, started }
+import ./helpers/game_tab { announced, lay_on_page, open_game }
+import ./helpers/players { lays, started, started_with_owl }
 import ./main { play, play_with_server_ahead }
 
 with scenarios, test_tabs
@@ -50,5 +50,17 @@ test "the countdown carries on through an outage" {
     tab.set_network(:lost_request(1000), only: "/_calls/")
     wait(100s)
     expect tab.texts(role(:timer)) == ["0:19 left"]
+  })
+}
+
+test "there's no clock on an animal's turn, and mine then starts afresh" {
+  play(() => {
+    ann = joined("ann")
+    tab = open_game(ann, started_with_owl(ann, :sapling))
+    expect tab.texts(role(:timer)) == ["72 hours left"]
+    lay_on_page(tab, 15, :c)
+    expect announced(tab) == "You laid C on step 15. Owl's turn." and tab.count(role(:timer)) == 0
+    expect becomes_true(4s, () => announced(tab).starts_with("Owl laid"))
+    expect announced(tab).ends_with("Your turn.") and tab.texts(role(:timer)) == ["72 hours left"]
   })
 }

@@ -3,10 +3,10 @@ import test_tabs { css }
 import server/scenarios { becomes_true, wait }
 import ../share/music { spell }
 import ./account { joined }
-import ./helpers/game_tab { melodies, open_game }
+import ./helpers/game_tab { line, melodies, open_game, plays }
 import ./helpers/players {
-  first_steps, gathered, lay_in_turn, long_name, play_pair, release_in_turn, releases, started,
-  starts, tune_dealt,
+  first_steps, gathered, lay_in_turn, long_name, play_pair, play_trio, release_in_turn, releases,
+  started, starts, tune_dealt,
 }
 import ./helpers/viewport { open_sized, ScreenSize }
 import ./lobby
@@ -33,6 +33,18 @@ test "the winner and the tunes are shown once the ball has reached the pond" {
     expect anns.texts(css(".revealed small")) == ["Hasn't sounded", "Sounded twice"]
     expect anns.texts(css(".played .success")) == ["Winning tune", "Winning tune"]
     expect not anns.is_visible("Release the ball") and not anns.is_visible("Resign")
+  })
+}
+
+test "a tune that sounds three times in one run wins, and each sounding is counted and marked" {
+  play_pair((ann, bo, code) => {
+    lay_in_turn([ann, bo], code, first_steps(9), "C E G C E G C E G")
+    tab = open_game(ann, code)
+    releases(bo, code)
+    expect becomes_true(6s, () => tab.is_visible("You win!"))
+    expect tab.is_visible("C E G sounded for the second time on run 1.")
+    expect tab.texts(css(".revealed small")) == ["Sounded 3 times", "Hasn't sounded"]
+    expect melodies(tab, ".played") == ["CEGCEGCEG"] and tab.count(css(".played .in-tune")) == 9
   })
 }
 
@@ -66,8 +78,6 @@ test "a draw and a resignation are each explained" {
   })
 }
 
-fn headline(text: Str) -> Text { css("h1", text: text) }
-
 test "the winner comes into view once the ball has stopped" {
   set_time_limit(3m)
   (size, pixels) = each((ScreenSize.phone, 110.0), (:phone, 5.0), (:sideways, 160.0))
@@ -80,7 +90,24 @@ test "the winner comes into view once the ball has stopped" {
     wait(3s)
     expect bos.scrolled() == pixels and not bos.tab.has_text(css("body"), "wins")
     expect becomes_true(2s, () => bos.tab.is_visible("ann wins!"))
-    expect bos.shows(headline("ann wins!"))
+    expect bos.shows_headline("ann wins!")
+  })
+}
+
+test "someone who has resigned sees the result, and their tune has no part in its reason" {
+  set_time_limit(3m)
+  play_trio((ann, bo, cy, code) => {
+    lay_in_turn([ann, bo, cy], code, [1, 2, 3, 4, 10], "A C E G G")
+    releases(cy, code)
+    cy.send(Server.playing.resign(code))
+    (anns, cys) = (open_game(ann, code), open_sized(cy, code, :phone))
+    cys.scroll_down(200.0)
+    expect cys.scrolled() == 200.0 and line(anns) == plays
+
+    anns.click("Release the ball")
+    expect becomes_true(6s, () => cys.shows_headline("ann wins!"))
+    expect cys.tab.texts(css(".outcome p")) == ["C E G sounded for the second time on run 2."]
+    expect cys.tab.texts(css(".revealed small")) == ["Sounded twice", "Hasn't sounded", "Resigned"]
   })
 }
 
@@ -90,7 +117,7 @@ test "neither a replay nor a rematch takes the page back to the headline" {
     lay_in_turn([ann, bo], code, [1, 2, 3, 4, 5, 6, 21], "C E G C E G A")
     bos = open_sized(bo, code, :phone)
     bos.click_in_place("Release the ball")
-    expect becomes_true(5s, () => bos.shows(headline("ann wins!")))
+    expect becomes_true(5s, () => bos.shows_headline("ann wins!"))
 
     bos.scroll_down(2000.0)
     bos.tab.click("Replay run 1")
@@ -99,7 +126,7 @@ test "neither a replay nor a rematch takes the page back to the headline" {
     wait(5s)
     _ = ann.send(Server.lobby.rematch(code))
     expect becomes_true(2s, () => bos.tab.is_visible("Join ann's rematch"))
-    expect bos.scrolled() == at_track and not bos.shows(headline("ann wins!"))
+    expect bos.scrolled() == at_track and not bos.shows_headline("ann wins!")
   })
 }
 
@@ -118,7 +145,7 @@ test "a win by resignation and a draw come into view too" {
     }
 
     wait(5s)
-    expect bos.shows(headline(if is_draw { "It's a draw" } else { "You win!" }))
+    expect bos.shows_headline(if is_draw { "It's a draw" } else { "You win!" })
   })
 }
 
@@ -166,11 +193,11 @@ test "any ending's headline comes into view, once, on any screen and from anywhe
 
     wait(15s)
     bos.tab.show()
-    expect bos.shows(headline(match finish {
+    expect bos.shows_headline(match finish {
       :draw => "It's a draw"
       :rival_resigns | :straight_from_lobby => "You win!"
       else => "{name} wins!"
-    }))
+    })
 
     bos.scroll_down(F64(scrolls[1]) * 4.0)
     left_at = bos.scrolled()

@@ -4,7 +4,7 @@ import server/scenarios { wait }
 import ../share/music { spell }
 import ./account { joined }
 import ./games
-import ./helpers/players { gathered, lay_in_turn, release_in_turn, started, tune_dealt }
+import ./helpers/players { gathered, lay_in_turn, play_pair, release_in_turn, started, tune_dealt }
 import ./main { play }
 import ./playing
 
@@ -74,6 +74,17 @@ test "each game is listed with its rivals and how it stands" {
     expect tab.texts(css(".unfinished .badge")) == ["Your turn", "cy's turn"]
     expect tab.texts(css(".finished .badge")) == ["cy won", "You resigned", "You won"]
     expect tab.is_visible("You've won 1 of 3")
+  })
+}
+
+test "a game that nobody has joined and a draw are each listed" {
+  play_pair((ann, bo, code) => {
+    release_in_turn([ann, bo], code, runs: 8)
+    _ = gathered([ann])
+    tab = ann.open_tab("/")
+    expect tab.texts(css(".unfinished :is(strong, .badge)")) == ["Just you so far", "Not started"]
+    expect tab.texts(css(".finished :is(strong, .badge)")) == ["With bo", "Draw"]
+    expect tab.is_visible("Finished") and tab.is_visible("You've won 0 of 1")
   })
 }
 

@@ -5,7 +5,7 @@ import ../share/animal { Animal }
 import ./account { join_by_form, joined }
 import ./games
 import ./helpers/game_tab { open_game }
-import ./helpers/players { gathered, names_in, removed }
+import ./helpers/players { gathered, ids_in, names_in, removed }
 import ./lobby
 import ./main { play }
 
@@ -122,6 +122,19 @@ test "the host lets someone back in, who then joins like anyone else" {
 
     expect host.texts(css(".seats strong")) == ["ann", "cy", "bo", "Fox"]
     expect not host.is_visible("Kept out")
+  })
+}
+
+test "the host can keep out someone who has never had a seat, and let them back in" {
+  play(() => {
+    (ann, cy) = (joined("ann"), joined("cy"))
+    (code, cy_id) = (gathered([ann], :sapling), ids_in(cy, gathered([cy]))[0])
+    ann.send(Server.lobby.remove_player(code, cy_id))
+    (host, cys) = (open_game(ann, code), open_game(cy, code))
+    expect host.texts(css(".kept-out strong")) == ["cy"]
+    expect cys.is_visible(removed) and not cys.is_visible("Take a seat")
+    host.click("Let back in")
+    expect becomes_true(2s, () => cys.is_visible("Take a seat"))
   })
 }
 

@@ -8,7 +8,8 @@ import ../share/track { Track }
 import ./account { joined, signed_in }
 import ./games
 import ./helpers/players {
-  gathered, lays, moves_in, refusal_of, releases, start_call, started, starts, tune_dealt,
+  gathered, lays, moves_in, refusal_of, releases, start_call, started, started_with_owl, starts,
+  tune_dealt,
 }
 import ./lobby
 import ./main { play, today_at, wait_until }
@@ -210,9 +211,7 @@ test "a game that everyone has abandoned ends in a draw" {
 test "an animal takes its own turns, and wins if it's left alone" {
   play(() => {
     ann = joined("ann")
-    code = gathered([ann])
-    ann.send(Server.lobby.seat_animal(code, :owl))
-    starts(ann, code)
+    code = started_with_owl(ann)
     for _ in 0..4 {
       releases(ann, code)
       expect releases(ann, code) fails e and e.message == "It isn't your turn yet."

@@ -2,8 +2,11 @@
 import test_tabs { css }
 import server/scenarios { becomes_true, wait }
 import ./account { joined }
-import ./helpers/game_tab { open_game }
-import ./helpers/players { ids_in, names_in, removed, started, starts }
+import ./helpers/game_tab { announced, open_game }
+import ./helpers/players {
+  first_steps, ids_in, lay_in_turn, names_in, play_pair, releases, removed, started, starts,
+}
+import ./helpers/viewport { open_sized }
 import ./lobby
 import ./main { play }
 import ./overview
@@ -22,6 +25,40 @@ test "one player offers a rematch, and the other joins it" {
     anns.click("Join bo's rematch")
     expect anns.texts(css(".seats strong")) == ["bo", "ann"]
     expect anns.is_visible("Braided Brook · 2 minutes a turn")
+  })
+}
+
+test "a rematch plays as a new game without a reload, and Back shows the first one's result" {
+  set_time_limit(3m)
+  play_pair((ann, bo, code) => {
+    lay_in_turn([ann, bo], code, first_steps(6), "C E G C E G")
+    anns = open_sized(ann, code, :phone)
+    tab = anns.tab
+    tab.click("Release the ball")
+    expect becomes_true(6s, () => anns.shows_headline("You win!"))
+    tab.click("Play again")
+    rematch = bo.send(Server.lobby.rematch(code))
+    expect becomes_true(2s, () => tab.is_visible("2 of 6 seats taken"))
+    tab.click("Start the game")
+    expect announced(tab) == "The track is empty. Your turn."
+
+    tab.press("e")
+    tab.click("Step 1")
+    tab.click("Lay E on step 1")
+    releases(bo, rematch)
+    expect becomes_true(2s, () => tab.is_visible("The ball is rolling…"))
+    expect becomes_true(6s, () => not tab.is_visible("The ball is rolling…"))
+    expect announced(tab) == "bo released the ball. Run 1 played E. Your turn."
+
+    anns.scroll_down(200.0)
+    expect anns.scrolled() >= 200.0
+    bo.send(Server.playing.resign(rematch))
+    expect becomes_true(2s, () => anns.shows_headline("You win!"))
+    expect tab.is_visible("Everyone else resigned.")
+
+    tab.back()
+    expect tab.is_visible("C E G sounded for the second time on run 1.")
+    expect not becomes_true(2s, () => tab.count(css(".ball.rolling")) > 0)
   })
 }
 

@@ -3,8 +3,8 @@ import test_tabs { css }
 import server/scenarios
 import ../share/music { spell }
 import ./account { joined }
-import ./helpers/game_tab { open_game }
-import ./helpers/players { lay_in_turn, releases, started, tune_dealt }
+import ./helpers/game_tab { line, melodies, open_game, wins }
+import ./helpers/players { lay_in_turn, play_pair, releases, started, tune_dealt }
 import ./main { play }
 
 with scenarios, test_tabs
@@ -36,6 +36,25 @@ test "a tune that's covered stays covered through a reload" {
     tab.click("Cover my tune")
     tab.reload()
     expect tab.count(css(".secret .tone")) == 0 and tab.is_visible("Covered up")
+  })
+}
+
+test "covering or uncovering a tune does the same in my other games" {
+  play_pair((ann, bo, first) => {
+    second = started([ann, bo], :sapling)
+    lay_in_turn([ann, bo], second, [1, 2, 3], "C E G")
+    releases(bo, second)
+    tab = open_game(ann, first)
+    tab.click("Cover my tune")
+    tab.visit("/games/{second}")
+    expect tab.is_visible("Covered up") and line(tab) == ""
+    expect not tab.is_visible("Your tune!") and tab.count(css(".in-tune")) == 0
+
+    tab.click("Cover my tune")
+    expect line(tab) == wins
+    expect tab.count(css(".played .in-tune")) == 3 and tab.count(css(".coming .in-tune")) == 6
+    tab.back()
+    expect tab.address() == "/games/{first}" and melodies(tab, ".secret") == ["CEG"]
   })
 }
 

@@ -3,10 +3,10 @@ import test_tabs { BrowserTab, css, role }
 import server/scenarios { becomes_true, wait }
 import ./account { joined }
 import ./games
-import ./helpers/game_tab { melodies, open_game }
+import ./helpers/game_tab { announced, melodies, open_game }
 import ./helpers/players {
-  fill_in_turn, first_steps, lays, moves_in, pecks, play_pair, release_in_turn, releases,
-  spoil_and_mend, started,
+  fill_in_turn, first_steps, lay_in_turn, lays, moves_in, pecks, play_pair, play_trio,
+  release_in_turn, releases, spoil_and_mend, started,
 }
 import ./main { play }
 import ./playing
@@ -194,5 +194,22 @@ test "a player who has no pecks left can pick only a bare step" {
     tab.click("Note G")
     expect tab.is_disabled("Pick a bare step") and tab.count(css(".step")) == 12
     expect open_game(ann, code).count(css(".step")) == 15
+  })
+}
+
+test "pecked notes stay fresh after a resignation, and each player's pecks are still listed" {
+  play_trio(has_woodpecker: true, (ann, bo, cy, code) => {
+    lay_in_turn([ann, bo, cy], code, [1, 2, 3], "C D E")
+    tab = open_game(cy, code)
+    pecks(ann, code, 2, :a)
+    pecks(bo, code, 1, :g)
+    ann.send(Server.playing.resign(code))
+    expect becomes_true(3s, () => announced(tab) == "ann resigned. Your turn.")
+    expect not tab.is_visible("Step 1") and not tab.is_visible("Step 2")
+    tab.click("Step 3")
+    expect tab.attribute("Step 3", "aria-pressed") == "true"
+    expect tab.texts(css(".players small:not(.pecks)")).map(text => text.replace(" ", ""))
+      == ["Resigned", "LaidDPeckedG", "LaidE"]
+    expect tab.texts(css(".pecks")) == ["2 pecks left", "2 pecks left", "3 pecks left"]
   })
 }

@@ -33,3 +33,11 @@ pub fn line(tab: BrowserTab) -> Text {
   expect shown == if id is some(described_by) { tab.texts(css("#{described_by}"))[0] } else { "" }
   shown
 }
+
+// A screen reader may skip a status line that arrives with its text, so there's always just the
+// one.
+pub fn announced(tab: BrowserTab) -> Text {
+  lines = tab.texts(css(".shell [role=status]"))
+  expect lines.size == 1
+  copy lines[0]
+}

@@ -25,6 +25,17 @@ pub fn play_pair(
   })
 }
 
+// The same on the Sapling, with Cy playing third. His tune is A C E.
+pub fn play_trio(
+  has_woodpecker: Bool = false,
+  scene: fn(TestClient, TestClient, TestClient, Text),
+) {
+  play_dealing(["C E G", "D A C", "A C E"], () => {
+    (ann, bo, cy) = (joined("ann"), joined("bo"), joined("cy"))
+    scene(ann, bo, cy, started([ann, bo, cy], :sapling, has_woodpecker: has_woodpecker))
+  })
+}
+
 // Returns the code of a game that the first of these people hosts, and the rest have joined.
 pub fn gathered(
   people: [TestClient],
@@ -45,6 +56,13 @@ pub fn started(
 ) -> Text {
   code = gathered(people, track, pace, has_woodpecker)
   starts(people[0], code)
+  code
+}
+
+pub fn started_with_owl(host: TestClient, track: Track = :oak) -> Text {
+  code = gathered([host], track)
+  host.send(Server.lobby.seat_animal(code, :owl))
+  starts(host, code)
   code
 }
 

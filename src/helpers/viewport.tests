@@ -48,3 +48,5 @@ pub fn Viewport.click_in_place(self, target: Str) {
   @tab.pointer_down()
   @tab.pointer_up()
 }
+
+pub fn Viewport.shows_headline(self, text: Str) -> Bool { @shows(css("h1", text: text)) }
