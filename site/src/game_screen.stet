@@ -1,7 +1,6 @@
 // A game's address shows its lobby, and then the game itself.
 import tab
-import ../../share/position { replay }
-import ../../src/games { GameView }
+import ../../src/games
 import ./announcement { Announcement }
 import ./ending_view
 import ./layout { PlayerLayout }
@@ -34,7 +33,7 @@ view GameScreen(code: Text) at "/games/{code}" in PlayerLayout {
   }
 
   // Whose turn is next would tell someone who's watching a run whether it ends the game.
-  live is_calling = is_my_turn(@game) and (@shown.is_caught_up or not tab.visible)
+  live is_calling = if tab.visible { @shown.is_my_turn } else { @shown.is_my_move_due }
 
   <title>"{if @is_calling { "♪ Your turn" } else { @game.track.title }} · Forest Xylophone"</title>
   <Announcement game={@game} shown={@shown}/>
@@ -43,10 +42,4 @@ view GameScreen(code: Text) at "/games/{code}" in PlayerLayout {
   } else {
     <GameTable game={@game} shown={@shown}/>
   }
-}
-
-fn is_my_turn(game: GameView) -> Bool {
-  game.stage is :playing
-    and replay(game.track, game.players.size, game.has_woodpecker, game.moves).turn()
-      == game.my_seat
 }

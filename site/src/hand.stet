@@ -17,13 +17,11 @@ pub helper hand(game: GameView, shown: playback) {
   pub live is_playing =
     shown.ending is none and shown.position.playing.any(seat => game.my_seat == seat)
 
-  pub live is_my_turn = @is_playing and shown.is_caught_up and shown.position.turn() == game.my_seat
-
   pub live has_peck =
     @is_playing and game.my_seat is some(seat) and shown.position.pecks_left(seat) > 0
 
   // Advice would give away a tune that's covered.
-  live may_advise = @is_my_turn and shown.roll is none and not tune_card.is_covered
+  live may_advise = shown.is_my_turn and shown.roll is none and not tune_card.is_covered
 
   // This goes by the same moves as `release`, which is refused if there has been another.
   pub live advice = if @may_advise and game.my_tune is some(tune) {

@@ -1,12 +1,17 @@
 // The server settles a move at once, but a run takes a few seconds to watch. So the page shows a
 // game's moves one at a time, and nobody learns how a run ends before the ball gets there.
-import ../../share/position { replay }
+import ../../share/position { Position, replay }
 import ../../src/games { GameView }
 import ./rolling { ball, hop_time }
 import ./xylophone
 
 // A screen that's further behind than this skips to the latest move.
 const longest_backlog = 6
+
+// Where the game stood after that many of its moves.
+pub fn position_after(game: GameView, move_count: Size) -> Position {
+  replay(game.track, game.players.size, game.has_woodpecker, game.moves[..move_count])
+}
 
 pub helper playback(game: GameView) {
   var shown: Size = game.moves.size
@@ -15,9 +20,15 @@ pub helper playback(game: GameView) {
 
   pub live roll = @marble.roll
   pub live moves = game.moves[..min(@shown, game.moves.size)].list()
-  pub live position = replay(game.track, game.players.size, game.has_woodpecker, @moves)
+  pub live position = position_after(game, @moves.size)
   pub live is_caught_up = @shown >= game.moves.size
   pub live ending = if @is_caught_up and game.stage is :over(it) { some(copy it) } else { none }
+
+  // The server can be waiting for my move while the page is still showing those before it.
+  pub live is_my_move_due =
+    game.stage is :playing and position_after(game, game.moves.size).turn() == game.my_seat
+
+  pub live is_my_turn = @is_my_move_due and @is_caught_up
 
   pub fn show_again(move_index: Size) { @encore = move_index }
 
@@ -48,7 +59,6 @@ pub helper playback(game: GameView) {
   }
 
   fn show_run(move_index: Size) {
-    before = replay(game.track, game.players.size, game.has_woodpecker, game.moves[..move_index])
-    await @marble.run_down(before.board)
+    await @marble.run_down(position_after(game, move_index).board)
   }
 }

@@ -7,13 +7,13 @@ import ../../src/games { GameView }
 import ./board_view { Choice }
 import ./melody { Melody }
 
-// The newest comes first. `on.replay` gets the index of the move that released the ball.
+// The newest comes first. `on.show_again` gets the index of the move that released the ball.
 pub view PlayedRuns(
   game: GameView,
   position: Position,
   tune: Tune?,
   tune_label: Str,
-  on.replay: Size,
+  on.show_again: Size,
 ) {
   live releases = release_indexes(game.moves)
 
@@ -28,7 +28,7 @@ pub view PlayedRuns(
           <button
             class="link muted"
             aria-label="Replay run {index + 1}"
-            on.click={on.replay(move_index)}
+            on.click={on.show_again(move_index)}
           >
             <Icon name={icons.circle_play}/>
             <small>"Run {index + 1} · {game.players[game.moves[move_index].seat].name}"</small>

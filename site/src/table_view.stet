@@ -15,7 +15,7 @@ pub view GameTable(game: GameView, shown: playback) {
   live mine = hand(game, shown)
   live uncovered_tune = if tune_card.is_covered { none } else { game.my_tune }
 
-  fn replay(move_index: Size) {
+  fn show_again(move_index: Size) {
     Window.scroll_into_view("track")
     shown.show_again(move_index)
   }
@@ -59,7 +59,7 @@ pub view GameTable(game: GameView, shown: playback) {
           position={shown.position}
           tune={if winning_tune is none { @uncovered_tune } else { winning_tune }}
           tune_label={if winning_tune is none { "Your tune!" } else { "Winning tune" }}
-          on.replay={replay(value)}
+          on.show_again={show_again(value)}
         />
       </section>
     </div>
@@ -67,11 +67,11 @@ pub view GameTable(game: GameView, shown: playback) {
 }
 
 view TurnCards(game: GameView, shown: playback, mine: hand) {
-  <section class="card headline" class.my-turn={mine.is_my_turn}>
+  <section class="card headline" class.my-turn={shown.is_my_turn}>
     if shown.roll is some(roll) {
       <RollStatus roll={roll}/>
     } else if shown.position.turn() is some(turn) {
-      <TurnStatus game={game} turn={turn} moves={shown.moves}/>
+      <TurnStatus game={game} shown={shown} turn={turn}/>
     }
   </section>
   if game.my_tune is some(tune) {
@@ -82,7 +82,7 @@ view TurnCards(game: GameView, shown: playback, mine: hand) {
   }
   if mine.is_playing {
     <section class="card controls" aria-label="Your move">
-      <TurnControls mine={mine} board={shown.position.board}/>
+      <TurnControls shown={shown} mine={mine}/>
       <DrawWarning position={shown.position}/>
     </section>
     <section class="card below">

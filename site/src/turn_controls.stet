@@ -1,10 +1,10 @@
 // The keys for choosing a note, and the buttons for making a move.
 import icons { Icon }
-import ../../share/board { Board }
 import ../../share/music { Note }
 import ./hand { hand }
+import ./playback { playback }
 
-pub view TurnControls(mine: hand, board: Board) {
+pub view TurnControls(shown: playback, mine: hand) {
   <div class="keys" role="group" aria-label="Notes">
     for note in Note.all {
       <button
@@ -21,11 +21,11 @@ pub view TurnControls(mine: hand, board: Board) {
   <div class="moves">
     <button
       class="primary large"
-      disabled={not mine.is_my_turn or mine.planned is none}
+      disabled={not shown.is_my_turn or mine.planned is none}
       on.click={await mine.lay_or_peck()}
     >
       match (mine.choice.note, mine.choice.step) {
-        (some(note), some(step)) => match board.notes.get(step) {
+        (some(note), some(step)) => match shown.position.board.notes.get(step) {
           none => "Lay {note.letter} on step {step}"
           some(present) if present == note => "Pick a different note"
           some(present) => <span>
@@ -39,7 +39,7 @@ pub view TurnControls(mine: hand, board: Board) {
     </button>
     <button
       class="large release"
-      disabled={not mine.is_my_turn}
+      disabled={not shown.is_my_turn}
       aria-describedby={if mine.advice is not none { "advice" }}
       on.click={await mine.release()}
     >

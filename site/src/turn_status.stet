@@ -1,18 +1,19 @@
 // Whose turn it is, what has just happened, and how much time is left.
 import tab
-import ../../share/position { Move, replay, Seat }
+import ../../share/position { Move, Seat }
 import ../../src/games { GameView }
 import ./melody { Melody }
+import ./playback { playback, position_after }
 import ./roll { Roll }
 
-pub view TurnStatus(game: GameView, turn: Seat, moves: [Move]) {
+pub view TurnStatus(game: GameView, shown: playback, turn: Seat) {
   // The deadline is the latest turn's, so it could give away an ending that's yet to be shown.
-  live is_timed = game.players[turn].animal is none and moves.size == game.moves.size
+  live is_timed = game.players[turn].animal is none and shown.is_caught_up
 
   <div class="turn">
     <h1>{whose_turn(game, turn)}</h1>
-    <p class="last-move" class.peck={moves.last()?.action is some(:peck(_, _))}>
-      {describe_last(game, moves)}
+    <p class="last-move" class.peck={shown.moves.last()?.action is some(:peck(_, _))}>
+      {describe_last(game, shown.moves)}
     </p>
     if @is_timed and game.deadline is some(deadline) {
       <p class="clock"><Countdown deadline={deadline}/></p>
@@ -37,7 +38,7 @@ pub fn describe_last(game: GameView, moves: [Move]) -> Text {
   match move.action {
     :lay(step, note) => "{who} laid {note.letter} on step {step}."
     :peck(step, note) => {
-      before = replay(game.track, game.players.size, game.has_woodpecker, moves[..moves.size - 1])
+      before = position_after(game, moves.size - 1)
       replaced = before.board.notes.get(step) else panic("only a note can be pecked")
       "{who} pecked step {step} from {replaced.letter} to {note.letter}."
     }
