@@ -1,15 +1,19 @@
 // A game's address shows its lobby, and then the game itself.
 import tab
-import ../../src/games
+import ../../src/games { GameView }
 import ./announcement { Announcement }
 import ./ending_view
 import ./layout { PlayerLayout }
 import ./lobby_view { Lobby }
 import ./playback { playback }
 import ./table_view { GameTable }
+import ./tune_card
 
 view GameScreen(code: Text) at "/games/{code}" in PlayerLayout {
-  live game = await Server.games.one(code)
+  live sent = await Server.games.one(code)
+
+  // A tune that's covered goes no further than this, so no view can give it away.
+  live game = GameView { ..@sent, my_tune: if tune_card.is_covered { none } else { @sent.my_tune } }
 
   // This starts in the lobby, since the next that a screen hears of a game may be that it's over.
   live shown = playback(@game)

@@ -7,7 +7,6 @@ import ../../src/playing
 import ./board_view { Choice }
 import ./letter_keys
 import ./playback { playback }
-import ./tune_card
 import ./xylophone
 
 pub helper hand(game: GameView, shown: playback) {
@@ -20,11 +19,8 @@ pub helper hand(game: GameView, shown: playback) {
   pub live has_peck =
     @is_playing and game.my_seat is some(seat) and shown.position.pecks_left(seat) > 0
 
-  // Advice would give away a tune that's covered.
-  live may_advise = shown.is_my_turn and shown.roll is none and not tune_card.is_covered
-
   // This goes by the same moves as `release`, which is refused if there has been another.
-  pub live advice = if @may_advise and game.my_tune is some(tune) {
+  pub live advice = if shown.is_my_turn and shown.roll is none and game.my_tune is some(tune) {
     forecast(shown.position, tune)
   } else {
     none

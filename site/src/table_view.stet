@@ -13,7 +13,6 @@ import ./xylophone
 
 pub view GameTable(game: GameView, shown: playback) {
   live mine = hand(game, shown)
-  live uncovered_tune = if tune_card.is_covered { none } else { game.my_tune }
 
   fn show_again(move_index: Size) {
     Window.scroll_into_view("track")
@@ -57,7 +56,7 @@ pub view GameTable(game: GameView, shown: playback) {
         <PlayedRuns
           game={game}
           position={shown.position}
-          tune={if winning_tune is none { @uncovered_tune } else { winning_tune }}
+          tune={if winning_tune is none { game.my_tune } else { winning_tune }}
           tune_label={if winning_tune is none { "Your tune!" } else { "Winning tune" }}
           on.show_again={show_again(value)}
         />
@@ -74,23 +73,16 @@ view TurnCards(game: GameView, shown: playback, mine: hand) {
       <TurnStatus game={game} shown={shown} turn={turn}/>
     }
   </section>
-  if game.my_tune is some(tune) {
-    times_heard = tune.times_heard(shown.position.melodies())
-    <section class="card">
-      <TuneCard tune={tune} times_heard={times_heard}/>
-    </section>
-  }
+  <section class="card">
+    <TuneCard tune={game.my_tune} position={shown.position}/>
+  </section>
   if mine.is_playing {
     <section class="card controls" aria-label="Your move">
       <TurnControls shown={shown} mine={mine}/>
       <DrawWarning position={shown.position}/>
     </section>
     <section class="card below">
-      <ComingRuns
-        board={shown.position.board}
-        choice={mine.choice}
-        tune={if tune_card.is_covered { none } else { game.my_tune }}
-      />
+      <ComingRuns board={shown.position.board} choice={mine.choice} tune={game.my_tune}/>
     </section>
   }
 }

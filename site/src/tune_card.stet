@@ -2,12 +2,14 @@
 import icons { Icon }
 import storage
 import ../../share/music { Tune }
+import ../../share/position { Position }
 import ./melody { Melody }
 
 live cover = storage.slot("covered", false, area: :device)
 pub live is_covered = @cover.value
 
-pub view TuneCard(tune: Tune, times_heard: Int) {
+// `tune` is none while it's covered.
+pub view TuneCard(tune: Tune?, position: Position) {
   <div class="secret">
     <h2>"Your secret tune"</h2>
     <button
@@ -18,14 +20,15 @@ pub view TuneCard(tune: Tune, times_heard: Int) {
     >
       <Icon name={if @is_covered { icons.eye_off } else { icons.eye }}/>
     </button>
-    if @is_covered {
-      <p class="notes muted">"• • •"</p>
-      <p class="heard muted">"Covered up"</p>
-    } else {
-      <p class="notes"><Melody notes={tune.notes()}/></p>
+    if tune is some(uncovered) {
+      times_heard = uncovered.times_heard(position.melodies())
+      <p class="notes"><Melody notes={uncovered.notes()}/></p>
       <p class="heard" class.muted={times_heard == 0} class.success={times_heard > 0}>
         {sounded(times_heard)}
       </p>
+    } else {
+      <p class="notes muted">"• • •"</p>
+      <p class="heard muted">"Covered up"</p>
     }
   </div>
 }
