@@ -1,21 +1,11 @@
 // The track of a game in progress, whose steps can be chosen.
 import ../../share/board { Board }
 import ../../share/music { Note }
-import ../../share/position { Action }
 import ../../share/track { Track }
 import ./geometry { nest }
+import ./plan { can_pick, Choice }
 import ./roll { Roll }
 import ./track_picture { TrackPicture }
-
-// What a player has picked, and hasn't yet played.
-pub data Choice { step: Int? = none, note: Note? = none }
-
-// Returns none until a step and a note are picked, or if the step already has that note.
-pub fn Choice.as_action(self, board: Board) -> Action? {
-  (step, note) = (try @step, try @note)
-  present = board.notes.get(step) else return :lay(step, note)
-  if present == note { none } else { :peck(step, note) }
-}
 
 // While the ball rolls, this shows the track as it was for that run.
 pub view BoardView(
@@ -29,6 +19,8 @@ pub view BoardView(
 ) {
   live shown = roll?.board else board
   live crossed = roll?.crossed() else []
+  live takes_picks = is_open and roll is none
+  live trial = choice.plan(board).new_note()?.1
 
   <TrackPicture
     track={track}
@@ -48,12 +40,14 @@ pub view BoardView(
           is_fresh={@shown.fresh.has(number) and not @crossed.has(number)}
         />
       }
-      if not @shown.notes.has(number) or (has_peck and board.is_peckable(number)) {
+      // A replay draws a plank wherever there was one then, even if it can't be picked now.
+      if can_pick(number, board, has_peck) or not @shown.notes.has(number) {
         <StepButton
           number={number}
           present={@shown.notes.get(number)}
-          choice={choice}
-          is_open={is_open and roll is none}
+          is_open={@takes_picks}
+          is_chosen={@takes_picks and choice.step == number}
+          trial={@trial}
           on.choose={on.choose(number)}
         />
       }
@@ -102,10 +96,16 @@ view Woodpecker() {
   </g>
 }
 
-// This is a bare plank, or else it lies over the step's `present` note.
-view StepButton(number: Int, present: Note?, choice: Choice, is_open: Bool, on.choose) {
-  live is_chosen = is_open and choice.step == number
-
+// This is a bare plank, or else it lies over the step's `present` note. If it's chosen, it shows
+// the note that it would get, which is `trial`.
+view StepButton(
+  number: Int,
+  present: Note?,
+  is_open: Bool,
+  is_chosen: Bool,
+  trial: Note?,
+  on.choose,
+) {
   <g
     class="step"
     class.bare={present is none}
@@ -113,7 +113,7 @@ view StepButton(number: Int, present: Note?, choice: Choice, is_open: Bool, on.c
     tabindex={if is_open { 0 } else { -1 }}
     aria-label="Step {number}"
     aria-description={present.map(note => "Has {note.letter}")}
-    aria-pressed={@is_chosen}
+    aria-pressed={is_chosen}
     aria-disabled={not is_open}
     on.click={on.choose()}
     on.keydown.enter={on.choose()}
@@ -127,7 +127,7 @@ view StepButton(number: Int, present: Note?, choice: Choice, is_open: Bool, on.c
     } else {
       <rect class="frame" x="-50" y="-21" width="100" height="44" rx="11"/>
     }
-    if @is_chosen and choice.note is some(note) and present != note {
+    if is_chosen and trial is some(note) {
       <g class="trial"><Bar note={note}/></g>
     }
   </g>

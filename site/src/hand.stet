@@ -1,11 +1,10 @@
-// The move that a player is putting together, and sending it.
+// What a player has picked so far, and sending their move.
 import ../../share/forecast { forecast }
 import ../../share/music { Note }
-import ../../share/position { Move }
 import ../../src/games { GameView }
 import ../../src/playing
-import ./board_view { Choice }
 import ./letter_keys
+import ./plan { can_keep, Choice }
 import ./playback { playback }
 import ./xylophone
 
@@ -26,18 +25,20 @@ pub helper hand(game: GameView, shown: playback) {
     none
   }
 
+  live is_step_held = @picked.step is some(step)
+    and can_keep(
+      step,
+      shown.position.board,
+      @has_peck,
+      shown.moves[min(@picked_after, shown.moves.size)..],
+    )
+
   pub live choice = Choice {
     step: if @is_step_held { @picked.step } else { none },
     note: @picked.note,
   }
 
-  pub live planned = @choice.as_action(shown.position.board)
-
-  // A player can plan while they wait, and loses their step if a rival lays on it or pecks it.
-  live is_step_held = @picked.step is some(step)
-    and not has_changed(step, shown.moves[min(@picked_after, shown.moves.size)..])
-    and (not shown.position.board.notes.has(step)
-      or (@has_peck and shown.position.board.is_peckable(step)))
+  pub live planned = @choice.plan(shown.position.board)
 
   // Picking a step again lets go of it.
   pub fn pick_step(step: Int) {
@@ -56,8 +57,8 @@ pub helper hand(game: GameView, shown: playback) {
 
   pub fn lay_or_peck() {
     match @planned {
-      some(:lay(step, note)) => await Server.playing.lay(game.code, shown.moves.size, step, note)
-      some(:peck(step, note)) => await Server.playing.peck(game.code, shown.moves.size, step, note)
+      :lay(step, note) => await Server.playing.lay(game.code, shown.moves.size, step, note)
+      :peck(step, note, _) => await Server.playing.peck(game.code, shown.moves.size, step, note)
       else => return
     }
 
@@ -65,8 +66,4 @@ pub helper hand(game: GameView, shown: playback) {
   }
 
   pub fn release() { await Server.playing.release(game.code, shown.moves.size) }
-}
-
-fn has_changed(step: Int, moves: [Move]) -> Bool {
-  moves.any(move => move.action is :lay(changed, _) | :peck(changed, _) and changed == step)
 }

@@ -17,7 +17,7 @@ pub view PlayerList(game: GameView, position: Position, moves: [Move]) {
   </div>
   <ol class="players">
     for seat, player in game.players {
-      (laid, pecked) = (notes_laid(moves, seat), notes_pecked(moves, seat))
+      (laid, pecked) = notes_laid_and_pecked(moves, seat)
       <li aria-current={if position.turn() == seat { "true" }}>
         <Face player={player}/>
         <div>
@@ -47,16 +47,15 @@ pub view PlayerList(game: GameView, position: Position, moves: [Move]) {
   </ol>
 }
 
-fn notes_laid(moves: [Move], seat: Seat) -> List<Note> {
-  moves.filter_map(move => {
-    if move.seat == seat and move.action is :lay(_, note) { some(note) } else { none }
-  })
-}
+fn notes_laid_and_pecked(moves: [Move], seat: Seat) -> (List<Note>, List<Note>) {
+  var laid = List<Note>(), pecked = List<Note>()
+  for move in moves {
+    if move.seat != seat { continue }
+    if move.action is :lay(_, note) { laid.push(note) }
+    if move.action is :peck(_, note) { pecked.push(note) }
+  }
 
-fn notes_pecked(moves: [Move], seat: Seat) -> List<Note> {
-  moves.filter_map(move => {
-    if move.seat == seat and move.action is :peck(_, note) { some(note) } else { none }
-  })
+  (laid, pecked)
 }
 
 fn resign(code: Text) {

@@ -4,8 +4,8 @@ import ../../share/board { Board }
 import ../../share/music { Tune }
 import ../../share/position { Move, Position, runs_to_draw }
 import ../../src/games { GameView }
-import ./board_view { Choice }
 import ./melody { Melody }
+import ./plan { Plan }
 
 // The newest comes first. `on.show_again` gets the index of the move that released the ball.
 pub view PlayedRuns(
@@ -53,12 +53,12 @@ fn release_indexes(moves: [Move]) -> List<Size> {
 }
 
 // This includes the note that the player is thinking of laying, or pecking in.
-pub view ComingRuns(board: Board, choice: Choice, tune: Tune?) {
-  live runs = with_choice(copy board, choice).coming_runs()
+pub view ComingRuns(board: Board, planned: Plan, tune: Tune?) {
+  live runs = planned.tried_on(copy board).coming_runs()
 
   <div class="heading">
     <h2>"Coming runs"</h2>
-    if choice.as_action(board) is some(:lay(step, note) | :peck(step, note)) {
+    if planned.new_note() is some((step, note)) {
       <small class="muted">"with {note.letter} on step {step}"</small>
     }
   </div>
@@ -72,16 +72,6 @@ pub view ComingRuns(board: Board, choice: Choice, tune: Tune?) {
       </li>
     }
   </ol>
-}
-
-fn with_choice(take board: Board, choice: Choice) -> Board {
-  match choice.as_action(board) {
-    some(:lay(step, note)) => board.lay(step, note)
-    some(:peck(step, note)) => board.peck(step, note)
-    else => {}
-  }
-
-  board
 }
 
 pub view DrawWarning(position: Position) {

@@ -82,7 +82,7 @@ view TurnCards(game: GameView, shown: playback, mine: hand) {
       <DrawWarning position={shown.position}/>
     </section>
     <section class="card below">
-      <ComingRuns board={shown.position.board} choice={mine.choice} tune={game.my_tune}/>
+      <ComingRuns board={shown.position.board} planned={mine.planned} tune={game.my_tune}/>
     </section>
   }
 }

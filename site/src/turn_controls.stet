@@ -21,20 +21,18 @@ pub view TurnControls(shown: playback, mine: hand) {
   <div class="moves">
     <button
       class="primary large"
-      disabled={not shown.is_my_turn or mine.planned is none}
+      disabled={not shown.is_my_turn or mine.planned.new_note() is none}
       on.click={await mine.lay_or_peck()}
     >
-      match (mine.choice.note, mine.choice.step) {
-        (some(note), some(step)) => match shown.position.board.notes.get(step) {
-          none => "Lay {note.letter} on step {step}"
-          some(present) if present == note => "Pick a different note"
-          some(present) => <span>
-            "Peck step {step} " <span class="change">"from {present.letter} to {note.letter}"</span>
-          </span>
-        }
-        (some(_), none) if mine.has_peck => "Pick a step"
-        (some(_), none) => "Pick a bare step"
-        (none, _) => "Pick a note"
+      match mine.planned {
+        :needs_note => "Pick a note"
+        :needs_step if mine.has_peck => "Pick a step"
+        :needs_step => "Pick a bare step"
+        :needs_different_note => "Pick a different note"
+        :lay(step, note) => "Lay {note.letter} on step {step}"
+        :peck(step, note, replaced) => <span>
+          "Peck step {step} " <span class="change">"from {replaced.letter} to {note.letter}"</span>
+        </span>
       }
     </button>
     <button
