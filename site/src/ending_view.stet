@@ -2,13 +2,12 @@
 import icons { Icon }
 import router
 import ../../share/ending { Ending }
-import ../../share/music
-import ../../share/position { Position, runs_to_draw, Seat }
+import ../../share/position { Position }
 import ../../src/games { GameView }
 import ../../src/lobby
 import ./face { Face }
 import ./melody { Melody }
-import ./tune_card { sounded }
+import ./wording { headline, reason, sounded }
 
 pub view Outcome(game: GameView, ending: Ending, position: Position) {
   <div class="outcome">
@@ -39,25 +38,6 @@ pub view Outcome(game: GameView, ending: Ending, position: Position) {
 pub fn scroll_to_headline() {
   Window.scroll("html", 0, 0)
   Window.scroll_into_view("result")
-}
-
-pub fn headline(game: GameView, winner: Seat?) -> Text {
-  seat = winner else return "It's a draw"
-  if game.my_seat == seat { "You win!" } else { "{game.players[seat].name} wins!" }
-}
-
-pub fn reason(ending: Ending, position: Position) -> Text {
-  match ending.verdict {
-    :sounded_twice(seat) => {
-      tune = music.spell(ending.tunes[seat].notes())
-      finishers =
-        position.playing.count(it => ending.tunes[it].times_heard(position.melodies()) >= 2)
-      margin: Str = if finishers > 1 { ", just ahead of another tune" } else { "" }
-      "{tune} sounded for the second time on run {position.runs.size}{margin}."
-    }
-    :last_left(_) => "Everyone else resigned."
-    :draw => "The ball ran {runs_to_draw} times in a row, and nobody won."
-  }
 }
 
 pub view RevealedTunes(game: GameView, ending: Ending, position: Position) {

@@ -4,6 +4,7 @@ import storage
 import ../../share/music { Tune }
 import ../../share/position { Position }
 import ./melody { Melody }
+import ./wording { sounded }
 
 live cover = storage.slot("covered", false, area: :device)
 pub live is_covered = @cover.value
@@ -31,13 +32,4 @@ pub view TuneCard(tune: Tune?, position: Position) {
       <p class="heard muted">"Covered up"</p>
     }
   </div>
-}
-
-pub fn sounded(times: Int) -> Text {
-  match times {
-    0 => "Hasn't sounded"
-    1 => "Sounded once"
-    2 => "Sounded twice"
-    else => "Sounded {times} times"
-  }
 }
