@@ -12,10 +12,6 @@ ol { display: grid; grid-template-columns: minmax(0, 1fr); margin: 0; padding: 0
 .coming { gap: .5rem }
 .coming li { display: grid; grid-template-columns: 2.75rem 1fr; align-items: center }
 
-/* One row is kept for the warning, so that the controls don't shift as it comes and goes. Its text shrinks to fit. */
-.warning-row { container-type: inline-size; height: 1.25rem; margin-bottom: -.375rem }
-.alert { display: block; padding: 0; font-size: min(.85rem, 5cqi); line-height: 1.25rem; text-align: center; white-space: nowrap }
-
 @media (width < 46rem) {
   .played { max-height: 15.5rem; overflow-y: auto }
 }

@@ -2,7 +2,7 @@
 import icons { Icon }
 import ../../share/board { Board }
 import ../../share/music { Tune }
-import ../../share/position { Move, Position, runs_to_draw }
+import ../../share/position { Move, Position }
 import ../../src/games { GameView }
 import ./melody { Melody }
 import ./plan { Plan }
@@ -72,18 +72,4 @@ pub view ComingRuns(board: Board, planned: Plan, tune: Tune?) {
       </li>
     }
   </ol>
-}
-
-pub view DrawWarning(position: Position) {
-  live runs_left = runs_to_draw - position.runs_in_a_row
-  live limit = @runs_left.with_noun("more run", "more runs")
-  live has_pecks = position.playing.any(seat => position.pecks_left(seat) > 0)
-
-  <div class="warning-row">
-    if position.board.bare_steps().is_empty() and not @has_pecks {
-      <p class="alert warning">"The track is full. A draw in {@limit}."</p>
-    } else if @runs_left <= runs_to_draw / 2 {
-      <p class="alert warning">"A draw in {@limit} with no new note."</p>
-    }
-  </div>
 }

@@ -3,7 +3,13 @@
 .hand, .record { display: contents }
 .card { display: grid; grid-template-columns: minmax(0, 1fr); gap: .625rem; padding: .5rem .875rem; border-radius: var(--radius) }
 .card :global(:is(h1, h2, p)) { margin: 0 }
-.forest { order: 1; height: clamp(25rem, 100svh - 23.125rem, 44rem); padding: .25rem }
+/* The track fills what's left of the screen between the cards and the controls, which turn_controls.css sizes. */
+.forest {
+  --bar-and-cards: 13rem;  /* the top bar, the turn's card and the tune's, with the gaps down to the controls */
+  order: 1;
+  height: clamp(25rem, 100svh - var(--bar-and-cards) - var(--controls-height), 44rem);
+  padding: .25rem;
+}
 .controls { order: 2; position: sticky; bottom: 0; z-index: 1; padding: .625rem }
 .melodies { order: 3 }
 .below { order: 4 }

@@ -5,7 +5,7 @@ import ./ending_view { Outcome, RevealedTunes }
 import ./hand { hand }
 import ./playback { playback }
 import ./player_list { PlayerList }
-import ./runs { ComingRuns, DrawWarning, PlayedRuns }
+import ./runs { ComingRuns, PlayedRuns }
 import ./tune_card { TuneCard }
 import ./turn_controls { TurnControls }
 import ./turn_status { RollStatus, TurnStatus }
@@ -79,7 +79,6 @@ view TurnCards(game: GameView, shown: playback, mine: hand) {
   if mine.is_playing {
     <section class="card controls" aria-label="Your move">
       <TurnControls shown={shown} mine={mine}/>
-      <DrawWarning position={shown.position}/>
     </section>
     <section class="card below">
       <ComingRuns board={shown.position.board} planned={mine.planned} tune={game.my_tune}/>

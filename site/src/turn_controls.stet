@@ -1,6 +1,7 @@
-// The keys for choosing a note, and the buttons for making a move.
+// The keys for choosing a note, the buttons for making a move, and what's said beside them.
 import icons { Icon }
 import ../../share/music { Note }
+import ../../share/position { Position, runs_to_draw }
 import ./hand { hand }
 import ./playback { playback }
 
@@ -45,6 +46,21 @@ pub view TurnControls(shown: playback, mine: hand) {
     </button>
     if mine.advice is some(advice) {
       <p id="advice" class="advice" class.success={advice == :wins}>{advice.message}</p>
+    }
+  </div>
+  <DrawWarning position={shown.position}/>
+}
+
+view DrawWarning(position: Position) {
+  live runs_left = runs_to_draw - position.runs_in_a_row
+  live limit = @runs_left.with_noun("more run", "more runs")
+  live has_pecks = position.playing.any(seat => position.pecks_left(seat) > 0)
+
+  <div class="warning-row">
+    if position.board.bare_steps().is_empty() and not @has_pecks {
+      <p class="alert warning">"The track is full. A draw in {@limit}."</p>
+    } else if @runs_left <= runs_to_draw / 2 {
+      <p class="alert warning">"A draw in {@limit} with no new note."</p>
     }
   </div>
 }
