@@ -1,4 +1,5 @@
-// What a player can tell of the next run, from their own tune and what everyone can see.
+// What a player can tell of the next run, from their own tune and what everyone can see. The page
+// shows it as a line by "Release the ball".
 import ./music { a_note_ends_one_sounding, Note, soundings_only_grow, Tune }
 import ./position { Position }
 

@@ -2,7 +2,7 @@
 import test_tabs { BoundingBox, css }
 import server/scenarios { becomes_true, wait }
 import ./account { joined }
-import ./helpers/game_tab { line, open_game, wins }
+import ./helpers/game_tab { forecast_on, open_game, wins }
 import ./helpers/players {
   fill_in_turn, first_steps, lay_in_turn, lays, pecks, play_pair, release_in_turn, releases,
   started,
@@ -59,19 +59,19 @@ test "the keys and buttons stay where they are as the draw warning comes, change
   })
 }
 
-test "on an upright phone, the line takes one row under the buttons, until a peck spoils the run" {
+test "on an upright phone, the forecast takes one row under the buttons, until a peck spoils the run" {
   set_time_limit(3m)
   size = each(ScreenSize.phone, :small_phone, :tall_phone)
   play_pair(has_woodpecker: true, (ann, bo, code) => {
     lay_in_turn([ann, bo], code, [1, 2, 3], "C E G")
     anns = open_sized(ann, code, size)
     (tab, before) = (anns.tab, places(anns))
-    expect line(tab) == ""
+    expect forecast_on(tab) == ""
 
     releases(bo, code)
-    expect becomes_true(6s, () => line(tab) == wins)
-    (shown, release) = (tab.bounding_box(css(".advice")), tab.bounding_box("Release the ball"))
-    expect anns.shows(css(".advice")) and release.y + release.height <= shown.y
+    expect becomes_true(6s, () => forecast_on(tab) == wins)
+    (shown, release) = (tab.bounding_box(css(".forecast")), tab.bounding_box("Release the ball"))
+    expect anns.shows(css(".forecast")) and release.y + release.height <= shown.y
     expect shown.height < release.height / 2.0 and not tab.overflows_horizontally(css(".controls"))
 
     // A tall phone still has room for the whole track.
@@ -82,19 +82,19 @@ test "on an upright phone, the line takes one row under the buttons, until a pec
     lays(ann, code, 15, :d)
     pecks(bo, code, 2, :a)
     expect becomes_true(3s, () => tab.is_visible("bo pecked step 2 from E to A."))
-    expect line(tab) == "" and places(anns) == before
+    expect forecast_on(tab) == "" and places(anns) == before
   })
 }
 
-test "the line and the warning are both in view with the buttons" {
+test "the forecast and the warning are both in view with the buttons" {
   set_time_limit(3m)
   play_pair(track: :oak, (ann, bo, code) => {
     lay_in_turn([ann, bo], code, [10, 11, 12, 21], "C E G A")
     release_in_turn([ann, bo], code, runs: 4)
     anns = open_sized(ann, code, :phone)
-    expect line(anns.tab) == wins and warns_of(anns, "4 more runs")
-    expect anns.shows(css(".controls button, .advice, .warning"))
-    expect not anns.tab.bounding_box(css(".advice"))
+    expect forecast_on(anns.tab) == wins and warns_of(anns, "4 more runs")
+    expect anns.shows(css(".controls button, .forecast, .warning"))
+    expect not anns.tab.bounding_box(css(".forecast"))
       .overlaps(anns.tab.bounding_box(css(".warning")))
   })
 }
@@ -113,7 +113,7 @@ fn scroll_to(screen: Viewport, place: Scroll) {
   }
 }
 
-test "neither warning nor the line moves the controls, on any screen, however it's scrolled" {
+test "neither warning nor the forecast moves the controls, on any screen, however it's scrolled" {
   set_time_limit(3m)
   (size, place) = (each(ScreenSize.all), each(Scroll.all))
   play_pair(track: :oak, (ann, bo, code) => {
@@ -122,25 +122,25 @@ test "neither warning nor the line moves the controls, on any screen, however it
     anns = open_sized(ann, code, size)
     scroll_to(anns, place)
     before = places(anns)
-    expect_steady(anns, before, warning: none, advice: "")
+    expect_steady(anns, before, warning: none, forecast: "")
 
     releases(bo, code)
-    expect_steady(anns, before, warning: "4 more runs", advice: wins)
+    expect_steady(anns, before, warning: "4 more runs", forecast: wins)
     lays(ann, code, 1, :d)
-    expect_steady(anns, before, warning: none, advice: "")
+    expect_steady(anns, before, warning: none, forecast: "")
     lays(bo, code, 2, :d)
-    expect_steady(anns, before, warning: none, advice: wins)
+    expect_steady(anns, before, warning: none, forecast: wins)
     fill_in_turn([ann, bo], code, [3, 4, 5, 6, 7, 8, 9, 13, 14, 15, 16, 17, 18, 19, 20], :d)
-    expect_steady(anns, before, warning: "The track is full", advice: "")
+    expect_steady(anns, before, warning: "The track is full", forecast: "")
   })
 }
 
-// Waits until the page has this warning and this line, with the controls in their places
+// Waits until the page has this warning and this forecast, with the controls in their places
 // throughout.
-fn expect_steady(screen: Viewport, before: [BoundingBox], warning: Str?, advice: Str) {
+fn expect_steady(screen: Viewport, before: [BoundingBox], warning: Str?, forecast: Str) {
   expect becomes_true(8s, () => {
     expect places(screen) == before
-    line(screen.tab) == advice
+    forecast_on(screen.tab) == forecast
       and if warning is some(words) {
         warns_of(screen, words)
       } else {
@@ -160,40 +160,40 @@ fn play_to_a_win(size: ScreenSize, scene: fn(Viewport)) {
   play_pair((ann, bo, code) => {
     lay_in_turn([ann, bo], code, [1, 2, 3, 4, 5, 6], "C E G C E G")
     anns = open_sized(ann, code, size)
-    expect line(anns.tab) == wins
+    expect forecast_on(anns.tab) == wins
     scene(anns)
   })
 }
 
-test "sideways, the line is in view as soon as both buttons are" {
+test "sideways, the forecast is in view as soon as both buttons are" {
   set_time_limit(3m)
   play_to_a_win(:sideways, anns => {
     release = anns.tab.bounding_box("Release the ball")
     anns.scroll_down((release.y + release.height).ceil() - 390.0)
-    expect anns.shows(css(".moves button")) and anns.shows(css(".advice"))
+    expect anns.shows(css(".moves button")) and anns.shows(css(".forecast"))
   })
 }
 
-test "wherever any screen is scrolled, the line is in view if both buttons are" {
+test "wherever any screen is scrolled, the forecast is in view if both buttons are" {
   set_time_limit(3m)
   play_to_a_win(each(ScreenSize.all), anns => {
     var has_seen_buttons = false
     loop {
       if anns.shows(css(".moves button")) {
         has_seen_buttons = true
-        expect anns.shows(css(".advice"))
+        expect anns.shows(css(".forecast"))
       }
 
-      // Each step is less than the line's height, so none can jump over a place that hides it.
+      // Each step is less than the forecast's height, so none can jump over a place that hides it.
       before = anns.scrolled()
       anns.scroll_down(10.0)
       if anns.scrolled() == before { break }
     }
 
     expect has_seen_buttons
-    (advice, release) =
-      (anns.tab.bounding_box(css(".advice")), anns.tab.bounding_box("Release the ball"))
-    gap = max(advice.y - (release.y + release.height), release.y - (advice.y + advice.height))
+    (forecast, release) =
+      (anns.tab.bounding_box(css(".forecast")), anns.tab.bounding_box("Release the ball"))
+    gap = max(forecast.y - (release.y + release.height), release.y - (forecast.y + forecast.height))
     expect 0.0 <= gap <= 8.0
   })
 }
@@ -207,7 +207,7 @@ test "a peck's button keeps the change of note on one row, and stays where it wa
     buttons = tab.bounding_boxes(css(".moves button"))
     tab.tap("Note A")
     tab.tap("Step 2")
-    expect line(tab) == wins and tab.bounding_boxes(css(".moves button")) == buttons
+    expect forecast_on(tab) == wins and tab.bounding_boxes(css(".moves button")) == buttons
 
     button = tab.bounding_box("Peck step 2 from E to A")
     change = tab.bounding_box(css(".change", text: "from E to A"))

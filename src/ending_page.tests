@@ -3,7 +3,7 @@ import test_tabs { css }
 import server/scenarios { becomes_true, wait }
 import ../share/music { spell }
 import ./account { joined }
-import ./helpers/game_tab { line, melodies, open_game, plays }
+import ./helpers/game_tab { forecast_on, melodies, open_game, plays }
 import ./helpers/players {
   first_steps, gathered, lay_in_turn, long_name, play_pair, play_trio, release_in_turn, releases,
   started, starts, tune_dealt,
@@ -102,7 +102,7 @@ test "someone who has resigned sees the result, and their tune has no part in it
     cy.send(Server.playing.resign(code))
     (anns, cys) = (open_game(ann, code), open_sized(cy, code, :phone))
     cys.scroll_down(200.0)
-    expect cys.scrolled() == 200.0 and line(anns) == plays
+    expect cys.scrolled() == 200.0 and forecast_on(anns) == plays
 
     anns.click("Release the ball")
     expect becomes_true(6s, () => cys.shows_headline("ann wins!"))

@@ -3,7 +3,7 @@ import test_tabs { css }
 import server/scenarios
 import ../share/music { spell }
 import ./account { joined }
-import ./helpers/game_tab { line, melodies, open_game, wins }
+import ./helpers/game_tab { forecast_on, melodies, open_game, wins }
 import ./helpers/players { lay_in_turn, play_pair, releases, started, tune_dealt }
 import ./main { play }
 
@@ -47,11 +47,11 @@ test "covering or uncovering a tune does the same in my other games" {
     tab = open_game(ann, first)
     tab.click("Cover my tune")
     tab.visit("/games/{second}")
-    expect tab.is_visible("Covered up") and line(tab) == ""
+    expect tab.is_visible("Covered up") and forecast_on(tab) == ""
     expect not tab.is_visible("Your tune!") and tab.count(css(".in-tune")) == 0
 
     tab.click("Cover my tune")
-    expect line(tab) == wins
+    expect forecast_on(tab) == wins
     expect tab.count(css(".played .in-tune")) == 3 and tab.count(css(".coming .in-tune")) == 6
     tab.back()
     expect tab.address() == "/games/{first}" and melodies(tab, ".secret") == ["CEG"]

@@ -46,9 +46,9 @@ fn play_beside_model(
     }
 
     expect shown.stage is :playing
-    advice = forecast(position, tunes[model.turn])
-    expect advice.map(it => Text(it.message)) == model.line()
-    promised = if advice == :wins { model.turn } else { none }
+    told = forecast(position, tunes[model.turn])
+    expect told.map(it => Text(it.message)) == model.forecast()
+    promised = if told == :wins { model.turn } else { none }
   }
 }
 

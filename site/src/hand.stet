@@ -19,7 +19,9 @@ pub helper hand(game: GameView, shown: playback) {
     @is_playing and game.my_seat is some(seat) and shown.position.pecks_left(seat) > 0
 
   // This goes by the same moves as `release`, which is refused if there has been another.
-  pub live advice = if shown.is_my_turn and shown.roll is none and game.my_tune is some(tune) {
+  pub live run_forecast = if shown.is_my_turn
+      and shown.roll is none
+      and game.my_tune is some(tune) {
     forecast(shown.position, tune)
   } else {
     none

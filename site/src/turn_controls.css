@@ -1,4 +1,4 @@
-/* The advice and the draw warning each have a row kept for them, so that nothing shifts as they come and go. */
+/* The forecast and the draw warning each have a row kept for them, so that nothing shifts as they come and go. */
 :global(:root) {
   --kept-row: 1.25rem;
   /* On a phone, the track leaves this much room. The rest is the keys, the buttons, and the card's gaps and padding. */
@@ -14,8 +14,8 @@
 .moves button { padding-inline: .5rem }
 .moves .primary { padding-block: 0; line-height: 1.2; white-space: normal }
 .change { white-space: nowrap }
-.advice { grid-column: 1 / -1; font-size: .9rem; line-height: var(--kept-row); text-align: end }
-.advice.success { font-weight: 600 }
+.forecast { grid-column: 1 / -1; font-size: .9rem; line-height: var(--kept-row); text-align: end }
+.forecast.success { font-weight: 600 }
 
 /* The warning's text shrinks to fit its row. */
 .warning-row { container-type: inline-size; height: var(--kept-row); margin-bottom: -.375rem }
@@ -23,8 +23,8 @@
 
 @media (min-width: 46rem) {
   .key { height: calc(6.5rem - var(--pitch) * .55rem) }
-  /* The controls scroll with the page here, so the advice goes between the buttons, and shows whenever both do. */
+  /* The controls scroll with the page here, so the forecast goes between the buttons, and shows whenever both do. */
   .moves { grid-template: auto 1.5rem auto / 1fr; margin-bottom: 0 }
   .moves .release { grid-row: 3 }
-  .advice { grid-row: 2; align-self: end; text-align: center }
+  .forecast { grid-row: 2; align-self: end; text-align: center }
 }

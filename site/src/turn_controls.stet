@@ -39,13 +39,13 @@ pub view TurnControls(shown: playback, mine: hand) {
     <button
       class="large release"
       disabled={not shown.is_my_turn}
-      aria-describedby={if mine.advice is not none { "advice" }}
+      aria-describedby={if mine.run_forecast is not none { "forecast" }}
       on.click={await mine.release()}
     >
       <Icon name={icons.circle_arrow_down}/>"Release the ball"
     </button>
-    if mine.advice is some(advice) {
-      <p id="advice" class="advice" class.success={advice == :wins}>{advice.message}</p>
+    if mine.run_forecast is some(forecast) {
+      <p id="forecast" class="forecast" class.success={forecast == :wins}>{forecast.message}</p>
     }
   </div>
   <DrawWarning position={shown.position}/>

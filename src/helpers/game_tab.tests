@@ -25,9 +25,9 @@ pub fn melodies(tab: BrowserTab, within: Str) -> List<Text> {
 pub const wins = "This run wins you the game."
 pub const plays = "This run plays your tune."
 
-// The line that's shown, or "". A screen reader has to give the same with the button.
-pub fn line(tab: BrowserTab) -> Text {
-  shown = tab.texts(css(".advice")).join("")
+// The forecast that's shown, or "". A screen reader has to give the same with the button.
+pub fn forecast_on(tab: BrowserTab) -> Text {
+  shown = tab.texts(css(".forecast")).join("")
   has_button = tab.is_visible("Release the ball")
   id = if has_button { tab.attribute("Release the ball", "aria-describedby") } else { none }
   expect shown == if id is some(described_by) { tab.texts(css("#{described_by}"))[0] } else { "" }

@@ -106,9 +106,9 @@ fn Model.listen(edit self, so_far: [Note]) {
   }
 }
 
-// The line for the player whose turn it is. They can't see their rivals' tunes, so they imagine a
-// rival for every other tune. `listen` lets nobody win by a third sounding.
-pub fn Model.line(self) -> Text? {
+// The forecast for the player whose turn it is. They can't see their rivals' tunes, so they imagine
+// a rival for every other tune. `listen` lets nobody win by a third sounding.
+pub fn Model.forecast(self) -> Text? {
   tunes = [@players[@turn].tune] + all_tunes().filter(tune => tune != @players[@turn].tune)
   var imagined = Model { ..self, players: tunes.map(tune => Player { tune, pecks: 0 }) }
   for melody in @melodies {
