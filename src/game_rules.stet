@@ -1,98 +1,150 @@
-// How a saved game may change, whichever code changes it. `State.rules` asks each of these.
-// `before` is none for a new game, and `after` is none for one that's being removed.
+// How a saved game may change, whichever code changes it. Each rule is named by the words of its
+// sentence in `State.rules`, up to any comma, and they come in the same order.
+import server/store
 import ../share/animal { Animal }
 import ../share/position { Move }
 import ./distinct { are_distinct }
 import ./game { Game }
+import ./state { State }
 import ./tunes { Deal }
 
-pub fn players_seat_themselves(before: Game?, after: Game?, user_id: Str) -> Bool {
-  game = after else return true
+// `user_id` is "" for a change that the server makes by itself.
+pub data Change { before: read State, after: read State, user_id: Str, now: Moment }
+
+// What a change does to one game. `before` is none for a new game, and `after` is none for one
+// that's being removed.
+pub data GameChange {
+  code: Str,
+  before: read Game?,
+  after: read Game?,
+  deals: read store.Table<Text, Deal>,  // after the change
+  user_id: Str,
+  now: Moment,
+}
+
+// Whether the rule holds of every game that's added, edited or removed.
+pub inline fn Change.in_each_game(self, rule: fn(GameChange) -> Bool) -> Bool {
+  @after.games.all_changes(@before.games, (code, before, after) => {
+    rule(GameChange { code, before, after, deals: @after.deals, user_id: @user_id, now: @now })
+  })
+}
+
+// Seats
+
+pub fn nobody_is_put_in_a_game_by_someone_else(change: GameChange) -> Bool {
+  game = change.after else return true
   game.players.all(id => {
-    id == user_id
-      or (before is some(earlier) and earlier.players.has(id))
-      or (Animal.with_id(id) is not none and game.is_hosted_by(user_id))
+    id == change.user_id
+      or (change.before is some(earlier) and earlier.players.has(id))
+      or (Animal.with_id(id) is not none and game.is_hosted_by(change.user_id))
   })
 }
 
 // A second seat would come with a second tune and a second turn.
-pub fn nobody_takes_two_seats(before: Game?, after: Game?) -> Bool {
-  game = after else return true
-  are_distinct(game.players) or (before is some(earlier) and not are_distinct(earlier.players))
+pub fn nobody_takes_two_seats_in_a_game(change: GameChange) -> Bool {
+  game = change.after else return true
+  are_distinct(game.players)
+    or (change.before is some(earlier) and not are_distinct(earlier.players))
 }
 
-pub fn only_host_unseats_others(before: Game?, after: Game?, user_id: Str) -> Bool {
-  earlier = before else return true
-  if earlier.is_hosted_by(user_id) { return true }
-  game = after else return false
+pub fn only_the_host_can_take_someone_else_out_of_a_game(change: GameChange) -> Bool {
+  earlier = change.before else return true
+  if earlier.is_hosted_by(change.user_id) { return true }
+  game = change.after else return false
   game.players.first() == earlier.players.first()
-    and earlier.players.all(id => id == user_id or game.players.has(id))
+    and earlier.players.all(id => id == change.user_id or game.players.has(id))
 }
+
+// Removals
 
 // A person who loses their seat to someone else's change has been removed.
-pub fn removal_keeps_out(before: Game?, after: Game?, user_id: Str) -> Bool {
-  (some(earlier), some(game)) = (before, after) else return true
+pub fn a_person_who_is_removed_is_kept_out(change: GameChange) -> Bool {
+  (some(earlier), some(game)) = (change.before, change.after) else return true
   earlier.players.all(id => {
-    game.players.has(id) or id == user_id or Animal.with_id(id) is not none or game.kept_out.has(id)
+    game.players.has(id)
+      or id == change.user_id
+      or Animal.with_id(id) is not none
+      or game.kept_out.has(id)
   })
 }
 
 // The exceptions are for rows that no route saves, which a proof still has to allow for.
-pub fn kept_out_have_no_seat(before: Game?, after: Game?) -> Bool {
-  game = after else return true
+pub fn nobody_who_is_kept_out_has_a_seat(change: GameChange) -> Bool {
+  game = change.after else return true
   game.players.all(id => {
     not game.kept_out.has(id)
       or Animal.with_id(id) is not none
-      or (before is some(earlier) and earlier.players.has(id) and earlier.kept_out.has(id))
+      or (change.before is some(earlier) and earlier.players.has(id) and earlier.kept_out.has(id))
   })
 }
 
-pub fn only_host_lets_back_in(before: Game?, after: Game?, user_id: Str) -> Bool {
-  (some(earlier), some(game)) = (before, after) else return true
+pub fn only_the_host_lets_someone_back_in(change: GameChange) -> Bool {
+  (some(earlier), some(game)) = (change.before, change.after) else return true
   if game.kept_out == earlier.kept_out { return true }
   count = earlier.kept_out.size
   has_only_grown = game.kept_out.size > count and game.kept_out[..count] == earlier.kept_out
-  earlier.is_hosted_by(user_id) and (has_only_grown or game.players == earlier.players)
+  earlier.is_hosted_by(change.user_id) and (has_only_grown or game.players == earlier.players)
 }
 
-pub fn only_host_starts(before: Game?, after: Game?, user_id: Str) -> Bool {
-  game = after else return true
+// The start
+
+pub fn only_the_host_can_start_a_game(change: GameChange) -> Bool {
+  game = change.after else return true
   if game.stage is :gathering { return true }
-  earlier = before else return false
+  earlier = change.before else return false
   if earlier.stage is not :gathering { return true }
-  earlier.is_hosted_by(user_id) and game.players.size >= 2
+  earlier.is_hosted_by(change.user_id) and game.players.size >= 2
 }
 
-pub fn starts_with_fair_deal(before: Game?, after: Game?, deal: Deal?) -> Bool {
-  (some(earlier), some(game)) = (before, after) else return true
-  if earlier.stage is not :gathering or game.stage is :gathering { return true }
-  deal is some(dealt) and dealt.is_fair_to(game.players)
-}
-
-pub fn started_game_is_settled(before: Game?, after: Game?) -> Bool {
-  earlier = before else return true
+pub fn a_game_that_has_started_keeps_its_track_and_its_players(change: GameChange) -> Bool {
+  earlier = change.before else return true
   if earlier.stage is :gathering { return true }
-  game = after else return false
+  game = change.after else return false
   game.stage is not :gathering
     and game.track == earlier.track
     and game.pace == earlier.pace
     and game.players == earlier.players
 }
 
-pub fn woodpecker_is_settled(before: Game?, after: Game?) -> Bool {
-  (some(earlier), some(game)) = (before, after) else return true
+pub fn a_game_never_gains_or_loses_the_woodpecker(change: GameChange) -> Bool {
+  (some(earlier), some(game)) = (change.before, change.after) else return true
   game.has_woodpecker == earlier.has_woodpecker
 }
 
-pub fn moves_are_fair(before: Game?, after: Game?, user_id: Str, now: Moment) -> Bool {
-  game = after else return true
-  earlier = before else return game.moves.is_empty()
+// Tunes
+
+pub fn tunes_are_dealt_as_a_game_starts(change: Change) -> Bool {
+  change.after.deals.all_changes(change.before.deals, (code, _, _) => {
+    change.before.games.get(code)?.stage == :gathering
+      and change.after.games.get(code)?.stage == :playing
+  })
+}
+
+pub fn each_player_starts_with_a_different_tune(change: GameChange) -> Bool {
+  (some(earlier), some(game)) = (change.before, change.after) else return true
+  if earlier.stage is not :gathering or game.stage is :gathering { return true }
+  change.deals.get(change.code) is some(dealt) and dealt.is_fair_to(game.players)
+}
+
+// Moves
+
+// This counts the saved moves itself, and doesn't go by the position's count.
+pub fn pecks_need_the_woodpecker(change: GameChange) -> Bool {
+  (some(earlier), some(game)) = (change.before, change.after) else return true
+  if game.moves == earlier.moves { return true }
+  some(Move { seat, action: :peck(_, _) }) = game.moves.last() else return true
+  game.has_woodpecker and earlier.moves.count(move => move.is_peck_by(seat)) < 3
+}
+
+pub fn each_move_is_legal(change: GameChange) -> Bool {
+  game = change.after else return true
+  earlier = change.before else return game.moves.is_empty()
   if game.moves == earlier.moves { return true }
   move = game.moves.last() else return false
   earlier.stage is :playing
     and game.moves[..game.moves.size - 1] == earlier.moves
     and earlier.position().refusal(move) is none
-    and may_make(earlier, move, user_id, now)
+    and may_make(earlier, move, change.user_id, change.now)
 }
 
 fn may_make(game: Game, move: Move, user_id: Str, now: Moment) -> Bool {
@@ -103,45 +155,51 @@ fn may_make(game: Game, move: Move, user_id: Str, now: Moment) -> Bool {
   game.players.get(move.seat) == user_id
 }
 
-// This counts the saved moves itself, and doesn't go by the position's count.
-pub fn pecks_are_limited(before: Game?, after: Game?) -> Bool {
-  (some(earlier), some(game)) = (before, after) else return true
-  if game.moves == earlier.moves { return true }
-  some(Move { seat, action: :peck(_, _) }) = game.moves.last() else return true
-  game.has_woodpecker and earlier.moves.count(move => move.is_peck_by(seat)) < 3
+// Times
+
+pub fn a_turns_clock_is_never_backdated(change: GameChange) -> Bool {
+  game = change.after else return true
+  game.since == change.now or change.before?.since == game.since
 }
 
-pub fn turn_starts_its_clock(before: Game?, after: Game?, now: Moment) -> Bool {
-  (some(earlier), some(game)) = (before, after) else return true
-  if game.stage is not :playing or game.since == now { return true }
+pub fn each_turn_gets_its_whole_time(change: GameChange) -> Bool {
+  (some(earlier), some(game)) = (change.before, change.after) else return true
+  if game.stage is not :playing or game.since == change.now { return true }
   earlier.stage is :playing
     and (game.moves == earlier.moves or game.moves.last()?.seat != earlier.position().turn())
 }
 
 // A turn lasts until its own player's move is saved, whoever else resigns meanwhile.
-pub fn turn_keeps_its_deadline(before: Game?, after: Game?) -> Bool {
-  (some(earlier), some(game)) = (before, after) else return true
+pub fn a_turns_deadline_never_moves(change: GameChange) -> Bool {
+  (some(earlier), some(game)) = (change.before, change.after) else return true
   if earlier.stage is not :playing or game.stage is not :playing { return true }
   has_moved = game.moves != earlier.moves and game.moves.last()?.seat == earlier.position().turn()
   has_moved or game.deadline() == earlier.deadline()
 }
 
-pub fn resignations_keep_their_time(before: Game?, after: Game?, now: Moment) -> Bool {
-  game = after else return true
-  earlier = before else return game.resigned_at.is_empty()
+pub fn a_resignation_is_saved_with_its_time(change: GameChange) -> Bool {
+  game = change.after else return true
+  earlier = change.before else return game.resigned_at.is_empty()
   var expected = copy earlier.resigned_at
   if game.moves != earlier.moves and game.moves.last() is some(Move { seat, action: :resign }) {
-    expected[seat] = now
+    expected[seat] = change.now
   }
 
   game.resigned_at == expected
 }
 
-pub fn referee_decides(before: Game?, after: Game?, deal: Deal?) -> Bool {
-  (some(earlier), some(game)) = (before, after) else return true
+// The end
+
+pub fn a_game_ends_just_when_and_how_the_referee_says(change: GameChange) -> Bool {
+  (some(earlier), some(game)) = (change.before, change.after) else return true
   if game.moves == earlier.moves {
     return game.stage is not :over(_) or earlier.stage is :over(_)
   }
 
-  deal?.stage_at(game.position()) == game.stage
+  change.deals.get(change.code)?.stage_at(game.position()) == game.stage
+}
+
+pub fn a_game_that_has_ended_never_changes(change: GameChange) -> Bool {
+  earlier = change.before else return true
+  earlier.stage is not :over(_)
 }

@@ -5,7 +5,7 @@ import server/saved_state
 import server/store
 import ../share/animal { Animal }
 import ./game { Game }
-import ./game_rules
+import ./game_rules { Change }
 import ./roles { Role }
 import ./tunes { Deal }
 
@@ -70,150 +70,142 @@ pub State is saved_state.Stored {
   staff_role = Role.staff.rank()  // The lowest rank for an export that takes `Staff`.
 
   // This runs after every change, whichever mutation, job or sign-up made it. If a rule is broken,
-  // nothing is saved. To add a rule, copy one of these, and test it in state.tests.
+  // nothing is saved, and the log names the first that was. A rule's sentence is also the name of
+  // its function in game_rules.stet, and the title of its test in state.tests. Each has its own
+  // call of `keeps_rule`, so that `stet review` notices if it goes.
   fn rules(before: State, after: State, edit tx: saved_state.Tx) {
-    // A new table won't compile until it's listed here. Give it a rule, or write `name: _`.
-    State { names, games, deals } = after
+    // A new table won't compile until it's listed here. Games and deals are read through `change`.
+    State { names, games: _, deals: _ } = after
 
-    only_own_name = names.all_changes(before.names, (member_id, _, _) => member_id == tx.user_id)
+    // Names
     tx.guard_rule(
       "only staff can set someone else's name",
-      only_own_name or tx.role >= Role.staff.rank(),
+      names.all_changes(before.names, (member_id, _, _) => member_id == tx.user_id)
+        or tx.role >= Role.staff.rank(),
     )
 
-    joins_freely = games.all_changes(before.games, (_, old_game, game) => {
-      game_rules.players_seat_themselves(old_game, game, tx.user_id)
-    })
+    user_id = copy tx.user_id
+    change = Change { before, after, user_id, now: tx.now }
 
-    kept_joins_freely = tx.keeps_rule("nobody is put in a game by someone else", joins_freely)
-    proved require kept_joins_freely
+    // Seats
+    var kept = tx.keeps_rule(
+      "nobody is put in a game by someone else",
+      change.in_each_game(game_rules.nobody_is_put_in_a_game_by_someone_else),
+    )
+    proved require kept
 
-    has_one_seat = games.all_changes(before.games, (_, old_game, game) => {
-      game_rules.nobody_takes_two_seats(old_game, game)
-    })
+    kept = tx.keeps_rule(
+      "nobody takes two seats in a game",
+      change.in_each_game(game_rules.nobody_takes_two_seats_in_a_game),
+    )
+    proved require kept
 
-    kept_has_one_seat = tx.keeps_rule("nobody takes two seats in a game", has_one_seat)
-    proved require kept_has_one_seat
+    kept = tx.keeps_rule(
+      "only the host can take someone else out of a game",
+      change.in_each_game(game_rules.only_the_host_can_take_someone_else_out_of_a_game),
+    )
+    proved require kept
 
-    seats_are_safe = games.all_changes(before.games, (_, old_game, game) => {
-      game_rules.only_host_unseats_others(old_game, game, tx.user_id)
-    })
+    // Removals
+    kept = tx.keeps_rule(
+      "a person who is removed is kept out",
+      change.in_each_game(game_rules.a_person_who_is_removed_is_kept_out),
+    )
+    proved require kept
 
-    kept_seats_are_safe =
-      tx.keeps_rule("only the host can take someone else out of a game", seats_are_safe)
-    proved require kept_seats_are_safe
+    kept = tx.keeps_rule(
+      "nobody who is kept out has a seat",
+      change.in_each_game(game_rules.nobody_who_is_kept_out_has_a_seat),
+    )
+    proved require kept
 
-    starts_fairly = games.all_changes(before.games, (_, old_game, game) => {
-      game_rules.only_host_starts(old_game, game, tx.user_id)
-    })
+    kept = tx.keeps_rule(
+      "only the host lets someone back in, and that changes no seat",
+      change.in_each_game(game_rules.only_the_host_lets_someone_back_in),
+    )
+    proved require kept
 
-    kept_starts_fairly = tx.keeps_rule("only the host can start a game", starts_fairly)
-    proved require kept_starts_fairly
+    // The start
+    kept = tx.keeps_rule(
+      "only the host can start a game",
+      change.in_each_game(game_rules.only_the_host_can_start_a_game),
+    )
+    proved require kept
 
-    is_settled = games.all_changes(before.games, (_, old_game, game) => {
-      game_rules.started_game_is_settled(old_game, game)
-    })
+    kept = tx.keeps_rule(
+      "a game that has started keeps its track and its players",
+      change.in_each_game(game_rules.a_game_that_has_started_keeps_its_track_and_its_players),
+    )
+    proved require kept
 
-    kept_is_settled =
-      tx.keeps_rule("a game that has started keeps its track and its players", is_settled)
-    proved require kept_is_settled
+    kept = tx.keeps_rule(
+      "a game never gains or loses the woodpecker",
+      change.in_each_game(game_rules.a_game_never_gains_or_loses_the_woodpecker),
+    )
+    proved require kept
 
-    stays_as_hosted = games.all_changes(before.games, (_, old_game, game) => {
-      game_rules.woodpecker_is_settled(old_game, game)
-    })
+    // Tunes
+    kept = tx.keeps_rule(
+      "tunes are dealt as a game starts, and never change",
+      game_rules.tunes_are_dealt_as_a_game_starts(change),
+    )
+    proved require kept
 
-    kept_stays_as_hosted =
-      tx.keeps_rule("a game never gains or loses the woodpecker", stays_as_hosted)
-    proved require kept_stays_as_hosted
+    kept = tx.keeps_rule(
+      "each player starts with a different tune",
+      change.in_each_game(game_rules.each_player_starts_with_a_different_tune),
+    )
+    proved require kept
 
-    is_remembered = games.all_changes(before.games, (_, old_game, game) => {
-      game_rules.removal_keeps_out(old_game, game, tx.user_id)
-    })
+    // Moves
+    kept = tx.keeps_rule(
+      "pecks need the woodpecker, and each player gets three",
+      change.in_each_game(game_rules.pecks_need_the_woodpecker),
+    )
+    proved require kept
 
-    kept_is_remembered = tx.keeps_rule("a person who is removed is kept out", is_remembered)
-    proved require kept_is_remembered
+    kept = tx.keeps_rule(
+      "each move is legal, its player's own, and never taken back",
+      change.in_each_game(game_rules.each_move_is_legal),
+    )
+    proved require kept
 
-    stays_out = games.all_changes(before.games, (_, old_game, game) => {
-      game_rules.kept_out_have_no_seat(old_game, game)
-    })
+    // Times
+    kept = tx.keeps_rule(
+      "a turn's clock is never backdated",
+      change.in_each_game(game_rules.a_turns_clock_is_never_backdated),
+    )
+    proved require kept
 
-    kept_stays_out = tx.keeps_rule("nobody who is kept out has a seat", stays_out)
-    proved require kept_stays_out
+    kept = tx.keeps_rule(
+      "each turn gets its whole time",
+      change.in_each_game(game_rules.each_turn_gets_its_whole_time),
+    )
+    proved require kept
 
-    is_up_to_host = games.all_changes(before.games, (_, old_game, game) => {
-      game_rules.only_host_lets_back_in(old_game, game, tx.user_id)
-    })
+    kept = tx.keeps_rule(
+      "a turn's deadline never moves",
+      change.in_each_game(game_rules.a_turns_deadline_never_moves),
+    )
+    proved require kept
 
-    kept_is_up_to_host =
-      tx.keeps_rule("only the host lets someone back in, and that changes no seat", is_up_to_host)
-    proved require kept_is_up_to_host
+    kept = tx.keeps_rule(
+      "a resignation is saved with its time, which never changes",
+      change.in_each_game(game_rules.a_resignation_is_saved_with_its_time),
+    )
+    proved require kept
 
-    dealt_once = deals.all_changes(before.deals, (code, _, _) => {
-      before.games.get(code)?.stage == :gathering and games.get(code)?.stage == :playing
-    })
+    // The end
+    kept = tx.keeps_rule(
+      "a game ends just when and how the referee says",
+      change.in_each_game(game_rules.a_game_ends_just_when_and_how_the_referee_says),
+    )
+    proved require kept
 
-    kept_dealt_once =
-      tx.keeps_rule("tunes are dealt as a game starts, and never change", dealt_once)
-    proved require kept_dealt_once
-
-    dealt_fairly = games.all_changes(before.games, (code, old_game, game) => {
-      game_rules.starts_with_fair_deal(old_game, game, deals.get(code))
-    })
-
-    kept_dealt_fairly = tx.keeps_rule("each player starts with a different tune", dealt_fairly)
-    proved require kept_dealt_fairly
-
-    has_pecks = games.all_changes(before.games, (_, old_game, game) => {
-      game_rules.pecks_are_limited(old_game, game)
-    })
-
-    kept_has_pecks =
-      tx.keeps_rule("pecks need the woodpecker, and each player gets three", has_pecks)
-    proved require kept_has_pecks
-
-    moves_fairly = games.all_changes(before.games, (_, old_game, game) => {
-      game_rules.moves_are_fair(old_game, game, tx.user_id, tx.now)
-    })
-
-    kept_moves_fairly =
-      tx.keeps_rule("each move is legal, its player's own, and never taken back", moves_fairly)
-    proved require kept_moves_fairly
-
-    is_on_time = games.all_new_values(before.games, game => game.since, since => since == tx.now)
-    kept_is_on_time = tx.keeps_rule("a turn's clock is never backdated", is_on_time)
-    proved require kept_is_on_time
-
-    has_whole_turn = games.all_changes(before.games, (_, old_game, game) => {
-      game_rules.turn_starts_its_clock(old_game, game, tx.now)
-    })
-
-    kept_has_whole_turn = tx.keeps_rule("each turn gets its whole time", has_whole_turn)
-    proved require kept_has_whole_turn
-
-    has_one_deadline = games.all_changes(before.games, (_, old_game, game) => {
-      game_rules.turn_keeps_its_deadline(old_game, game)
-    })
-
-    kept_has_one_deadline = tx.keeps_rule("a turn's deadline never moves", has_one_deadline)
-    proved require kept_has_one_deadline
-
-    is_dated = games.all_changes(before.games, (_, old_game, game) => {
-      game_rules.resignations_keep_their_time(old_game, game, tx.now)
-    })
-
-    kept_is_dated =
-      tx.keeps_rule("a resignation is saved with its time, which never changes", is_dated)
-    proved require kept_is_dated
-
-    is_refereed = games.all_changes(before.games, (code, old_game, game) => {
-      game_rules.referee_decides(old_game, game, deals.get(code))
-    })
-
-    kept_is_refereed = tx.keeps_rule("a game ends just when and how the referee says", is_refereed)
-    proved require kept_is_refereed
-
-    stays_over = games.all_old_rows(before.games, game => game.stage is not :over(_))
-    kept_stays_over = tx.keeps_rule("a game that has ended never changes", stays_over)
-    proved require kept_stays_over
+    kept = tx.keeps_rule(
+      "a game that has ended never changes",
+      change.in_each_game(game_rules.a_game_that_has_ended_never_changes),
+    )
+    proved require kept
   }
 }
