@@ -56,8 +56,7 @@
 - Everyone sees and hears a peck, and whoever made it reads "You pecked…". A fresh note has a mark, and a screen reader says "fresh". A peck's button keeps "from A to E" on one row.
 - "Players" shows everyone's pecks left, and "Pecked" beside "Laid". For someone who has resigned, "Resigned" replaces both lists of notes.
 - A replay shows and plays the notes that the track had then.
-- The forecast is about the next run on the track as it stands, without a note that I've only picked. It says "This run wins you the game." unless some other tune would sound for the second time earlier in the run, even one that turns out to be nobody's. A tune that had already sounded twice doesn't count, since no remaining player can have it. Short of a sure win it says "This run plays your tune.", if the run would.
-- The forecast shows only on my turn, and not while a run or a replay is rolling or my tune is covered. It's just under the buttons, or between them where one is above the other, and a screen reader gives it with the button.
+- The forecast says "This run wins you the game." or "This run plays your tune.", of the track as it stands, without a note that I've only picked. It shows only on my turn, and not while a run or a replay is rolling or my tune is covered. It's just under the buttons, or between them where one is above the other, and a screen reader gives it with the button.
 - A draw warning says how many runs are left, on one row under the buttons, and stays in view with them on an upright phone. It says "The track is full…" only when no remaining player has a peck.
 - One status line, which stays on a game's screen, tells a screen reader of each move as it's shown. After a run it says who released the ball or ran out of time, and the notes in order or "Silence". Then it says whose turn it is, or gives the ending's headline and reason. A replay isn't announced.
 - The title of a tab that's being watched says "Your turn" once the page has shown the moves before that turn.

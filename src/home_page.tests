@@ -1,9 +1,10 @@
 // The home screen, as its players use it.
 import test_tabs { css, open_tab, role }
-import server/scenarios { wait }
+import server/scenarios { becomes_true, wait }
 import ../share/music { spell }
-import ./account { joined }
+import ./account { join_by_form, joined }
 import ./games
+import ./helpers/game_tab { announced, lay_on_page, melodies }
 import ./helpers/players { gathered, lay_in_turn, play_pair, release_in_turn, started, tune_dealt }
 import ./main { play }
 import ./playing
@@ -20,6 +21,20 @@ test "a newcomer hosts a game on the track and at the pace that they choose" {
     tab.click("Set up the track")
     game = ann.send(Server.games.one(tab.address().replace("/games/", "")))
     expect game.track is :brook and game.pace is :brisk
+  })
+}
+
+test "a newcomer can play the Owl by the steps in README.md" {
+  set_time_limit(3m)
+  play(() => {
+    tab = open_tab("/")
+    join_by_form(tab, "Ann")
+    for button in ["Sapling", "Set up the track", "Add Owl", "Start the game"] { tab.click(button) }
+    expect tab.is_visible("Your secret tune") and tab.is_visible("Your turn")
+    lay_on_page(tab, 15, :c)
+    expect becomes_true(3s, () => announced(tab).starts_with("Owl laid"))
+    tab.click("Release the ball")
+    expect becomes_true(6s, () => melodies(tab, ".played").size == 1)
   })
 }
 
